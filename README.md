@@ -1,0 +1,2 @@
+# shardmove
+Moves a range of keyed data from one owner to another while writes continue.
