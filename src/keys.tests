@@ -1,0 +1,14 @@
+test "a range has its start and not its end" {
+  range = Range { start: "b".bytes, end: "d".bytes }
+  expect ["a", "b", "c", "czz", "d", ""].filter(key => range.has(key)) == ["b", "c", "czz"]
+}
+
+test "a range with no end has every later key" {
+  expect Range { start: [] }.has("") and Range { start: [] }.has([255, 255])
+}
+
+test "the parts of a split meet just after the key" (other: Key) {
+  (first, rest) = Range { start: [] }.split_after([1])
+  expect first.has(other) == (other <= [1])
+  expect rest.has(other) != first.has(other)
+}
