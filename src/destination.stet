@@ -1,0 +1,71 @@
+// The side that receives the range.
+
+import bytes { Bytes }
+import ./keys { Key }
+import ./protocol { Ack, Batch, Message, Plan, Position, Problem }
+
+// What the destination saves for crash recovery. The position is that of the last message stored.
+pub data DestinationRecord { plan: Plan, position: Position }
+pub DestinationRecord is Bytes
+
+// Make the batch durable, and then the record, or else both in one transaction. If that fails, it's
+// safe to do it again.
+pub data Update { batch: Batch, record: DestinationRecord }
+
+pub table DropReason | why: Str {
+  other_move         | "it belongs to another move"
+  busy               | "an earlier update hasn't been reported as stored"
+  too_early          | "an earlier message hasn't arrived"
+  outside_range      | "it would change keys outside the range"
+}
+
+// What to do about a message. One that's dropped is sent again if it's still needed.
+pub type Response = store(Update) | send(Ack) | drop(DropReason)
+
+pub type Destination {
+  // The last record that's known to be durable.
+  pub readonly record: DestinationRecord,
+  // The record of the update that's being stored.
+  storing: DestinationRecord? = none,
+}
+
+pub fn Destination.start(take plan: Plan) -> Destination {
+  position = Position { attempt: 0, number: 0 }
+  Destination { record: DestinationRecord { plan, position } }
+}
+
+pub fn Destination.receive(edit self, take message: Message) -> Response {
+  // Nothing outside the range is ever written or deleted.
+  claim every key: Key {
+    if result is :store(update) and update.batch.touches(key) { @record.plan.range.has(key) }
+  }
+
+  if message.plan != @record.plan { return :drop(:other_move) }
+  if not message.position.is_after(@record.position) { return :send(@ack()) }
+  if @drop_reason(message) is some(reason) { return :drop(reason) }
+
+  record = DestinationRecord { ..@record, position: message.position }
+  @storing = record
+  match take message.content {
+    :batch(batch) => :store(Update { batch, record })
+  }
+}
+
+// Why a message that's new to this side can't be stored now.
+fn Destination.drop_reason(self, message: Message) -> DropReason? {
+  if @storing is not none { return :busy }
+  if not message.position.comes_right_after(@record.position) { return :too_early }
+  if message.content is :batch(batch) and not batch.stays_within(@record.plan.range) {
+    return :outside_range
+  }
+
+  none
+}
+
+// Reports that the update from `receive` is durable, and returns the acknowledgment to send.
+pub fn Destination.stored(edit self) -> Ack fails Problem {
+  @record = @storing.take() else fail :not_asked
+  @ack()
+}
+
+fn Destination.ack(self) -> Ack { Ack { move_id: @record.plan.id, position: @record.position } }

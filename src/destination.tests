@@ -1,0 +1,61 @@
+import ./keys { Range }
+import ./protocol { Change, Content, Count }
+
+const plan = Plan { id: 7, range: Range { start: "b".bytes, end: "m".bytes } }
+
+fn message(attempt: Count, number: Count, take content: Content = :batch(Batch {})) -> Message {
+  Message { plan, position: Position { attempt, number }, content }
+}
+
+fn ack(attempt: Count, number: Count) -> Ack {
+  Ack { move_id: 7, position: Position { attempt, number } }
+}
+
+fn Destination.store(edit self, take sent: Message) -> Ack {
+  expect @receive(sent) is :store(_)
+  @stored()
+}
+
+test "a batch is acknowledged only once it's stored" {
+  var destination = Destination.start(plan)
+  batch = Batch { changes: [Change { key: "c".bytes, value: none }] }
+  expect destination.receive(message(1, 1, :batch(batch))) is :store(update)
+    and update.batch == batch
+  expect destination.receive(message(1, 1)) == :drop(:busy)
+  expect destination.stored() == ack(1, 1)
+  expect destination.stored() fails :not_asked
+}
+
+test "messages are stored in order, and only once" {
+  var destination = Destination.start(plan)
+  expect destination.receive(message(1, 2)) == :drop(:too_early)
+  expect destination.store(message(1, 1)) == ack(1, 1)
+  expect destination.store(message(1, 2)) == ack(1, 2)
+  expect destination.receive(message(1, 1)) == :send(ack(1, 2))
+  expect destination.receive(message(1, 4)) == :drop(:too_early)
+}
+
+test "a new attempt supersedes the one before" {
+  var destination = Destination.start(plan)
+  _ = destination.store(message(1, 1))
+  expect destination.receive(message(3, 2)) == :drop(:too_early)
+  expect destination.store(message(3, 1)) == ack(3, 1)
+  expect destination.receive(message(1, 2)) == :send(ack(3, 1))
+}
+
+test "a message with another id or range is dropped" {
+  var destination = Destination.start(plan)
+  other = each(Plan { ..plan, id: 8 }, Plan { ..plan, range: Range { start: "b".bytes } })
+  expect destination.receive(Message { ..message(1, 1), plan: other }) == :drop(:other_move)
+}
+
+test "a batch that reaches outside the range is dropped" {
+  var destination = Destination.start(plan)
+  batch = each(
+    Batch { changes: [Change { key: "m".bytes, value: none }] },
+    Batch { erase: Range { start: "a".bytes, end: "c".bytes } },
+    Batch { erase: Range { start: "c".bytes, end: "n".bytes } },
+    Batch { erase: Range { start: "c".bytes } },
+  )
+  expect destination.receive(message(1, 1, :batch(batch))) == :drop(:outside_range)
+}

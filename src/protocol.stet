@@ -1,0 +1,67 @@
+// What the two sides say to each other. The source sends numbered messages, and the destination
+// stores them strictly in order and acknowledges how far it has got. So the network may lose, delay
+// or repeat anything.
+
+import bytes { Bytes }
+import ./keys { Key, Range, Value }
+
+// Which move this is. Both sides are given the same plan, and no other move may use its id.
+pub data Plan { id: Int, range: Range }
+pub Plan is Bytes
+
+pub type Count = Int where it >= 0
+
+// A message's place in a move. Attempts and the messages in each are numbered from 1. A new attempt
+// supersedes all that came before it.
+pub data Position { attempt: Count, number: Count }
+
+pub fn Position.is_after(self, other: Position) -> Bool {
+  @attempt > other.attempt or (@attempt == other.attempt and @number > other.number)
+}
+
+pub fn Position.comes_right_after(self, other: Position) -> Bool {
+  if @attempt == other.attempt {
+    @number - 1 == other.number
+  } else {
+    @attempt > other.attempt and @number == 1
+  }
+}
+
+// A key's new value, or none if it has been deleted.
+pub data Change { key: Key, value: Value? }
+
+// To apply a batch, delete every key in `erase`, and then make the changes.
+pub data Batch { erase: Range? = none, changes: List<Change> = [] }
+
+pub fn Batch.stays_within(self, range: Range) -> Bool {
+  claim every key: Key {
+    if result and @touches(key) { range.has(key) }
+  }
+
+  if @erase is some(erased) and not range.encloses(erased) { return false }
+  @changes.all(change => range.has(change.key))
+}
+
+// Whether applying the batch may write or delete this key.
+pub spec fn Batch.touches(self, key: Key) -> Bool {
+  (@erase is some(erased) and erased.has(key)) or any change in @changes { change.key == key }
+}
+
+pub type Content = batch(Batch)
+
+// From the source to the destination.
+pub data Message { plan: Plan, position: Position, content: Content }
+pub Message is Bytes
+
+// From the destination to the source: everything up to this position is durably stored.
+pub data Ack { move_id: Int, position: Position }
+pub Ack is Bytes
+
+// A call that was refused, and changed nothing.
+pub table Problem | why: Str {
+  not_asked       | "this wasn't asked for, or has already been reported"
+}
+
+pub Problem is Shown {
+  fn text(self) -> Text { @why }
+}
