@@ -25,9 +25,9 @@ pub fn Range.encloses(self, inner: Range) -> Bool {
 }
 
 // Cuts the range just after `key`, which goes in the first part.
-pub fn Range.split_after(self, key: [u8]) -> (Range, Range) {
+pub fn Range.split_after(take self, key: [u8]) -> (Range, Range) {
   claim every other: Key {
-    if @has(other) { result.0.has(other) or result.1.has(other) }
+    if (old self).has(other) { result.0.has(other) or result.1.has(other) }
   }
 
   // No key sorts between a key and that key followed by a zero.

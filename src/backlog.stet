@@ -1,0 +1,58 @@
+// A set of keys that are waiting to be copied, with a running total of their sizes.
+
+import ./keys { Key }
+
+// An amount of data. Each key counts for its own length plus its value's.
+pub data Amount { keys: Int, bytes: i128 }
+
+pub fn Amount.plus(self, other: Amount) -> Amount {
+  Amount { keys: @keys + other.keys, bytes: @bytes + other.bytes }
+}
+
+pub type Backlog { pub readonly sizes: Map<Key, Int> = Map(), bytes: i128 = 0 }
+  claim @bytes == @sizes.values().sum()
+
+pub fn Backlog.empty() -> Backlog { Backlog {} }
+
+pub fn Backlog.has(self, key: Key) -> Bool { @sizes.has(key) }
+
+pub fn Backlog.is_empty(self) -> Bool { @sizes.is_empty() }
+
+pub fn Backlog.amount(self) -> Amount {
+  claim result.keys == @sizes.size and result.bytes == @sizes.values().sum()
+
+  Amount { keys: @sizes.size, bytes: @bytes }
+}
+
+// Adds a key, or updates its size if it's already here.
+pub fn Backlog.put(edit self, take key: Key, bytes: Int) {
+  claim every other: Key { @has(other) == (other == old key or (old self).has(other)) }
+
+  @bytes += i128(bytes) - (@sizes.put(key, bytes) else 0)
+}
+
+// Removes as many keys as fit the limits. One that's too large to fit at all is taken by itself.
+pub fn Backlog.take_some(edit self, max_keys: Int, max_bytes: Int) -> List<Key> {
+  claim every key: Key {
+    if (old self).has(key) { @has(key) or result.has(key) }
+  }
+
+  var taken = List<Key>(), taken_bytes: i128 = 0
+  while not @sizes.is_empty() and taken.size < max_keys {
+    invariant every key: Key {
+      if (old @sizes).has(key) { @sizes.has(key) or taken.has(key) }
+    }
+
+    decreases @sizes.size
+
+    key = copy @sizes.key_at(@sizes.size - 1)
+    bytes = copy @sizes[key]
+    if not taken.is_empty() and taken_bytes + bytes > max_bytes { break }
+    @sizes.swap_remove(key)
+    @bytes -= bytes
+    taken_bytes += bytes
+    taken.push(key)
+  }
+
+  taken
+}
