@@ -60,6 +60,7 @@ pub Ack is Bytes
 // A call that was refused, and changed nothing.
 pub table Problem | why: Str {
   not_asked       | "this wasn't asked for, or has already been reported"
+  never_sent      | "the destination acknowledged a message that this source never sent"
 }
 
 pub Problem is Shown {
