@@ -61,6 +61,7 @@ pub Ack is Bytes
 pub table Problem | why: Str {
   not_asked       | "this wasn't asked for, or has already been reported"
   never_sent      | "the destination acknowledged a message that this source never sent"
+  wrong_rows      | "a scan has to return keys from its range, in ascending order"
 }
 
 pub Problem is Shown {

@@ -1,0 +1,110 @@
+// The side that gives up the range. It decides what happens next, and its user does the work.
+
+import bytes { Bytes }
+import ./keys { Key, Range, Value }
+import ./outbox { Outbox }
+import ./protocol { Ack, Batch, Change, Message, Plan, Position, Problem }
+import ./settings { Settings }
+import ./tracker { Tracker }
+
+// What the source saves for crash recovery. Its next message comes right after `position`.
+pub data SourceRecord { plan: Plan, position: Position }
+pub SourceRecord is Bytes
+
+// Asks for the first rows in `range`, in key order. Return at least one unless there are none. The
+// limits are only advice.
+pub data Scan { range: Range, max_keys: Int, max_bytes: Int }
+pub data Row { key: Key, value: Value }
+
+// What the user should do next. A save, a scan or a read is a job. Each job is handed out once, and
+// no other is until it has been reported, so if one fails, do it again.
+pub type Step =
+  // Make this record durable in place of the last one, and then call `saved`.
+  | save(SourceRecord)
+  // Pass the rows to `scanned`.
+  | scan(Scan)
+  | send(Message)
+  // Ask again at this time, or after any other call that changes the source.
+  | wait(MonotonicTime?)
+
+type Job = idle | save(SourceRecord) | scan
+
+pub type Source {
+  settings: Settings,
+  record: SourceRecord,
+  // Nothing is sent under a record until it's durable.
+  is_saved: Bool = false,
+  job: Job = :idle,
+  tracker: Tracker,
+  outbox: Outbox,
+}
+
+pub fn Source.start(plan: Plan, settings: Settings = Settings {}) -> Source {
+  position = Position { attempt: 1, number: 0 }
+  Source {
+    settings,
+    record: SourceRecord { plan, position },
+    tracker: Tracker(plan.range),
+    outbox: Outbox(position, settings.resend_after),
+  }
+}
+
+pub fn Source.next(edit self, now: MonotonicTime) -> Step {
+  if not @is_saved {
+    if @job is not :idle { return :wait(none) }
+    @job = :save(@record)
+    return :save(@record)
+  }
+
+  if @outbox.next(now) is some(message) { return :send(message) }
+  @next_copy() else :wait(@outbox.wake_at())
+}
+
+// Hands out a scan or a read, if there's one to do and room for its batch.
+fn Source.next_copy(edit self) -> Step? {
+  if @job is not :idle or @outbox.messages.size >= @settings.window { return none }
+
+  if @tracker.unscanned is some(range) {
+    scan = Scan { range, max_keys: @settings.batch_keys, max_bytes: @settings.batch_bytes }
+    @tracker.begin_scan()
+    @job = :scan
+    return :scan(scan)
+  }
+
+  none
+}
+
+// Reports that the record from a `save` step is durable.
+pub fn Source.saved(edit self) fails Problem {
+  :save(record) = @job else fail :not_asked
+  @is_saved = record == @record
+  @job = :idle
+}
+
+// Reports the rows that a `scan` step found. No rows means that the range has no more.
+pub fn Source.scanned(edit self, take rows: List<Row>) fails Problem {
+  if @job is not :scan { fail :not_asked }
+  if not rows.all(row => @tracker.is_unscanned(row.key)) or not is_ascending(rows) {
+    fail :wrong_rows
+  }
+
+  // The destination erases the span first, since an earlier attempt may have left keys in it.
+  span = @tracker.end_scan(rows.last()?.key)
+  var changes = List<Change>()
+  for row in take rows { changes.push(Change { key: row.key, value: row.value }) }
+  @add_batch(Batch { erase: span, changes })
+}
+
+fn is_ascending(rows: [Row]) -> Bool {
+  every i in 1..rows.size { rows[i - 1].key < rows[i].key }
+}
+
+fn Source.add_batch(edit self, take batch: Batch) {
+  @job = :idle
+  @outbox.push(@record.plan, :batch(batch))
+}
+
+// Reports an acknowledgment. One that's out of date, or from another move, is ignored.
+pub fn Source.receive(edit self, ack: Ack, now: MonotonicTime) fails Problem {
+  if ack.move_id == @record.plan.id { @outbox.acknowledge(ack.position, now) }
+}

@@ -1,0 +1,69 @@
+const plan = Plan { id: 7, range: Range { start: "b".bytes, end: "m".bytes } }
+const start = MonotonicTime.distant_past()
+
+fn row(key: Str) -> Row { Row { key: key.bytes, value: "value".bytes } }
+
+fn saved_source(settings: Settings = Settings {}) -> Source {
+  var source = Source.start(plan, settings)
+  expect source.next(start) is :save(_)
+  source.saved()
+  source
+}
+
+// Does a scan that finds these rows, and returns its message.
+fn Source.scan(edit self, take rows: List<Row>) -> Message {
+  expect @next(start) is :scan(_)
+  @scanned(rows)
+  @sent(start)
+}
+
+fn Source.sent(edit self, now: MonotonicTime) -> Message {
+  :send(message) = @next(now) else panic("nothing was sent")
+  message
+}
+
+fn Source.acknowledge(edit self, message: Message, now: MonotonicTime = start) {
+  @receive(Ack { move_id: plan.id, position: message.position }, now)
+}
+
+test "nothing happens until the first record is saved" {
+  var source = Source.start(plan)
+  expect source.saved() fails :not_asked
+  expect source.next(start) is :save(_)
+  expect source.next(start) == :wait(none)
+  source.saved()
+  expect source.next(start) == :scan(Scan { range: plan.range, max_keys: 1000, max_bytes: 1 << 20 })
+}
+
+test "each scan's batch replaces the span that it covered" {
+  var source = saved_source()
+  after_c: Key = ['c', 0]
+  expect source.scan([row("c")]).content == :batch(Batch {
+    erase: Range { start: "b".bytes, end: after_c },
+    changes: [Change { key: "c".bytes, value: "value".bytes }],
+  })
+
+  expect source.scan([]).content == :batch(Batch { erase: Range { ..plan.range, start: after_c } })
+}
+
+test "rows that are out of order, repeated or outside the scan are refused" {
+  var source = saved_source()
+  expect source.scanned([]) fails :not_asked
+  _ = source.scan([row("c")])
+  expect source.next(start) is :scan(_)
+  keys: List<Str> = each(["e", "d"], ["d", "d"], ["c"], ["d", "m"])
+  expect source.scanned(keys.map(row)) fails :wrong_rows
+  expect source.scanned([row("d")]) succeeds
+}
+
+test "copying waits while the window is full" {
+  var source = saved_source(Settings { window: 2 })
+  first = source.scan([row("c")])
+  _ = source.scan([row("d")])
+  expect source.next(start) == :wait(start + 1s)
+
+  source.receive(Ack { move_id: 8, position: first.position }, start)
+  expect source.next(start) is :wait(_)
+  source.acknowledge(first)
+  expect source.next(start) is :scan(_)
+}
