@@ -62,6 +62,8 @@ pub table Problem | why: Str {
   not_asked       | "this wasn't asked for, or has already been reported"
   never_sent      | "the destination acknowledged a message that this source never sent"
   wrong_rows      | "a scan has to return keys from its range, in ascending order"
+  wrong_count     | "a read has to return one answer for each key"
+  unknown_ticket  | "this write wasn't begun here, or has already ended"
 }
 
 pub Problem is Shown {

@@ -1,11 +1,13 @@
 // The side that gives up the range. It decides what happens next, and its user does the work.
 
 import bytes { Bytes }
+import ./backlog { Amount }
 import ./keys { Key, Range, Value }
 import ./outbox { Outbox }
 import ./protocol { Ack, Batch, Change, Message, Plan, Position, Problem }
 import ./settings { Settings }
 import ./tracker { Tracker }
+import ./writes { OpenWrites, Ticket, Write }
 
 // What the source saves for crash recovery. Its next message comes right after `position`.
 pub data SourceRecord { plan: Plan, position: Position }
@@ -23,11 +25,16 @@ pub type Step =
   | save(SourceRecord)
   // Pass the rows to `scanned`.
   | scan(Scan)
+  // Pass these keys' values to `copied`.
+  | read(List<Key>)
   | send(Message)
   // Ask again at this time, or after any other call that changes the source.
   | wait(MonotonicTime?)
 
-type Job = idle | save(SourceRecord) | scan
+// What to do with a write. `outside` means that its key isn't in the range.
+pub type Admission = serve(Ticket) | outside
+
+type Job = idle | save(SourceRecord) | scan | read(List<Key>)
 
 pub type Source {
   settings: Settings,
@@ -37,6 +44,7 @@ pub type Source {
   job: Job = :idle,
   tracker: Tracker,
   outbox: Outbox,
+  open: OpenWrites,
 }
 
 pub fn Source.start(plan: Plan, settings: Settings = Settings {}) -> Source {
@@ -46,8 +54,26 @@ pub fn Source.start(plan: Plan, settings: Settings = Settings {}) -> Source {
     record: SourceRecord { plan, position },
     tracker: Tracker(plan.range),
     outbox: Outbox(position, settings.resend_after),
+    open: OpenWrites(plan.id, position.attempt),
   }
 }
+
+// Asks whether a write may go ahead. `value_size` is the size of the new value, or 0 for a
+// deletion.
+pub fn Source.begin_write(edit self, key: [u8], value_size: Size) -> Admission {
+  if not @record.plan.range.has(key) { return :outside }
+  :serve(@open.begin(Write { key, bytes: key.size + value_size }))
+}
+
+// Reports that a write is over: it's durable and reads can see it, or else it has failed for good.
+pub fn Source.end_write(edit self, ticket: Ticket) fails Problem {
+  write = @open.end(ticket) else fail :unknown_ticket
+  @tracker.note_write(write.key, write.bytes)
+}
+
+// The keys that changed since they were copied, and the writes in progress. It leaves out what the
+// first pass hasn't reached, and what's on its way to the destination.
+pub fn Source.remainder(self) -> Amount { @tracker.changed().plus(@open.amount()) }
 
 pub fn Source.next(edit self, now: MonotonicTime) -> Step {
   if not @is_saved {
@@ -56,8 +82,14 @@ pub fn Source.next(edit self, now: MonotonicTime) -> Step {
     return :save(@record)
   }
 
+  if @is_between_passes() { @tracker.begin_pass() }
   if @outbox.next(now) is some(message) { return :send(message) }
   @next_copy() else :wait(@outbox.wake_at())
+}
+
+// Whether everything in the last pass has been read, sent and acknowledged.
+fn Source.is_between_passes(self) -> Bool {
+  @tracker.is_pass_over() and @job is :idle and @outbox.messages.is_empty()
 }
 
 // Hands out a scan or a read, if there's one to do and room for its batch.
@@ -71,7 +103,10 @@ fn Source.next_copy(edit self) -> Step? {
     return :scan(scan)
   }
 
-  none
+  keys = @tracker.take_keys(@settings.batch_keys, @settings.batch_bytes)
+  if keys.is_empty() { return none }
+  @job = :read(keys)
+  :read(keys)
 }
 
 // Reports that the record from a `save` step is durable.
@@ -97,6 +132,16 @@ pub fn Source.scanned(edit self, take rows: List<Row>) fails Problem {
 
 fn is_ascending(rows: [Row]) -> Bool {
   every i in 1..rows.size { rows[i - 1].key < rows[i].key }
+}
+
+// Reports the values of a `read` step's keys, in the same order, with none for a key that's absent.
+pub fn Source.copied(edit self, take values: List<Value?>) fails Problem {
+  :read(keys) = @job else fail :not_asked
+  if values.size != keys.size { fail :wrong_count }
+
+  var changes = List<Change>()
+  for i, value in take values { changes.push(Change { key: keys[i], value }) }
+  @add_batch(Batch { changes })
 }
 
 fn Source.add_batch(edit self, take batch: Batch) {

@@ -67,3 +67,63 @@ test "copying waits while the window is full" {
   source.acknowledge(first)
   expect source.next(start) is :scan(_)
 }
+
+fn Source.write(edit self, key: Str, value_size: Size = 5) { @end_write(@ticket(key, value_size)) }
+
+fn Source.ticket(edit self, key: Str, value_size: Size = 5) -> Ticket {
+  :serve(ticket) = @begin_write(key, value_size) else panic("the write wasn't served")
+  ticket
+}
+
+// Returns a source whose first pass has been acknowledged.
+fn scanned_source(settings: Settings = Settings {}) -> Source {
+  var source = saved_source(settings)
+  source.acknowledge(source.scan([]))
+  source
+}
+
+test "the next pass copies changes and deletions" {
+  var source = scanned_source()
+  source.write("c")
+  source.write("d", 0)
+  expect source.remainder() == Amount { keys: 2, bytes: 7 }
+  expect source.copied([]) fails :not_asked
+
+  expect source.next(start) == :read(["d".bytes, "c".bytes])
+  expect source.copied([none]) fails :wrong_count
+  source.copied([none, "value".bytes])
+  expect source.sent(start).content == :batch(Batch {
+    changes: [
+      Change { key: "d".bytes, value: none },
+      Change { key: "c".bytes, value: "value".bytes },
+    ],
+  })
+}
+
+test "a write that ends during a read of its key is copied again, in the next pass" {
+  var source = scanned_source()
+  source.write("c")
+  ticket = source.ticket("c")
+  expect source.next(start) is :read(_)
+  source.end_write(ticket)
+  source.copied(["stale".bytes])
+
+  message = source.sent(start)
+  expect source.next(start) is :wait(_)
+  source.acknowledge(message)
+  expect source.next(start) == :read(["c".bytes])
+}
+
+test "a ticket works once, and only where it was given out" {
+  var source = Source.start(plan), other = Source.start(Plan { ..plan, id: 8 })
+  ticket = source.ticket("c")
+  expect source.end_write(other.ticket("c")) fails :unknown_ticket
+  source.end_write(ticket)
+  expect source.end_write(ticket) fails :unknown_ticket
+}
+
+test "a write outside the range is none of the move's business" {
+  var source = scanned_source()
+  expect source.begin_write(each("a", "m"), 5) == :outside
+  expect source.remainder() == Amount { keys: 0, bytes: 0 }
+}
