@@ -1,5 +1,13 @@
+import ./backlog { Amount }
+
 pub type Positive = Int where it >= 1
 pub type Interval = Duration where it > 0s
+
+// What a freeze may cost. It begins only when the remainder is within `keys` and `bytes`, and it's
+// given up if the copying isn't done after `time`.
+pub data Budget { keys: Size, bytes: Size, time: Interval }
+
+pub fn Budget.fits(self, amount: Amount) -> Bool { amount.keys <= @keys and amount.bytes <= @bytes }
 
 pub data Settings {
   // A batch has at most this many keys, and about this many bytes.

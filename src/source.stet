@@ -5,7 +5,7 @@ import ./backlog { Amount }
 import ./keys { Key, Range, Value }
 import ./outbox { Outbox }
 import ./protocol { Ack, Batch, Change, Message, Plan, Position, Problem }
-import ./settings { Settings }
+import ./settings { Budget, Settings }
 import ./tracker { Tracker }
 import ./writes { OpenWrites, Ticket, Write }
 
@@ -31,12 +31,14 @@ pub type Step =
   // Ask again at this time, or after any other call that changes the source.
   | wait(MonotonicTime?)
 
-// What to do with a write. `outside` means that its key isn't in the range.
-pub type Admission = serve(Ticket) | outside
+// What to do with a write. `hold` means ask again later, and `outside` that the key isn't in the
+// range.
+pub type Admission = serve(Ticket) | hold | outside
 
 type Job = idle | save(SourceRecord) | scan | read(List<Key>)
 
 pub type Source {
+  pub readonly budget: Budget,
   settings: Settings,
   record: SourceRecord,
   // Nothing is sent under a record until it's durable.
@@ -45,11 +47,24 @@ pub type Source {
   tracker: Tracker,
   outbox: Outbox,
   open: OpenWrites,
+  // While writes are frozen, when to give up.
+  frozen_until: MonotonicTime? = none,
+  // No freeze begins before this.
+  rest_until: MonotonicTime = MonotonicTime.distant_past(),
 }
+  // A freeze begins only when everything else has been acknowledged, and the remainder fits.
+  claim every pub method {
+    if @is_frozen() and @frozen_until != old @frozen_until {
+      (old self).is_between_passes()
+        and (old self).remainder().keys <= old @budget.keys
+        and (old self).remainder().bytes <= old @budget.bytes
+    }
+  }
 
-pub fn Source.start(plan: Plan, settings: Settings = Settings {}) -> Source {
+pub fn Source.start(plan: Plan, budget: Budget, settings: Settings = Settings {}) -> Source {
   position = Position { attempt: 1, number: 0 }
   Source {
+    budget,
     settings,
     record: SourceRecord { plan, position },
     tracker: Tracker(plan.range),
@@ -60,8 +75,10 @@ pub fn Source.start(plan: Plan, settings: Settings = Settings {}) -> Source {
 
 // Asks whether a write may go ahead. `value_size` is the size of the new value, or 0 for a
 // deletion.
-pub fn Source.begin_write(edit self, key: [u8], value_size: Size) -> Admission {
+pub fn Source.begin_write(edit self, key: [u8], value_size: Size, now: MonotonicTime) -> Admission {
+  @thaw_if_late(now)
   if not @record.plan.range.has(key) { return :outside }
+  if @is_frozen() { return :hold }
   :serve(@open.begin(Write { key, bytes: key.size + value_size }))
 }
 
@@ -75,16 +92,46 @@ pub fn Source.end_write(edit self, ticket: Ticket) fails Problem {
 // first pass hasn't reached, and what's on its way to the destination.
 pub fn Source.remainder(self) -> Amount { @tracker.changed().plus(@open.amount()) }
 
+pub fn Source.is_frozen(self) -> Bool { @frozen_until is not none }
+
+// Changes the budget for later freezes.
+pub fn Source.set_budget(edit self, budget: Budget) { @budget = budget }
+
 pub fn Source.next(edit self, now: MonotonicTime) -> Step {
+  @thaw_if_late(now)
   if not @is_saved {
     if @job is not :idle { return :wait(none) }
     @job = :save(@record)
     return :save(@record)
   }
 
-  if @is_between_passes() { @tracker.begin_pass() }
+  if @is_between_passes() { @plan_pass(now) }
   if @outbox.next(now) is some(message) { return :send(message) }
-  @next_copy() else :wait(@outbox.wake_at())
+  @next_copy() else :wait(@wake_at(now))
+}
+
+// The next time at which something is due to happen by itself.
+fn Source.wake_at(self, now: MonotonicTime) -> MonotonicTime? {
+  rest_ends = if @rest_until > now { some(@rest_until) } else { none }
+  [@outbox.wake_at(), @frozen_until, rest_ends].filter_map(time => time).min()
+}
+
+fn Source.thaw_if_late(edit self, now: MonotonicTime) {
+  deadline = @frozen_until else return
+  if now < deadline { return }
+  @frozen_until = none
+
+  // The remainder may still fit, so without a rest the writers would be frozen again at once.
+  @rest_until = now + @budget.time
+}
+
+// Decides what follows a pass that has been acknowledged.
+fn Source.plan_pass(edit self, now: MonotonicTime) {
+  if not @is_frozen() and now >= @rest_until and @budget.fits(@remainder()) {
+    @frozen_until = now + @budget.time
+  }
+
+  @tracker.begin_pass()
 }
 
 // Whether everything in the last pass has been read, sent and acknowledged.

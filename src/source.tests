@@ -1,10 +1,11 @@
 const plan = Plan { id: 7, range: Range { start: "b".bytes, end: "m".bytes } }
 const start = MonotonicTime.distant_past()
+const budget = Budget { keys: 2, bytes: 20, time: 100ms }
 
 fn row(key: Str) -> Row { Row { key: key.bytes, value: "value".bytes } }
 
 fn saved_source(settings: Settings = Settings {}) -> Source {
-  var source = Source.start(plan, settings)
+  var source = Source.start(plan, budget, settings)
   expect source.next(start) is :save(_)
   source.saved()
   source
@@ -27,7 +28,7 @@ fn Source.acknowledge(edit self, message: Message, now: MonotonicTime = start) {
 }
 
 test "nothing happens until the first record is saved" {
-  var source = Source.start(plan)
+  var source = Source.start(plan, budget)
   expect source.saved() fails :not_asked
   expect source.next(start) is :save(_)
   expect source.next(start) == :wait(none)
@@ -71,7 +72,7 @@ test "copying waits while the window is full" {
 fn Source.write(edit self, key: Str, value_size: Size = 5) { @end_write(@ticket(key, value_size)) }
 
 fn Source.ticket(edit self, key: Str, value_size: Size = 5) -> Ticket {
-  :serve(ticket) = @begin_write(key, value_size) else panic("the write wasn't served")
+  :serve(ticket) = @begin_write(key, value_size, start) else panic("the write wasn't served")
   ticket
 }
 
@@ -115,7 +116,7 @@ test "a write that ends during a read of its key is copied again, in the next pa
 }
 
 test "a ticket works once, and only where it was given out" {
-  var source = Source.start(plan), other = Source.start(Plan { ..plan, id: 8 })
+  var source = Source.start(plan, budget), other = Source.start(Plan { ..plan, id: 8 }, budget)
   ticket = source.ticket("c")
   expect source.end_write(other.ticket("c")) fails :unknown_ticket
   source.end_write(ticket)
@@ -124,6 +125,62 @@ test "a ticket works once, and only where it was given out" {
 
 test "a write outside the range is none of the move's business" {
   var source = scanned_source()
-  expect source.begin_write(each("a", "m"), 5) == :outside
+  expect source.begin_write(each("a", "m"), 5, start) == :outside
   expect source.remainder() == Amount { keys: 0, bytes: 0 }
+}
+
+// Does a read, and returns its message.
+fn Source.copy_keys(edit self, now: MonotonicTime = start) -> Message {
+  :read(keys) = @next(now) else panic("nothing was read")
+  @copied(keys.map(_ => none))
+  @sent(now)
+}
+
+// Whether a freeze follows writes of these sizes, each to a key of one byte.
+fn freezes_after(value_sizes: [Size]) -> Bool {
+  var source = scanned_source()
+  for i, size in value_sizes { source.write(["c", "d", "e"][i], size) }
+  _ = source.next(start)
+  source.is_frozen()
+}
+
+test freezes_after {
+  []        => true
+  [9, 9]    => true
+  [9, 10]   => false
+  [0, 0, 0] => false
+}
+
+test "a write in progress counts toward the remainder" {
+  var source = scanned_source()
+  _ = source.ticket("c", 20)
+  expect source.next(start) == :wait(none) and not source.is_frozen()
+
+  source.set_budget(Budget { ..budget, bytes: 21 })
+  _ = source.next(start)
+  expect source.is_frozen()
+}
+
+test "no freeze begins while a batch is on its way" {
+  var source = saved_source()
+  _ = source.scan([])
+  expect source.next(start) is :wait(_) and not source.is_frozen()
+}
+
+test "a freeze holds writes until its time is up" {
+  var source = scanned_source()
+  source.write("c")
+  _ = source.copy_keys()
+  expect source.next(start) == :wait(start + 100ms)
+  expect source.begin_write("d", 1, start + 99ms) == :hold
+  expect source.begin_write("d", 1, start + 100ms) is :serve(_)
+}
+
+test "writers get a rest after a freeze that was given up" {
+  var source = scanned_source()
+  source.write("c")
+  source.acknowledge(source.copy_keys())
+  expect source.next(start + 150ms) == :wait(start + 250ms) and not source.is_frozen()
+  _ = source.next(start + 250ms)
+  expect source.is_frozen()
 }
