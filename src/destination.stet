@@ -2,10 +2,12 @@
 
 import bytes { Bytes }
 import ./keys { Key }
-import ./protocol { Ack, Batch, Message, Plan, Position, Problem }
+import ./protocol { Ack, Batch, Message, Plan, Position, Problem, Route }
+
+pub type DestinationStage = receiving | owner
 
 // What the destination saves for crash recovery. The position is that of the last message stored.
-pub data DestinationRecord { plan: Plan, position: Position }
+pub data DestinationRecord { plan: Plan, stage: DestinationStage, position: Position }
 pub DestinationRecord is Bytes
 
 // Make the batch durable, and then the record, or else both in one transaction. If that fails, it's
@@ -14,6 +16,7 @@ pub data Update { batch: Batch, record: DestinationRecord }
 
 pub table DropReason | why: Str {
   other_move         | "it belongs to another move"
+  closed             | "the move is over"
   busy               | "an earlier update hasn't been reported as stored"
   too_early          | "an earlier message hasn't arrived"
   outside_range      | "it would change keys outside the range"
@@ -31,7 +34,14 @@ pub type Destination {
 
 pub fn Destination.start(take plan: Plan) -> Destination {
   position = Position { attempt: 0, number: 0 }
-  Destination { record: DestinationRecord { plan, position } }
+  Destination { record: DestinationRecord { plan, stage: :receiving, position } }
+}
+
+// Says what to do with a read or a write.
+pub fn Destination.route(self, key: [u8]) -> Route {
+  if not @record.plan.range.has(key) { return :outside }
+  if @record.stage is :owner { return :serve }
+  if @storing is some(record) and record.stage is :owner { :hold } else { :redirect }
 }
 
 pub fn Destination.receive(edit self, take message: Message) -> Response {
@@ -44,15 +54,19 @@ pub fn Destination.receive(edit self, take message: Message) -> Response {
   if not message.position.is_after(@record.position) { return :send(@ack()) }
   if @drop_reason(message) is some(reason) { return :drop(reason) }
 
-  record = DestinationRecord { ..@record, position: message.position }
-  @storing = record
-  match take message.content {
-    :batch(batch) => :store(Update { batch, record })
+  (stage, batch) = match take message.content {
+    :batch(batch) => (DestinationStage.receiving, batch)
+    :hand_over => (DestinationStage.owner, Batch {})
   }
+
+  record = DestinationRecord { ..@record, stage, position: message.position }
+  @storing = record
+  :store(Update { batch, record })
 }
 
 // Why a message that's new to this side can't be stored now.
 fn Destination.drop_reason(self, message: Message) -> DropReason? {
+  if @record.stage is not :receiving { return :closed }
   if @storing is not none { return :busy }
   if not message.position.comes_right_after(@record.position) { return :too_early }
   if message.content is :batch(batch) and not batch.stays_within(@record.plan.range) {

@@ -59,3 +59,22 @@ test "a batch that reaches outside the range is dropped" {
   )
   expect destination.receive(message(1, 1, :batch(batch))) == :drop(:outside_range)
 }
+
+test "requests are redirected, then held while the handover is saved, and then served" {
+  var destination = Destination.start(plan)
+  _ = destination.store(message(1, 1))
+  expect destination.receive(message(1, 3, :hand_over)) == :drop(:too_early)
+  expect destination.route("c") == :redirect
+  expect destination.receive(message(1, 2, :hand_over)) is :store(_)
+  expect destination.route("c") == :hold
+  expect destination.stored() == ack(1, 2)
+  expect destination.route("c") == :serve and destination.route("m") == :outside
+}
+
+test "no message changes an owner's data" {
+  var destination = Destination.start(plan)
+  _ = destination.store(message(1, 1))
+  _ = destination.store(message(1, 2, :hand_over))
+  expect destination.receive(message(1, 1)) == :send(ack(1, 2))
+  expect destination.receive(each(message(1, 3), message(2, 1))) == :drop(:closed)
+}

@@ -47,7 +47,7 @@ pub spec fn Batch.touches(self, key: Key) -> Bool {
   (@erase is some(erased) and erased.has(key)) or any change in @changes { change.key == key }
 }
 
-pub type Content = batch(Batch)
+pub type Content = batch(Batch) | hand_over
 
 // From the source to the destination.
 pub data Message { plan: Plan, position: Position, content: Content }
@@ -56,6 +56,10 @@ pub Message is Bytes
 // From the destination to the source: everything up to this position is durably stored.
 pub data Ack { move_id: Int, position: Position }
 pub Ack is Bytes
+
+// What to do with a request. `hold` means ask again later, `redirect` that it belongs to the other
+// side, and `outside` that its key isn't in the range.
+pub type Route = serve | hold | redirect | outside
 
 // A call that was refused, and changed nothing.
 pub table Problem | why: Str {

@@ -4,13 +4,20 @@ import bytes { Bytes }
 import ./backlog { Amount }
 import ./keys { Key, Range, Value }
 import ./outbox { Outbox }
-import ./protocol { Ack, Batch, Change, Message, Plan, Position, Problem }
+import ./protocol { Ack, Batch, Change, Message, Plan, Position, Problem, Route }
 import ./settings { Budget, Settings }
 import ./tracker { Tracker }
 import ./writes { OpenWrites, Ticket, Write }
 
+pub type SourceStage =
+  // The source owns the range. This includes a freeze.
+  | copying
+  // The source has given the range up, and the destination hasn't confirmed that it has it.
+  | handing_over
+  | moved
+
 // What the source saves for crash recovery. Its next message comes right after `position`.
-pub data SourceRecord { plan: Plan, position: Position }
+pub data SourceRecord { plan: Plan, stage: SourceStage, position: Position }
 pub SourceRecord is Bytes
 
 // Asks for the first rows in `range`, in key order. Return at least one unless there are none. The
@@ -30,10 +37,11 @@ pub type Step =
   | send(Message)
   // Ask again at this time, or after any other call that changes the source.
   | wait(MonotonicTime?)
+  // The move is over, and its outcome is saved.
+  | done
 
-// What to do with a write. `hold` means ask again later, and `outside` that the key isn't in the
-// range.
-pub type Admission = serve(Ticket) | hold | outside
+// The Route for a write. Pass its ticket to `end_write` once it's over.
+pub type Admission = serve(Ticket) | hold | redirect | outside
 
 type Job = idle | save(SourceRecord) | scan | read(List<Key>)
 
@@ -66,10 +74,23 @@ pub fn Source.start(plan: Plan, budget: Budget, settings: Settings = Settings {}
   Source {
     budget,
     settings,
-    record: SourceRecord { plan, position },
+    record: SourceRecord { plan, stage: :copying, position },
     tracker: Tracker(plan.range),
     outbox: Outbox(position, settings.resend_after),
     open: OpenWrites(plan.id, position.attempt),
+  }
+}
+
+pub fn Source.stage(self) -> SourceStage { @record.stage }
+
+// Says what to do with a read. Reads carry on during a freeze.
+pub fn Source.route_read(self, key: [u8]) -> Route {
+  if not @record.plan.range.has(key) { return :outside }
+  match @record.stage {
+    :copying => :serve
+    // Until the destination has the range, it would only send the request back here.
+    :handing_over => :hold
+    :moved => :redirect
   }
 }
 
@@ -77,9 +98,13 @@ pub fn Source.start(plan: Plan, budget: Budget, settings: Settings = Settings {}
 // deletion.
 pub fn Source.begin_write(edit self, key: [u8], value_size: Size, now: MonotonicTime) -> Admission {
   @thaw_if_late(now)
-  if not @record.plan.range.has(key) { return :outside }
-  if @is_frozen() { return :hold }
-  :serve(@open.begin(Write { key, bytes: key.size + value_size }))
+  match @route_read(key) {
+    :serve if @is_frozen() => :hold
+    :serve => :serve(@open.begin(Write { key, bytes: key.size + value_size }))
+    :hold => :hold
+    :redirect => :redirect
+    :outside => :outside
+  }
 }
 
 // Reports that a write is over: it's durable and reads can see it, or else it has failed for good.
@@ -99,15 +124,21 @@ pub fn Source.set_budget(edit self, budget: Budget) { @budget = budget }
 
 pub fn Source.next(edit self, now: MonotonicTime) -> Step {
   @thaw_if_late(now)
-  if not @is_saved {
-    if @job is not :idle { return :wait(none) }
-    @job = :save(@record)
-    return :save(@record)
-  }
-
   if @is_between_passes() { @plan_pass(now) }
+  if not @is_saved { return @next_save() }
   if @outbox.next(now) is some(message) { return :send(message) }
-  @next_copy() else :wait(@wake_at(now))
+
+  match @record.stage {
+    :copying => @next_copy() else :wait(@wake_at(now))
+    :handing_over => :wait(@outbox.wake_at())
+    :moved => :done
+  }
+}
+
+fn Source.next_save(edit self) -> Step {
+  if @job is not :idle { return :wait(none) }
+  @job = :save(@record)
+  :save(@record)
 }
 
 // The next time at which something is due to happen by itself.
@@ -127,16 +158,41 @@ fn Source.thaw_if_late(edit self, now: MonotonicTime) {
 
 // Decides what follows a pass that has been acknowledged.
 fn Source.plan_pass(edit self, now: MonotonicTime) {
-  if not @is_frozen() and now >= @rest_until and @budget.fits(@remainder()) {
-    @frozen_until = now + @budget.time
+  if @is_frozen() {
+    if not @tracker.has_changes() and @open.is_empty() { @hand_over() }
+  } else if now >= @rest_until and @budget.fits(@remainder()) {
+    @freeze(now)
   }
 
   @tracker.begin_pass()
 }
 
+fn Source.freeze(edit self, now: MonotonicTime) {
+  @frozen_until = now + @budget.time
+
+  // A handover can't be taken back, so the destination has to answer during the freeze, even if
+  // there's nothing left to copy.
+  if not @tracker.has_changes() { @add_batch(Batch {}) }
+}
+
+// Ownership passes here, since the record may reach the disk even if its save is never reported.
+fn Source.hand_over(edit self) {
+  @frozen_until = none
+  @enter(:handing_over, @outbox.last)
+  @outbox.push(@record.plan, :hand_over)
+}
+
+fn Source.enter(edit self, stage: SourceStage, position: Position) {
+  @record = SourceRecord { ..@record, stage, position }
+  @is_saved = false
+}
+
 // Whether everything in the last pass has been read, sent and acknowledged.
 fn Source.is_between_passes(self) -> Bool {
-  @tracker.is_pass_over() and @job is :idle and @outbox.messages.is_empty()
+  @record.stage is :copying
+    and @tracker.is_pass_over()
+    and @job is :idle
+    and @outbox.messages.is_empty()
 }
 
 // Hands out a scan or a read, if there's one to do and room for its batch.
@@ -198,5 +254,7 @@ fn Source.add_batch(edit self, take batch: Batch) {
 
 // Reports an acknowledgment. One that's out of date, or from another move, is ignored.
 pub fn Source.receive(edit self, ack: Ack, now: MonotonicTime) fails Problem {
-  if ack.move_id == @record.plan.id { @outbox.acknowledge(ack.position, now) }
+  if ack.move_id != @record.plan.id { return }
+  @outbox.acknowledge(ack.position, now)
+  if @record.stage is :handing_over and @outbox.messages.is_empty() { @enter(:moved, @outbox.last) }
 }

@@ -184,3 +184,48 @@ test "writers get a rest after a freeze that was given up" {
   _ = source.next(start + 250ms)
   expect source.is_frozen()
 }
+
+// Returns a source that has just asked for its handover to be saved.
+fn handing_over_source() -> Source {
+  var source = scanned_source()
+  source.acknowledge(source.sent(start))
+  expect source.next(start) is :save(record) and record.stage is :handing_over
+  source
+}
+
+test "the handover is saved before it's sent, and requests are held until it's confirmed" {
+  var source = handing_over_source()
+  expect source.next(start) == :wait(none)
+  source.saved()
+  message = source.sent(start)
+  expect message.content is :hand_over and source.sent(start + 1s) == message
+  expect source.route_read("c") == :hold and source.begin_write("c", 1, start + 1h) == :hold
+
+  source.acknowledge(message)
+  expect source.route_read("c") == :redirect and source.begin_write("c", 1, start) == :redirect
+  expect source.route_read("a") == :outside
+  expect source.next(start) is :save(record) and record.stage is :moved
+  source.saved()
+  expect source.next(start) == :done
+}
+
+test "the handover waits for a write that began before the freeze, and copies it" {
+  var source = scanned_source()
+  ticket = source.ticket("c")
+  source.acknowledge(source.sent(start))
+  expect source.next(start) == :wait(start + 100ms)
+  expect source.is_frozen() and source.route_read("c") == :serve
+
+  source.end_write(ticket)
+  message = source.copy_keys()
+  expect source.next(start) is :wait(_) and source.stage() == :copying
+  source.acknowledge(message)
+  expect source.next(start) is :save(_) and source.stage() == :handing_over
+}
+
+test "the range isn't handed to a destination that's silent during the freeze" {
+  var source = scanned_source()
+  expect source.sent(start).content == :batch(Batch {}) and source.is_frozen()
+  expect source.next(start + 100ms) is :wait(_)
+  expect source.stage() == :copying and not source.is_frozen()
+}
