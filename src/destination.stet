@@ -4,7 +4,7 @@ import bytes { Bytes }
 import ./keys { Key }
 import ./protocol { Ack, Batch, Message, Plan, Position, Problem, Route }
 
-pub type DestinationStage = receiving | owner
+pub type DestinationStage = receiving | owner | aborted
 
 // What the destination saves for crash recovery. The position is that of the last message stored.
 pub data DestinationRecord { plan: Plan, stage: DestinationStage, position: Position }
@@ -57,6 +57,7 @@ pub fn Destination.receive(edit self, take message: Message) -> Response {
   (stage, batch) = match take message.content {
     :batch(batch) => (DestinationStage.receiving, batch)
     :hand_over => (DestinationStage.owner, Batch {})
+    :abort => (DestinationStage.aborted, Batch { erase: @record.plan.range })
   }
 
   record = DestinationRecord { ..@record, stage, position: message.position }

@@ -78,3 +78,19 @@ test "no message changes an owner's data" {
   expect destination.receive(message(1, 1)) == :send(ack(1, 2))
   expect destination.receive(each(message(1, 3), message(2, 1))) == :drop(:closed)
 }
+
+test "an abort erases the copy, and late batches can't bring it back" {
+  var destination = Destination.start(plan)
+  _ = destination.store(message(1, 1))
+  expect destination.receive(message(2, 1, :abort)) is :store(update)
+    and update.batch == Batch { erase: plan.range }
+  expect destination.stored() == ack(2, 1)
+  expect destination.receive(message(1, 2)) == :send(ack(2, 1))
+  expect destination.route("c") == :redirect
+}
+
+test "an owner can't be told to abort" {
+  var destination = Destination.start(plan)
+  _ = destination.store(message(1, 1, :hand_over))
+  expect destination.receive(message(2, 1, :abort)) == :drop(:closed)
+}

@@ -27,6 +27,9 @@ pub fn Position.comes_right_after(self, other: Position) -> Bool {
   }
 }
 
+// The position before the first message of the next attempt.
+pub fn Position.next_attempt(self) -> Position { Position { attempt: @attempt + 1, number: 0 } }
+
 // A key's new value, or none if it has been deleted.
 pub data Change { key: Key, value: Value? }
 
@@ -47,7 +50,7 @@ pub spec fn Batch.touches(self, key: Key) -> Bool {
   (@erase is some(erased) and erased.has(key)) or any change in @changes { change.key == key }
 }
 
-pub type Content = batch(Batch) | hand_over
+pub type Content = batch(Batch) | hand_over | abort
 
 // From the source to the destination.
 pub data Message { plan: Plan, position: Position, content: Content }
@@ -62,12 +65,13 @@ pub Ack is Bytes
 pub type Route = serve | hold | redirect | outside
 
 // A call that was refused, and changed nothing.
-pub table Problem | why: Str {
-  not_asked       | "this wasn't asked for, or has already been reported"
-  never_sent      | "the destination acknowledged a message that this source never sent"
-  wrong_rows      | "a scan has to return keys from its range, in ascending order"
-  wrong_count     | "a read has to return one answer for each key"
-  unknown_ticket  | "this write wasn't begun here, or has already ended"
+pub table Problem  | why: Str {
+  not_asked        | "this wasn't asked for, or has already been reported"
+  never_sent       | "the destination acknowledged a message that this source never sent"
+  wrong_rows       | "a scan has to return keys from its range, in ascending order"
+  wrong_count      | "a read has to return one answer for each key"
+  unknown_ticket   | "this write wasn't begun here, or has already ended"
+  ownership_passed | "the move can't be aborted, since ownership has passed"
 }
 
 pub Problem is Shown {

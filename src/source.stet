@@ -15,6 +15,11 @@ pub type SourceStage =
   // The source has given the range up, and the destination hasn't confirmed that it has it.
   | handing_over
   | moved
+  // The source keeps the range, and the destination hasn't confirmed that it has erased its copy.
+  | aborting
+  | aborted
+
+pub fn SourceStage.has_ownership_passed(self) -> Bool { self is :handing_over | :moved }
 
 // What the source saves for crash recovery. Its next message comes right after `position`.
 pub data SourceRecord { plan: Plan, stage: SourceStage, position: Position }
@@ -60,6 +65,11 @@ pub type Source {
   // No freeze begins before this.
   rest_until: MonotonicTime = MonotonicTime.distant_past(),
 }
+  claim if @frozen_until is not none { @record.stage is :copying }
+  // Once ownership has passed, it never comes back.
+  claim every pub method {
+    if (old self).stage().has_ownership_passed() { @stage().has_ownership_passed() }
+  }
   // A freeze begins only when everything else has been acknowledged, and the remainder fits.
   claim every pub method {
     if @is_frozen() and @frozen_until != old @frozen_until {
@@ -87,7 +97,7 @@ pub fn Source.stage(self) -> SourceStage { @record.stage }
 pub fn Source.route_read(self, key: [u8]) -> Route {
   if not @record.plan.range.has(key) { return :outside }
   match @record.stage {
-    :copying => :serve
+    :copying | :aborting | :aborted => :serve
     // Until the destination has the range, it would only send the request back here.
     :handing_over => :hold
     :moved => :redirect
@@ -110,7 +120,7 @@ pub fn Source.begin_write(edit self, key: [u8], value_size: Size, now: Monotonic
 // Reports that a write is over: it's durable and reads can see it, or else it has failed for good.
 pub fn Source.end_write(edit self, ticket: Ticket) fails Problem {
   write = @open.end(ticket) else fail :unknown_ticket
-  @tracker.note_write(write.key, write.bytes)
+  if @record.stage is :copying { @tracker.note_write(write.key, write.bytes) }
 }
 
 // The keys that changed since they were copied, and the writes in progress. It leaves out what the
@@ -130,8 +140,8 @@ pub fn Source.next(edit self, now: MonotonicTime) -> Step {
 
   match @record.stage {
     :copying => @next_copy() else :wait(@wake_at(now))
-    :handing_over => :wait(@outbox.wake_at())
-    :moved => :done
+    :handing_over | :aborting => :wait(@outbox.wake_at())
+    :moved | :aborted => :done
   }
 }
 
@@ -158,6 +168,8 @@ fn Source.thaw_if_late(edit self, now: MonotonicTime) {
 
 // Decides what follows a pass that has been acknowledged.
 fn Source.plan_pass(edit self, now: MonotonicTime) {
+  proved require @is_between_passes()
+
   if @is_frozen() {
     if not @tracker.has_changes() and @open.is_empty() { @hand_over() }
   } else if now >= @rest_until and @budget.fits(@remainder()) {
@@ -168,6 +180,8 @@ fn Source.plan_pass(edit self, now: MonotonicTime) {
 }
 
 fn Source.freeze(edit self, now: MonotonicTime) {
+  proved require @is_between_passes()
+
   @frozen_until = now + @budget.time
 
   // A handover can't be taken back, so the destination has to answer during the freeze, even if
@@ -177,14 +191,31 @@ fn Source.freeze(edit self, now: MonotonicTime) {
 
 // Ownership passes here, since the record may reach the disk even if its save is never reported.
 fn Source.hand_over(edit self) {
-  @frozen_until = none
   @enter(:handing_over, @outbox.last)
   @outbox.push(@record.plan, :hand_over)
+}
+
+// Calls the move off. The source serves every request again at once. Keep calling `next` until it's
+// done, so that the destination erases its copy.
+pub fn Source.abort(edit self) fails Problem {
+  claim fails == (old self).stage().has_ownership_passed()
+  claim if fails { identical(self, old self) }
+  claim if succeeds { @stage() is :aborting | :aborted and not @is_frozen() }
+
+  if @record.stage.has_ownership_passed() { fail :ownership_passed }
+  if @record.stage is not :copying { return }
+
+  // As a new attempt, the abort needn't wait for the batches that are on their way.
+  @enter(:aborting, @record.position.next_attempt())
+  @tracker = Tracker.empty()
+  @outbox = Outbox(@record.position, @settings.resend_after)
+  @outbox.push(@record.plan, :abort)
 }
 
 fn Source.enter(edit self, stage: SourceStage, position: Position) {
   @record = SourceRecord { ..@record, stage, position }
   @is_saved = false
+  @frozen_until = none
 }
 
 // Whether everything in the last pass has been read, sent and acknowledged.
@@ -222,6 +253,7 @@ pub fn Source.saved(edit self) fails Problem {
 // Reports the rows that a `scan` step found. No rows means that the range has no more.
 pub fn Source.scanned(edit self, take rows: List<Row>) fails Problem {
   if @job is not :scan { fail :not_asked }
+  if @record.stage is not :copying { return @drop_job() }
   if not rows.all(row => @tracker.is_unscanned(row.key)) or not is_ascending(rows) {
     fail :wrong_rows
   }
@@ -241,11 +273,15 @@ fn is_ascending(rows: [Row]) -> Bool {
 pub fn Source.copied(edit self, take values: List<Value?>) fails Problem {
   :read(keys) = @job else fail :not_asked
   if values.size != keys.size { fail :wrong_count }
+  if @record.stage is not :copying { return @drop_job() }
 
   var changes = List<Change>()
   for i, value in take values { changes.push(Change { key: keys[i], value }) }
   @add_batch(Batch { changes })
 }
+
+// Ends a job that was handed out before an abort.
+fn Source.drop_job(edit self) { @job = :idle }
 
 fn Source.add_batch(edit self, take batch: Batch) {
   @job = :idle
@@ -256,5 +292,11 @@ fn Source.add_batch(edit self, take batch: Batch) {
 pub fn Source.receive(edit self, ack: Ack, now: MonotonicTime) fails Problem {
   if ack.move_id != @record.plan.id { return }
   @outbox.acknowledge(ack.position, now)
-  if @record.stage is :handing_over and @outbox.messages.is_empty() { @enter(:moved, @outbox.last) }
+  if not @outbox.messages.is_empty() { return }
+
+  match @record.stage {
+    :handing_over => @enter(:moved, @outbox.last)
+    :aborting => @enter(:aborted, @outbox.last)
+    :copying | :moved | :aborted => {}
+  }
 }

@@ -229,3 +229,49 @@ test "the range isn't handed to a destination that's silent during the freeze" {
   expect source.next(start + 100ms) is :wait(_)
   expect source.stage() == :copying and not source.is_frozen()
 }
+
+test "an abort ends a freeze at once, and is saved before it's sent" {
+  var source = scanned_source()
+  probe = source.sent(start)
+  source.abort()
+  source.write("c")
+  expect source.remainder() == Amount { keys: 0, bytes: 0 }
+  source.acknowledge(probe)
+
+  expect source.next(start) is :save(record) and record.stage is :aborting
+  source.saved()
+  message = source.sent(start)
+  expect message.content is :abort
+  source.abort()
+  source.acknowledge(message)
+  expect source.next(start) is :save(last) and last.stage is :aborted
+  source.saved()
+  expect source.next(start) == :done and source.route_read("c") == :serve
+}
+
+test "an abort waits for the job that's out, and throws its result away" {
+  var source = saved_source()
+  expect source.next(start) is :scan(_)
+  source.abort()
+  expect source.next(start) == :wait(none)
+  source.scanned([row("c")])
+  expect source.next(start) is :save(_)
+  source.saved()
+  expect source.sent(start).content is :abort
+}
+
+test "a save that began before an abort doesn't count as saving it" {
+  var source = Source.start(plan, budget)
+  expect source.next(start) is :save(_)
+  source.abort()
+  source.saved()
+  expect source.next(start) is :save(record) and record.stage is :aborting
+}
+
+test "abort is refused as soon as the handover might be on disk" {
+  var source = handing_over_source()
+  expect source.abort() fails :ownership_passed
+  source.saved()
+  source.acknowledge(source.sent(start))
+  expect source.abort() fails :ownership_passed
+}

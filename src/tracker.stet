@@ -25,6 +25,9 @@ pub fn Tracker.new(take range: Range) -> Tracker {
   Tracker { unscanned: range }
 }
 
+// A tracker with nothing to copy.
+pub fn Tracker.empty() -> Tracker { Tracker { unscanned: none } }
+
 // Whether the key is certain to be in a scan or a read that hasn't been handed out yet.
 pub spec fn Tracker.is_due(self, key: Key) -> Bool {
   @this_pass.has(key)
