@@ -37,6 +37,9 @@ pub fn Destination.start(take plan: Plan) -> Destination {
   Destination { record: DestinationRecord { plan, stage: :receiving, position } }
 }
 
+// Carries on after a crash, from the last record that reached the disk. If none did, use `start`.
+pub fn Destination.recover(take record: DestinationRecord) -> Destination { Destination { record } }
+
 // Says what to do with a read or a write.
 pub fn Destination.route(self, key: [u8]) -> Route {
   if not @record.plan.range.has(key) { return :outside }

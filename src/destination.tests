@@ -94,3 +94,18 @@ test "an owner can't be told to abort" {
   _ = destination.store(message(1, 1, :hand_over))
   expect destination.receive(message(2, 1, :abort)) == :drop(:closed)
 }
+
+test "a recovered destination carries on where its record says" {
+  var before = Destination.start(plan)
+  _ = before.store(message(1, 1))
+  expect before.receive(message(1, 2, :hand_over)) is :store(_)
+
+  var without = Destination.recover(before.record)
+  expect without.route("c") == :redirect
+  expect without.store(message(1, 2, :hand_over)) == ack(1, 2)
+  expect without.record.stage == :owner
+
+  var owner = Destination.recover(without.record)
+  expect owner.route("c") == :serve
+  expect owner.receive(message(1, 2, :hand_over)) == :send(ack(1, 2))
+}

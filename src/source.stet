@@ -79,16 +79,47 @@ pub type Source {
     }
   }
 
-pub fn Source.start(plan: Plan, budget: Budget, settings: Settings = Settings {}) -> Source {
+// Begins a move. From now on, every write to the range has to go through `begin_write`. Let any
+// earlier writes end before the first call of `next`.
+pub fn Source.start(take plan: Plan, budget: Budget, settings: Settings = Settings {}) -> Source {
   position = Position { attempt: 1, number: 0 }
+  Source.under(SourceRecord { plan, stage: :copying, position }, budget, settings)
+}
+
+// Carries on after a crash, from the last record that reached the disk.
+pub fn Source.recover(
+  take record: SourceRecord,
+  budget: Budget,
+  settings: Settings = Settings {},
+) -> Source {
+  claim result.stage() == (old record).stage and not result.is_frozen()
+
+  // The list of changed keys is gone, so the copying has to start over.
+  if record.stage is :copying { record.position = record.position.next_attempt() }
+  Source.under(record, budget, settings)
+}
+
+fn Source.under(record: SourceRecord, budget: Budget, settings: Settings) -> Source {
   Source {
     budget,
     settings,
-    record: SourceRecord { plan, stage: :copying, position },
-    tracker: Tracker(plan.range),
-    outbox: Outbox(position, settings.resend_after),
-    open: OpenWrites(plan.id, position.attempt),
+    record,
+    tracker: if record.stage is :copying { Tracker(record.plan.range) } else { Tracker.empty() },
+    outbox: outbox_under(record, settings),
+    open: OpenWrites(record.plan.id, record.position.attempt),
   }
+}
+
+// A new outbox, with the message that this record calls for, if any.
+fn outbox_under(record: SourceRecord, settings: Settings) -> Outbox {
+  var outbox = Outbox(record.position, settings.resend_after)
+  match record.stage {
+    :handing_over => outbox.push(record.plan, :hand_over)
+    :aborting => outbox.push(record.plan, :abort)
+    :copying | :moved | :aborted => {}
+  }
+
+  outbox
 }
 
 pub fn Source.stage(self) -> SourceStage { @record.stage }
@@ -171,7 +202,8 @@ fn Source.plan_pass(edit self, now: MonotonicTime) {
   proved require @is_between_passes()
 
   if @is_frozen() {
-    if not @tracker.has_changes() and @open.is_empty() { @hand_over() }
+    // Ownership passes here, since the record may reach the disk even if that's never reported.
+    if not @tracker.has_changes() and @open.is_empty() { @enter(:handing_over, @outbox.last) }
   } else if now >= @rest_until and @budget.fits(@remainder()) {
     @freeze(now)
   }
@@ -189,12 +221,6 @@ fn Source.freeze(edit self, now: MonotonicTime) {
   if not @tracker.has_changes() { @add_batch(Batch {}) }
 }
 
-// Ownership passes here, since the record may reach the disk even if its save is never reported.
-fn Source.hand_over(edit self) {
-  @enter(:handing_over, @outbox.last)
-  @outbox.push(@record.plan, :hand_over)
-}
-
 // Calls the move off. The source serves every request again at once. Keep calling `next` until it's
 // done, so that the destination erases its copy.
 pub fn Source.abort(edit self) fails Problem {
@@ -207,15 +233,15 @@ pub fn Source.abort(edit self) fails Problem {
 
   // As a new attempt, the abort needn't wait for the batches that are on their way.
   @enter(:aborting, @record.position.next_attempt())
-  @tracker = Tracker.empty()
-  @outbox = Outbox(@record.position, @settings.resend_after)
-  @outbox.push(@record.plan, :abort)
 }
 
+// Moves on to a stage that comes after the copying.
 fn Source.enter(edit self, stage: SourceStage, position: Position) {
   @record = SourceRecord { ..@record, stage, position }
   @is_saved = false
   @frozen_until = none
+  @tracker = Tracker.empty()
+  @outbox = outbox_under(@record, @settings)
 }
 
 // Whether everything in the last pass has been read, sent and acknowledged.

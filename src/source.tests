@@ -275,3 +275,46 @@ test "abort is refused as soon as the handover might be on disk" {
   source.acknowledge(source.sent(start))
   expect source.abort() fails :ownership_passed
 }
+
+// Returns the source that a crash and a restart would leave, once it has saved its record again.
+fn Source.restarted(self) -> Source {
+  record = bytes.try_decode<SourceRecord>(bytes.encode(@record)) else panic("it was just encoded")
+  var source = Source.recover(record, budget)
+  expect source.next(start) is :save(_)
+  source.saved()
+  source
+}
+
+test "a crash during a freeze thaws the range, and starts a new attempt" {
+  var before = scanned_source()
+  probe = before.sent(start)
+  var source = before.restarted()
+  source.write("c")
+
+  message = source.scan([])
+  expect message.position == Position { attempt: 2, number: 1 }
+  expect message.content == :batch(Batch { erase: plan.range })
+  source.acknowledge(probe)
+  expect source.next(start) is :wait(_) and not source.is_frozen()
+}
+
+test "a crash after the handover is saved never gives the range back" {
+  var before = handing_over_source()
+  var source = before.restarted()
+  expect source.begin_write("c", 1, start) == :hold
+  expect source.abort() fails :ownership_passed
+
+  before.saved()
+  message = source.sent(start)
+  expect message == before.sent(start)
+  source.acknowledge(message)
+  source = source.restarted()
+  expect source.route_read("c") == :redirect and source.next(start) == :done
+}
+
+test "an abort carries on after a crash" {
+  var source = scanned_source()
+  source.abort()
+  source = source.restarted()
+  expect source.route_read("c") == :serve and source.sent(start).content is :abort
+}
