@@ -17,4 +17,6 @@ pub data Settings {
   window: Positive = 4,
   // How long to wait for an acknowledgment before sending again.
   resend_after: Interval = 1s,
+  // How many passes without progress, or freezes that run out of time, count as not converging.
+  patience: Positive = 3,
 }

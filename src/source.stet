@@ -2,6 +2,7 @@
 
 import bytes { Bytes }
 import ./backlog { Amount }
+import ./history { History, Trend }
 import ./keys { Key, Range, Value }
 import ./outbox { Outbox }
 import ./protocol { Ack, Batch, Change, Message, Plan, Position, Problem, Route }
@@ -60,6 +61,7 @@ pub type Source {
   tracker: Tracker,
   outbox: Outbox,
   open: OpenWrites,
+  history: History,
   // While writes are frozen, when to give up.
   frozen_until: MonotonicTime? = none,
   // No freeze begins before this.
@@ -107,6 +109,7 @@ fn Source.under(record: SourceRecord, budget: Budget, settings: Settings) -> Sou
     tracker: if record.stage is :copying { Tracker(record.plan.range) } else { Tracker.empty() },
     outbox: outbox_under(record, settings),
     open: OpenWrites(record.plan.id, record.position.attempt),
+    history: History(settings.patience),
   }
 }
 
@@ -161,7 +164,13 @@ pub fn Source.remainder(self) -> Amount { @tracker.changed().plus(@open.amount()
 pub fn Source.is_frozen(self) -> Bool { @frozen_until is not none }
 
 // Changes the budget for later freezes.
-pub fn Source.set_budget(edit self, budget: Budget) { @budget = budget }
+pub fn Source.set_budget(edit self, budget: Budget) {
+  if budget != @budget { @history.forget_expired_freezes() }
+  @budget = budget
+}
+
+// Whether the passes are converging. The source keeps copying whatever this says.
+pub fn Source.trend(self) -> Trend { @history.trend(@budget) }
 
 pub fn Source.next(edit self, now: MonotonicTime) -> Step {
   @thaw_if_late(now)
@@ -192,6 +201,7 @@ fn Source.thaw_if_late(edit self, now: MonotonicTime) {
   deadline = @frozen_until else return
   if now < deadline { return }
   @frozen_until = none
+  @history.note_expired_freeze()
 
   // The remainder may still fit, so without a rest the writers would be frozen again at once.
   @rest_until = now + @budget.time
@@ -204,8 +214,13 @@ fn Source.plan_pass(edit self, now: MonotonicTime) {
   if @is_frozen() {
     // Ownership passes here, since the record may reach the disk even if that's never reported.
     if not @tracker.has_changes() and @open.is_empty() { @enter(:handing_over, @outbox.last) }
-  } else if now >= @rest_until and @budget.fits(@remainder()) {
-    @freeze(now)
+  } else {
+    remainder = @remainder()
+    freezes = now >= @rest_until and @budget.fits(remainder)
+
+    // Otherwise the source is only waiting, and would count the same pass on every call.
+    if freezes or @tracker.has_changes() { @history.note_pass(remainder) }
+    if freezes { @freeze(now) }
   }
 
   @tracker.begin_pass()

@@ -318,3 +318,38 @@ test "an abort carries on after a crash" {
   source = source.restarted()
   expect source.route_read("c") == :serve and source.sent(start).content is :abort
 }
+
+test "passes that leave as much as they copy are stalled, until the budget allows for it" {
+  var source = scanned_source()
+  for _ in 0..4 {
+    expect source.trend() == :unknown
+    for key in ["c", "d", "e"] { source.write(key) }
+    source.acknowledge(source.copy_keys())
+  }
+
+  expect source.trend() == :stalled
+  source.set_budget(Budget { ..budget, keys: 3 })
+  expect source.trend() == :converging
+}
+
+test "waiting doesn't count as passes" {
+  var source = scanned_source()
+  _ = source.ticket("c", 99)
+  for _ in 0..9 { expect source.next(start) == :wait(none) }
+  expect source.trend() == :unknown
+}
+
+test "freezes that keep running out of time are reported" {
+  var source = scanned_source(), now = start
+  for _ in 0..3 {
+    probe = source.sent(now)
+    expect source.trend() == :converging
+    expect source.next(now + 100ms) is :wait(_)
+    now += 200ms
+    source.acknowledge(probe, now)
+  }
+
+  expect source.trend() == :freezes_expire
+  source.set_budget(Budget { ..budget, time: 1s })
+  expect source.trend() == :converging
+}

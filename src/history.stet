@@ -1,0 +1,63 @@
+// Judges whether the passes are getting anywhere.
+
+import ./backlog { Amount }
+import ./settings { Budget, Positive }
+
+pub type Trend =
+  // There haven't been enough passes to tell.
+  | unknown
+  // The remainder fits the budget, or is shrinking toward it.
+  | converging
+  // Keys change as fast as they're copied. Slow the writers down, raise the budget or abort.
+  | stalled
+  // The remainder fits, but the freezes run out of time. Allow more time or less data, or abort.
+  | freezes_expire
+
+pub type History {
+  patience: Positive,
+  // The remainders that the latest passes left, oldest first.
+  remainders: List<Amount> = [],
+  expired_freezes: Int = 0,
+}
+
+pub fn History.new(patience: Positive) -> History { History { patience } }
+
+pub fn History.note_pass(edit self, remainder: Amount) {
+  @remainders.push(remainder)
+  if @remainders.size - @patience > @patience { @remainders.remove(0) }
+}
+
+pub fn History.note_expired_freeze(edit self) { @expired_freezes += 1 }
+
+pub fn History.forget_expired_freezes(edit self) { @expired_freezes = 0 }
+
+// Compares the best of the last `patience` passes with the best of as many before them, so that one
+// burst of writes doesn't look like a stall, nor a seesaw like progress.
+pub fn History.trend(self, budget: Budget) -> Trend {
+  if @expired_freezes >= @patience { return :freezes_expire }
+  latest = @remainders.last() else return :unknown
+  if budget.fits(latest) { return :converging }
+  if @remainders.size <= @patience { return :unknown }
+
+  split = @remainders.size - @patience
+  earlier = least(@remainders[..split])
+  recent = least(@remainders[split..])
+  keys_improve = latest.keys <= budget.keys or has_shrunk(earlier.keys, recent.keys)
+  bytes_improve = latest.bytes <= budget.bytes or has_shrunk(earlier.bytes, recent.bytes)
+  if keys_improve and bytes_improve { :converging } else { :stalled }
+}
+
+// The fewest keys and the fewest bytes, which may be from different passes.
+fn least(amounts: [Amount]) -> Amount {
+  require not amounts.is_empty()
+
+  var low = amounts[0]
+  for amount in amounts {
+    low = Amount { keys: min(low.keys, amount.keys), bytes: min(low.bytes, amount.bytes) }
+  }
+
+  low
+}
+
+// A drop of less than a tenth is taken for noise.
+fn has_shrunk(before: i128, after: i128) -> Bool { after < before and after * 10 <= before * 9 }
