@@ -1,0 +1,17 @@
+import system { FakeLog, FakeStdout }
+
+test "the demo moves every key while writes continue" {
+  var stdout = FakeStdout.new()
+  code = with Console = edit stdout, Log = FakeLog.new() { main() }
+  expect code == 0
+  expect stdout.out.utf8_lossy() == """
+    0s: copying, trend unknown, 0 changed keys waiting
+    137ms: copying, trend converging, 47 changed keys waiting
+    143ms: frozen, 0 changed keys waiting
+    145ms: handing_over, 0 changed keys waiting
+    146ms: moved, 0 changed keys waiting
+    3575 writes were served during the move, and 125 were redirected
+    the new machine has 4445 keys, as expected
+
+    """
+}
