@@ -1,0 +1,302 @@
+// Runs both sides, several clients and a hostile network in a random order, through the public
+// interface. Every job is done in small parts, so that writes and crashes can come between them.
+
+import bytes
+import random { Rng }
+import shardmove {
+  Ack, Budget, Destination, Key, Message, Plan, Range, Row, Settings, Source, SourceRecord, Step,
+  Ticket, Update, Value, DestinationRecord,
+}
+
+type Data = Map<Key, Value>
+
+const plan = Plan { id: 1, range: Range { start: [2], end: [6] } }
+const inside: List<Key> = [[2], [2, 0], [2, 0, 0], [3], [4], [4, 255], [5], [5, 255]]
+const outside: List<Key> = [[], [1, 255], [6], [6, 0]]
+
+// A client's write that the source has let through.
+data Writer { ticket: Ticket, key: Key, is_written: Bool = false }
+
+// The source's job, with what has been read for it so far.
+data Job { step: Step, rows: List<Row>? = none, values: List<Value?> = [] }
+
+// The destination's update, with the parts that are left to do.
+data Storing { update: Update, is_saved: Bool = false }
+
+type Cluster {
+  rng: Rng,
+  now: MonotonicTime = MonotonicTime.distant_past(),
+  budget: Budget,
+  settings: Settings,
+  source: Source,
+  source_data: Data,
+  source_disk: List<u8>? = none,
+  job: Job? = none,
+  writers: List<Writer> = [],
+  is_done: Bool = false,
+  destination: Destination = Destination.start(plan),
+  destination_data: Data,
+  destination_disk: List<u8>? = none,
+  storing: Storing? = none,
+  messages: List<List<u8>> = [],
+  acks: List<List<u8>> = [],
+  // What one machine would hold, had it taken all the writes.
+  expected: Data,
+}
+
+fn Cluster.new(seed: Int) -> Cluster {
+  var rng = random.new(seed)
+  budget = Budget { keys: rng.below(5), bytes: rng.below(20), time: (20 + rng.below(200)) * 1ms }
+  settings = Settings {
+    batch_keys: 1 + rng.below(4),
+    batch_bytes: 1 + rng.below(12),
+    window: 1 + rng.below(3),
+    resend_after: 30ms,
+  }
+
+  // The destination starts with leftovers in the range, and with data of its own around it.
+  source_data = Map.of(inside.filter(_ => rng.chance(0.6)), key => (key, rng.bytes(2)))
+  destination_data = Map.of(inside + outside, key => (key, copy "there".bytes))
+  source = Source.start(plan, budget, settings)
+  Cluster { rng, budget, settings, source, source_data, destination_data, expected: source_data }
+}
+
+fn set(edit data: Data, key: Key, value: Value?) {
+  if value is some(bytes) { data[key] = bytes } else { data.swap_remove(key) }
+}
+
+fn is_in(range: Range, key: Key) -> Bool {
+  key >= range.start and not (range.end is some(end) and key >= end)
+}
+
+fn Cluster.random_value(edit self) -> Value? {
+  if @rng.chance(0.3) { none } else { @rng.bytes(@rng.below(4)) }
+}
+
+// A client asks both sides about a key.
+fn Cluster.request(edit self) {
+  key = inside[@rng.below(inside.size)]
+  if @source.route_read(key) is :serve { expect @source_data.get(key) == @expected.get(key) }
+  if @source.begin_write(key, @rng.below(4), @now) is :serve(ticket) {
+    @writers.push(Writer { ticket, key })
+  }
+
+  if @destination.route(key) is :serve {
+    value = @random_value()
+    set(edit @destination_data, key, value)
+    set(edit @expected, key, value)
+  }
+}
+
+fn Cluster.advance_writer(edit self) {
+  if @writers.is_empty() { return }
+  at = @rng.below(@writers.size)
+  if @writers[at].is_written { return @source.end_write(@writers.remove(at).ticket) }
+
+  value = @random_value()
+  set(edit @source_data, @writers[at].key, value)
+  set(edit @expected, @writers[at].key, value)
+  @writers[at].is_written = true
+}
+
+fn Cluster.ask_source(edit self) {
+  was_frozen = @source.is_frozen()
+  step = @source.next(@now)
+  if @source.is_frozen() and not was_frozen {
+    stale = inside.filter(key => @source_data.get(key) != @destination_data.get(key))
+    expect stale.size <= @budget.keys and @writers.size <= @budget.keys
+  }
+
+  match step {
+    :save(_) | :scan(_) | :read(_) => {
+      expect @job is none
+      @job = Job { step }
+    }
+    :send(message) => @messages.push(bytes.encode(message))
+    :wait(until) => expect until is none or until is some(time) and time > @now
+    :done => @is_done = true
+  }
+}
+
+fn Cluster.advance_job(edit self) {
+  var job = @job.take() else return
+  match copy job.step {
+    :save(record) => {
+      if @source_disk == bytes.encode(record) { return @source.saved() }
+      @source_disk = bytes.encode(record)
+    }
+    :scan(scan) => {
+      if job.rows is some(rows) { return @source.scanned(rows) }
+      keys = @source_data.keys().filter(key => is_in(scan.range, key)).sorted()
+      job.rows = keys.first_items(scan.max_keys).map(key => Row { key, value: @source_data[key] })
+    }
+    :read(keys) => {
+      key = keys.get(job.values.size) else return @source.copied(job.values)
+      job.values.push(@source_data.get(key))
+    }
+    else => panic("that isn't a job")
+  }
+
+  @job = job
+}
+
+fn Cluster.advance_update(edit self) {
+  edit storing = @storing else return
+  if storing.update.batch.erase.take() is some(range) {
+    @destination_data.retain((key, _) => not is_in(range, key))
+  } else if storing.update.batch.changes.pop() is some(change) {
+    set(edit @destination_data, change.key, change.value)
+  } else if not storing.is_saved {
+    @destination_disk = bytes.encode(storing.update.record)
+    storing.is_saved = true
+  } else {
+    @storing = none
+    @acks.push(bytes.encode(@destination.stored()))
+  }
+}
+
+// Takes a packet off the network. A hostile one picks any, and may lose it or keep a copy.
+fn next_packet(edit packets: List<List<u8>>, edit rng: Rng, is_hostile: Bool) -> List<u8>? {
+  if packets.is_empty() { return none }
+  if not is_hostile { return packets.remove(0) }
+  packet = packets.remove(rng.below(packets.size))
+  if rng.chance(0.3) { packets.push(packet) }
+  if rng.chance(0.2) { none } else { packet }
+}
+
+fn Cluster.deliver_message(edit self, is_hostile: Bool) {
+  if @storing is not none and not is_hostile { return }
+  packet = next_packet(edit @messages, edit @rng, is_hostile) else return
+  match @destination.receive(bytes.try_decode<Message>(packet) else panic("a bad message")) {
+    :store(update) => {
+      expect @storing is none
+      @storing = Storing { update }
+    }
+    :send(ack) => @acks.push(bytes.encode(ack))
+    :drop(reason) => expect reason is :busy | :too_early
+  }
+}
+
+fn Cluster.deliver_ack(edit self, is_hostile: Bool) {
+  packet = next_packet(edit @acks, edit @rng, is_hostile) else return
+  @source.receive(bytes.try_decode<Ack>(packet) else panic("a bad acknowledgment"), @now)
+}
+
+fn Cluster.crash_source(edit self) {
+  @job = none
+  @writers.clear()
+  @is_done = false
+  @source = if @source_disk is some(saved) {
+    record = bytes.try_decode<SourceRecord>(saved) else panic("a bad record")
+    Source.recover(record, @budget, @settings)
+  } else {
+    Source.start(plan, @budget, @settings)
+  }
+}
+
+fn Cluster.crash_destination(edit self) {
+  @storing = none
+  @destination = if @destination_disk is some(saved) {
+    Destination.recover(bytes.try_decode<DestinationRecord>(saved) else panic("a bad record"))
+  } else {
+    Destination.start(plan)
+  }
+}
+
+fn Cluster.try_abort(edit self) {
+  may_be_taken = @source.route_read(inside[0]) is not :serve
+  if may_be_taken {
+    expect @source.abort() fails :ownership_passed
+  } else {
+    @source.abort()
+    :serve(ticket) = @source.begin_write(inside[0], 0, @now) else panic("still frozen")
+    @writers.push(Writer { ticket, key: inside[0] })
+  }
+}
+
+fn Cluster.check_rules(self) {
+  key = inside[0]
+  if @destination.route(key) is :serve {
+    var source = copy @source
+    expect source.begin_write(key, 0, @now + 1h) is not :serve(_) and @writers.is_empty()
+    expect @source.route_read(key) is not :serve
+    expect inside.all(each_key => @destination_data.get(each_key) == @expected.get(each_key))
+  }
+
+  if @source.route_read(key) is :redirect { expect @destination.route(key) == :serve }
+  expect outside.all(other => @destination_data.get(other) == "there".bytes)
+}
+
+// Lets one part of the cluster do a little of its work.
+fn Cluster.work(edit self, is_hostile: Bool) {
+  match @rng.below(7) {
+    0 => @ask_source()
+    1 => @advance_job()
+    2 => @advance_writer()
+    3 => @advance_update()
+    4 => @deliver_message(is_hostile)
+    5 => @deliver_ack(is_hostile)
+    else => @now += if is_hostile { @rng.below(4) * 1ms } else { 100us }
+  }
+
+  @check_rules()
+}
+
+fn Cluster.suffer(edit self, steps: Int, may_abort: Bool) {
+  request_rate = @rng.float() / 15.0
+  for _ in 0..steps {
+    if @rng.chance(request_rate) { @request() }
+
+    // Trouble is made likelier around the handover, which would otherwise seldom meet any.
+    risk = if @source.is_frozen() or @source.stage() is not :copying { 0.01 } else { 0.001 }
+    if @rng.chance(risk) { @crash_source() }
+    if @rng.chance(risk) { @crash_destination() }
+    if may_abort and @rng.chance(risk) { @try_abort() }
+    @work(is_hostile: true)
+  }
+}
+
+// Once the trouble stops, the move has to end.
+fn Cluster.finish(edit self) {
+  for _ in 0..100_000 {
+    if @is_done { return }
+    @work(is_hostile: false)
+  }
+
+  panic("the move never ended")
+}
+
+// Runs one whole move, and returns whether the range ended up at the destination.
+fn run(seed: Int, may_abort: Bool) -> Bool {
+  var cluster = Cluster(seed)
+  cluster.suffer(cluster.rng.below(3000), may_abort)
+  cluster.finish()
+
+  // The outcome has to survive a crash of both sides.
+  cluster.crash_source()
+  cluster.crash_destination()
+  cluster.check_rules()
+  if cluster.source.stage() is :moved { return true }
+
+  expect cluster.source.stage() == :aborted and cluster.source_data == cluster.expected
+  expect not inside.any(key => cluster.destination_data.has(key))
+  false
+}
+
+test "a move that isn't aborted gets there, whatever goes wrong" (seed: Int) {
+  expect run(seed, may_abort: false)
+}
+
+test "a move that may be aborted ends with exactly one owner" (seed: Int) {
+  _ = run(seed, may_abort: true)
+}
+
+test "the runs reach both outcomes" {
+  set_time_limit(120s)
+  var moved = 0
+  for seed in 0..200 {
+    if run(seed, may_abort: true) { moved += 1 }
+  }
+
+  expect 20 <= moved <= 180
+}
