@@ -29,7 +29,7 @@ pub type Destination {
   // The last record that's known to be durable.
   pub readonly record: DestinationRecord,
   // The record of the update that's being stored.
-  storing: DestinationRecord? = none,
+  internal readonly storing: DestinationRecord? = none,
 }
 
 pub fn Destination.start(take plan: Plan) -> Destination {

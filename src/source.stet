@@ -5,7 +5,7 @@ import ./backlog { Amount }
 import ./history { History, Trend }
 import ./keys { Key, Range, Value }
 import ./outbox { Outbox }
-import ./protocol { Ack, Batch, Change, Message, Plan, Position, Problem, Route }
+import ./protocol { Ack, Batch, Change, Content, Message, Plan, Position, Problem, Route }
 import ./settings { Budget, Settings }
 import ./tracker { Tracker }
 import ./writes { OpenWrites, Ticket, Write }
@@ -21,6 +21,14 @@ pub type SourceStage =
   | aborted
 
 pub fn SourceStage.has_ownership_passed(self) -> Bool { self is :handing_over | :moved }
+
+spec fn SourceStage.sends(self, content: Content) -> Bool {
+  match content {
+    :batch(_) => self is :copying
+    :hand_over => self is :handing_over
+    :abort => self is :aborting
+  }
+}
 
 // What the source saves for crash recovery. Its next message comes right after `position`.
 pub data SourceRecord { plan: Plan, stage: SourceStage, position: Position }
@@ -49,18 +57,18 @@ pub type Step =
 // The Route for a write. Pass its ticket to `end_write` once it's over.
 pub type Admission = serve(Ticket) | hold | redirect | outside
 
-type Job = idle | save(SourceRecord) | scan | read(List<Key>)
+internal type Job = idle | save(SourceRecord) | scan | read(List<Key>)
 
 pub type Source {
   pub readonly budget: Budget,
   settings: Settings,
-  record: SourceRecord,
+  internal readonly record: SourceRecord,
   // Nothing is sent under a record until it's durable.
-  is_saved: Bool = false,
-  job: Job = :idle,
-  tracker: Tracker,
-  outbox: Outbox,
-  open: OpenWrites,
+  internal readonly is_saved: Bool = false,
+  internal readonly job: Job = :idle,
+  internal readonly tracker: Tracker,
+  internal readonly outbox: Outbox,
+  internal readonly open: OpenWrites,
   history: History,
   // While writes are frozen, when to give up.
   frozen_until: MonotonicTime? = none,
@@ -68,6 +76,10 @@ pub type Source {
   rest_until: MonotonicTime = MonotonicTime.distant_past(),
 }
   claim if @frozen_until is not none { @record.stage is :copying }
+  claim if @record.stage.has_ownership_passed() { @open.is_empty() }
+  claim if @job is :save(_) { not @is_saved }
+  claim @outbox.last.attempt == @record.position.attempt
+  claim every message in @outbox.messages { @record.stage.sends(message.content) }
   // Once ownership has passed, it never comes back.
   claim every pub method {
     if (old self).stage().has_ownership_passed() { @stage().has_ownership_passed() }
@@ -186,6 +198,8 @@ pub fn Source.next(edit self, now: MonotonicTime) -> Step {
 }
 
 fn Source.next_save(edit self) -> Step {
+  proved require not @is_saved
+
   if @job is not :idle { return :wait(none) }
   @job = :save(@record)
   :save(@record)
@@ -252,6 +266,8 @@ pub fn Source.abort(edit self) fails Problem {
 
 // Moves on to a stage that comes after the copying.
 fn Source.enter(edit self, stage: SourceStage, position: Position) {
+  proved require if stage.has_ownership_passed() { @open.is_empty() }
+
   @record = SourceRecord { ..@record, stage, position }
   @is_saved = false
   @frozen_until = none
@@ -325,6 +341,8 @@ pub fn Source.copied(edit self, take values: List<Value?>) fails Problem {
 fn Source.drop_job(edit self) { @job = :idle }
 
 fn Source.add_batch(edit self, take batch: Batch) {
+  proved require @record.stage is :copying
+
   @job = :idle
   @outbox.push(@record.plan, :batch(batch))
 }
