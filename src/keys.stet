@@ -30,8 +30,30 @@ pub fn Range.split_after(take self, key: [u8]) -> (Range, Range) {
     if (old self).has(other) { result.0.has(other) or result.1.has(other) }
   }
 
-  // No key sorts between a key and that key followed by a zero.
+  claim every other: Key {
+    result.0.has(other) == (old @start <= other and other[..] <= key)
+  }
+
+  prove every other: Key { other.less(key + [0]) != key.less(other) } by {
+    none_between(key, other)
+  }
+
   var next = copy key
   next.push(0)
   (Range { start: @start, end: next }, Range { start: next, end: @end })
+}
+
+// No key sorts between a key and that key followed by a zero.
+proof fn none_between(key: [u8], other: [u8]) {
+  claim other.less(key + [0]) != key.less(other)
+
+  shared = min(key.size, other.size)
+  if other[..shared] == key[..shared] {
+    less_past(key, other, shared)
+    less_past(other, key + [0], shared)
+    if other.size > key.size and other[shared] == 0 { less_past(other, key + [0], shared + 1) }
+  } else {
+    less_before(other, key, shared)
+    less_before(other, key + [0], shared)
+  }
 }

@@ -50,6 +50,13 @@ pub spec fn Batch.touches(self, key: Key) -> Bool {
   (@erase is some(erased) and erased.has(key)) or any change in @changes { change.key == key }
 }
 
+// Whether applying the batch leaves this value under the key, whatever was there before.
+pub spec fn Batch.sets(self, key: Key, value: Value?) -> Bool {
+  @touches(key)
+    and (every change in @changes { change.key != key or change.value == value })
+    and (value is none or any change in @changes { change.key == key })
+}
+
 pub type Content = batch(Batch) | hand_over | abort
 
 // From the source to the destination.

@@ -317,9 +317,16 @@ pub fn Source.scanned(edit self, take rows: List<Row>) fails Problem {
 
   // The destination erases the span first, since an earlier attempt may have left keys in it.
   span = @tracker.end_scan(rows.last()?.key)
+  @add_batch(Batch { erase: span, changes: changes_from(rows) })
+}
+
+fn changes_from(take rows: List<Row>) -> List<Change> {
+  claim result.size == (old rows).size
+  claim every i, row in old rows { result[i].key == row.key and result[i].value == row.value }
+
   var changes = List<Change>()
   for row in take rows { changes.push(Change { key: row.key, value: row.value }) }
-  @add_batch(Batch { erase: span, changes })
+  changes
 }
 
 fn is_ascending(rows: [Row]) -> Bool {

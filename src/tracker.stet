@@ -70,6 +70,12 @@ pub fn Tracker.end_scan(edit self, last: Key?) -> Range {
     if (old self).is_unscanned(key) { result.has(key) or @is_due(key) }
   }
 
+  claim every key: Key {
+    if result.has(key) and (last is none or last is some(row) and (old self).is_unscanned(row)) {
+      (old self).is_unscanned(key) and not (last is some(row) and row < key)
+    }
+  }
+
   var span = @unscanned.take() else panic("a scan has a range")
   if last is some(key) { (span, @unscanned) = span.split_after(key) }
 

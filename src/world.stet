@@ -6,28 +6,49 @@
 
 import ./destination { Destination, DestinationRecord, DestinationStage, Update }
 import ./keys { Key, Value }
-import ./protocol { Ack, Content, Message, Plan, Position }
+import ./protocol { Ack, Batch, Content, Message, Plan, Position }
 import ./settings { Budget, Settings }
 import ./source { Row, Source, SourceRecord, Step }
 import ./writes { Ticket }
 
+// What the job that's out has found under the key.
+data Reading { value: Value? }
+
+// The newest batch of this attempt that touches the key, and what it sets the key to.
+data LastCopy { number: Int, value: Value? }
+
 pub type World {
   plan: Plan,
   key: Key,
+  // What the last write to either side left under the key. A deleted key is none.
+  latest: Value?,
   source: Source,
+  source_value: Value?,
   source_disk: SourceRecord? = none,
   // The source's job that hasn't been reported.
   job: Step? = none,
+  reading: Reading? = none,
   // The tickets for the key that the source has given out, and not had back.
   writers: Set<Ticket> = Set(),
   destination: Destination,
+  destination_value: Value?,
   destination_disk: DestinationRecord,
   // The destination's update that hasn't been reported.
   update: Update? = none,
+  is_applied: Bool = false,
   // All that was ever sent. Each may be delivered at any time, and any number of times.
   messages: List<Message> = [],
   acks: List<Ack> = [],
+  last_copy: ProofOnly<LastCopy?> = proof_only(none),
 }
+  // From the handover until it takes writes of its own, the destination holds exactly what the
+  // source does.
+  claim if @source.stage().has_ownership_passed() and @destination.route(@key) is not :serve {
+    @destination_value == @source_value
+  }
+  // Whichever side serves the key has its latest value.
+  claim if @source.route_read(@key) is :serve { @source_value == @latest }
+  claim if @destination.route(@key) is :serve { @destination_value == @latest }
   // The two sides never accept writes at once. When the destination serves, no write is still in
   // progress at the source, which serves nothing and can't abort.
   claim if @destination.route(@key) is :serve {
@@ -65,6 +86,25 @@ pub type World {
   claim if @update is some(update) { @allows(update.record.stage, update.record.position) }
   claim @allows(@destination.record.stage, @destination.record.position)
   claim every ack in @acks { not ack.position.is_after(@destination.record.position) }
+  // While copying, the key is either going to be read again, or was read after its last write.
+  claim if @destination.record.stage is not :owner { @source_value == @latest }
+  claim if @source.stage() is :copying { @is_tracked() and @is_job_known() }
+  // What was read is on its way, and nothing later overwrites it.
+  claim if @source.stage() is :copying { @is_copy_arriving() }
+  claim if @source.stage() is :copying {
+    every message in @source.outbox.messages { @carries_copy(message) }
+  }
+  claim if @source.stage() is :copying {
+    every message in @messages { @carries_copy(message) }
+  }
+  claim if @update is some(update) {
+    (update.record.stage is not :owner or update.batch == Batch {})
+      and (@is_applied or @destination_disk == @destination.record)
+  }
+  // By the handover, every batch has been stored.
+  claim if @source.stage() is :handing_over and @destination.record.stage is not :owner {
+    not @source.record.position.is_after(@destination.record.position)
+  }
 
 // Whether a source can get from one record to the other.
 spec fn leads_to(earlier: SourceRecord, later: SourceRecord) -> Bool {
@@ -102,11 +142,84 @@ spec fn World.allows(self, stage: DestinationStage, position: Position) -> Bool 
   }
 }
 
-pub fn World.new(plan: Plan, key: Key, budget: Budget, settings: Settings) -> World? {
+// Whether the job that's out may copy the key.
+spec fn World.is_key_in_job(self) -> Bool {
+  match @job {
+    some(:scan(scan)) => scan.range.has(@key)
+    some(:read(keys)) => keys.has(@key)
+    else => false
+  }
+}
+
+spec fn World.is_job_known(self) -> Bool {
+  match @source.job {
+    :idle => @job is none
+    :save(_) => @job is some(:save(_))
+    :scan => @job is some(:scan(scan)) and @source.tracker.unscanned == scan.range
+    :read(keys) => @job == some(:read(keys))
+  }
+}
+
+spec fn World.is_tracked(self) -> Bool {
+  if @source.tracker.is_due(@key) or not @writers.is_empty() { return true }
+  if @reading is some(reading) and reading.value != @source_value { return false }
+  @is_key_in_job() or (@last_copy is some(made) and made.value == @source_value)
+}
+
+// Whether a batch at this position agrees with `last_copy`.
+spec fn World.agrees(self, position: Position, batch: Batch) -> Bool {
+  if position.attempt != @source.record.position.attempt { return true }
+  made = @last_copy else return not batch.touches(@key)
+  if position.number == made.number { return batch.sets(@key, made.value) }
+  position.number < made.number or not batch.touches(@key)
+}
+
+spec fn World.carries_copy(self, message: Message) -> Bool {
+  if message.content is :batch(batch) { @agrees(message.position, batch) } else { true }
+}
+
+spec fn World.has_reached(self, position: Position, number: Int) -> Bool {
+  position.attempt == @source.record.position.attempt and position.number >= number
+}
+
+spec fn World.is_copy_arriving(self) -> Bool {
+  acknowledged = @source.outbox.acknowledged()
+  if acknowledged > 0 and not @has_reached(@destination.record.position, acknowledged) {
+    return false
+  }
+
+  if @update is some(update) and not @agrees(update.record.position, update.batch) { return false }
+
+  made = @last_copy else return true
+  is_stored = @has_reached(@destination.record.position, made.number)
+    or (@is_applied
+      and @update is some(update)
+      and @has_reached(update.record.position, made.number))
+  1 <= made.number <= @source.outbox.last.number
+    and (not is_stored or @destination_value == made.value)
+}
+
+// The destination may start with anything under the key.
+pub fn World.new(
+  plan: Plan,
+  key: Key,
+  values: (Value?, Value?),
+  budget: Budget,
+  settings: Settings,
+) -> World? {
   if not plan.range.has(key) { return none }
   source = Source.start(plan, budget, settings)
   destination = Destination.start(plan)
-  World { plan, key, source, destination, destination_disk: destination.record }
+  World {
+    plan,
+    key,
+    latest: values.0,
+    source,
+    source_value: values.0,
+    destination,
+    destination_value: values.1,
+    destination_disk: destination.record,
+  }
 }
 
 // What happens at the source.
@@ -114,6 +227,12 @@ pub fn World.new(plan: Plan, key: Key, budget: Budget, settings: Settings) -> Wo
 pub fn World.begin_write(edit self, key: Key, value_size: Size, now: MonotonicTime) {
   admission = @source.begin_write(key, value_size, now)
   if admission is :serve(ticket) and key == @key { @writers.add(ticket) }
+}
+
+pub fn World.write_at_source(edit self, value: Value?) {
+  if @writers.is_empty() { return }
+  @source_value = value
+  @latest = value
 }
 
 pub fn World.end_write(edit self, ticket: Ticket) {
@@ -124,7 +243,7 @@ pub fn World.end_write(edit self, ticket: Ticket) {
 pub fn World.ask_source(edit self, now: MonotonicTime) {
   step = @source.next(now)
   match step {
-    :save(_) | :scan(_) | :read(_) => @job = step
+    :save(_) | :scan(_) | :read(_) => (@job, @reading) = (step, none)
     :send(message) => @messages.push(message)
     :wait(_) | :done => {}
   }
@@ -141,14 +260,40 @@ pub fn World.report_save(edit self) {
   }
 }
 
+// A scan or a read looks at the key at any moment between being handed out and being reported.
+pub fn World.look_at_key(edit self) { @reading = Reading { value: @source_value } }
+
+// The rows can be anything, so long as they tell the truth about the key.
 pub fn World.report_scan(edit self, rows: List<Row>) {
+  some(:scan(scan)) = @job else return
+  reading = @reading else return
+  if rows.any(row => row.key == @key and row.value != reading.value) { return }
+
+  was_passed = scan.range.has(@key) and not (rows.last() is some(last) and last.key < @key)
+  if was_passed and reading.value is not none and not rows.any(row => row.key == @key) { return }
+
   @source.scanned(rows) catch _ { return }
   @job = none
+  @last_copy = proof_only(newest_copy(@source, @key, reading, @last_copy))
 }
 
 pub fn World.report_read(edit self, values: List<Value?>) {
+  some(:read(keys)) = @job else return
+  reading = @reading else return
+  if values.size != keys.size { return }
+  if any i in 0..keys.size { keys[i] == @key and values[i] != reading.value } { return }
+
   @source.copied(values) catch _ { return }
   @job = none
+  @last_copy = proof_only(newest_copy(@source, @key, reading, @last_copy))
+}
+
+spec fn newest_copy(source: Source, key: Key, reading: Reading, before: LastCopy?) -> LastCopy? {
+  if source.outbox.messages.last()?.content is some(:batch(batch)) and batch.touches(key) {
+    LastCopy { number: source.outbox.last.number, value: reading.value }
+  } else {
+    before
+  }
 }
 
 pub fn World.deliver_ack(edit self, index: Int, now: MonotonicTime) {
@@ -165,6 +310,7 @@ pub fn World.abort(edit self) {
 pub fn World.crash_source(edit self, budget: Budget, settings: Settings) {
   @job = none
   @writers.clear()
+  @last_copy = proof_only(none)
   @source = match @source_disk {
     some(record) => Source.recover(record, budget, settings)
     none => Source.start(@plan, budget, settings)
@@ -176,20 +322,45 @@ pub fn World.crash_source(edit self, budget: Budget, settings: Settings) {
 pub fn World.deliver_message(edit self, index: Int) {
   message = @messages.get(index) else return
   match @destination.receive(message) {
-    :store(update) => @update = update
+    :store(update) => (@update, @is_applied) = (update, false)
     :send(ack) => @acks.push(ack)
     :drop(_) => {}
   }
 }
 
+// Until a batch has been applied in full, a key that it touches may hold anything.
+pub fn World.apply_in_part(edit self, value: Value?) {
+  update = @update else return
+  is_erased = update.batch.erase is some(range) and range.has(@key)
+  is_changed = update.batch.changes.any(change => change.key == @key)
+  if not @is_applied and (is_erased or is_changed) { @destination_value = value }
+}
+
+pub fn World.apply(edit self) {
+  update = @update else return
+  if update.batch.changes.last_where(change => change.key == @key) is some(change) {
+    @destination_value = change.value
+  } else if update.batch.erase is some(range) and range.has(@key) {
+    @destination_value = none
+  }
+
+  @is_applied = true
+}
+
 pub fn World.write_destination_disk(edit self) {
-  if @update is some(update) { @destination_disk = update.record }
+  if @is_applied and @update is some(update) { @destination_disk = update.record }
 }
 
 pub fn World.report_stored(edit self) {
   if @destination_disk != @update?.record { return }
   @acks.push(@destination.stored() catch _ { return })
   @update = none
+}
+
+pub fn World.write_at_destination(edit self, value: Value?) {
+  if @destination.route(@key) is not :serve { return }
+  @destination_value = value
+  @latest = value
 }
 
 pub fn World.crash_destination(edit self) {
