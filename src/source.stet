@@ -84,6 +84,10 @@ pub type Source {
   claim every pub method {
     if (old self).stage().has_ownership_passed() { @stage().has_ownership_passed() }
   }
+  // Only `next` begins a freeze, and nothing extends one.
+  claim every pub method except [next] {
+    @frozen_until is none or @frozen_until == old @frozen_until
+  }
   // A freeze begins only when everything else has been acknowledged, and the remainder fits.
   claim every pub method {
     if @is_frozen() and @frozen_until != old @frozen_until {
@@ -153,6 +157,12 @@ pub fn Source.route_read(self, key: [u8]) -> Route {
 // Asks whether a write may go ahead. `value_size` is the size of the new value, or 0 for a
 // deletion.
 pub fn Source.begin_write(edit self, key: [u8], value_size: Size, now: MonotonicTime) -> Admission {
+  // A write to the range is served unless ownership has passed, or a freeze still has time left.
+  claim (result is :serve(_))
+    == (@record.plan.range.has(key)
+      and not @stage().has_ownership_passed()
+      and not (old @frozen_until is some(deadline) and now < deadline))
+
   @thaw_if_late(now)
   match @route_read(key) {
     :serve if @is_frozen() => :hold
@@ -171,7 +181,12 @@ pub fn Source.end_write(edit self, ticket: Ticket) fails Problem {
 
 // The keys that changed since they were copied, and the writes in progress. It leaves out what the
 // first pass hasn't reached, and what's on its way to the destination.
-pub fn Source.remainder(self) -> Amount { @tracker.changed().plus(@open.amount()) }
+pub fn Source.remainder(self) -> Amount {
+  claim result.keys == @tracker.changed().keys + @open.writes.size
+  claim result.bytes == @tracker.changed().bytes + @open.writes.values().sum(write => write.bytes)
+
+  @tracker.changed().plus(@open.amount())
+}
 
 pub fn Source.is_frozen(self) -> Bool { @frozen_until is not none }
 
@@ -185,6 +200,10 @@ pub fn Source.set_budget(edit self, budget: Budget) {
 pub fn Source.trend(self) -> Trend { @history.trend(@budget) }
 
 pub fn Source.next(edit self, now: MonotonicTime) -> Step {
+  claim if @is_frozen() and @frozen_until != old @frozen_until {
+    @frozen_until == now + @budget.time
+  }
+
   @thaw_if_late(now)
   if @is_between_passes() { @plan_pass(now) }
   if not @is_saved { return @next_save() }

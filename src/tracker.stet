@@ -108,4 +108,9 @@ pub fn Tracker.begin_pass(edit self) {
 }
 
 // The keys that changed since they were copied.
-pub fn Tracker.changed(self) -> Amount { @this_pass.amount().plus(@next_pass.amount()) }
+pub fn Tracker.changed(self) -> Amount {
+  claim result.keys == @this_pass.sizes.size + @next_pass.sizes.size
+  claim result.bytes == @this_pass.sizes.values().sum() + @next_pass.sizes.values().sum()
+
+  @this_pass.amount().plus(@next_pass.amount())
+}
