@@ -33,6 +33,8 @@ type Cluster {
   source_disk: List<u8>? = none,
   job: Job? = none,
   writers: List<Writer> = [],
+  // Slow writers are still at work when a freeze has copied everything else.
+  writer_speed: F64 = 1.0,
   is_done: Bool = false,
   destination: Destination = Destination.start(plan),
   destination_data: Data,
@@ -232,7 +234,7 @@ fn Cluster.work(edit self, is_hostile: Bool) {
   match @rng.below(7) {
     0 => @ask_source()
     1 => @advance_job()
-    2 => @advance_writer()
+    2 => if not is_hostile or @rng.chance(@writer_speed) { @advance_writer() }
     3 => @advance_update()
     4 => @deliver_message(is_hostile)
     5 => @deliver_ack(is_hostile)
@@ -243,7 +245,8 @@ fn Cluster.work(edit self, is_hostile: Bool) {
 }
 
 fn Cluster.suffer(edit self, steps: Int, may_abort: Bool) {
-  request_rate = @rng.float() / 15.0
+  if @rng.chance(0.5) { @writer_speed = 0.1 }
+  request_rate = @rng.float() * @writer_speed / 15.0
   for _ in 0..steps {
     if @rng.chance(request_rate) { @request() }
 
