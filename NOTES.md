@@ -13,3 +13,16 @@
 5. A crash of either side, or a message that's lost, late or repeated, breaks none of these rules.
 6. A request is never sent back and forth between the two sides.
 7. The destination's data outside the range is never touched.
+
+## Other rules
+- A key counts for its own length plus the size given for its value. A key that's both changed and being written counts twice.
+- A pass begins only when the one before has been acknowledged.
+- After a freeze runs out of time, no other begins for the budget's `time`. A new budget doesn't affect a freeze that has begun.
+- The destination has to acknowledge something during the freeze, even an empty batch, before it's given the range.
+- The trend is `stalled` when the best of the last `patience` passes isn't a tenth below the best of those before, in keys or bytes, whichever is over the budget. It's `freezes_expire` after `patience` freezes have run out of time under one budget. It only looks at finished passes, so a silent destination doesn't change it.
+- A key that's larger than `batch_bytes` is copied in a batch of its own after the first pass. In the first pass, the limits are advice to the user's scan.
+- A range includes its start and not its end. One whose end isn't after its start is empty, and moves like any other.
+- Whatever the destination already had in the range is erased, by the copy or by an abort.
+- A source that crashes before its abort is saved goes back to copying, and one that crashes before its handover is saved still owns the range.
+- The destination drops a message that comes early, or while it's storing another, and the source sends it again.
+- A report that wasn't asked for or has the wrong shape fails, and changes nothing. So does an acknowledgment of a message that the source never made.

@@ -1,2 +1,102 @@
 # shardmove
-Moves a range of keyed data from one owner to another while writes continue.
+Moves a range of keyed data from one owner to another while writes continue. It copies the range in passes, freezes writes briefly once little is left, hands over ownership and then redirects requests. Until the handover you can abort.
+
+The package does no input or output. A `Source` runs beside the old owner and a `Destination` beside the new one. You report writes, batches, acknowledgments and the time, and they say what to read, send and save, and whether to serve, hold or redirect each request. Keys and values are bytes. The network may lose, repeat and reorder messages, and either side may crash.
+
+Add it to a Stet project with `stet add DIR local/shardmove`, where DIR is this folder.
+
+## A whole move
+```stet
+import local/shardmove { Budget, Destination, Key, Plan, Range, Row, Source, Value }
+
+fn main() {
+  var old_rows = Map<Key, Value>(), new_rows = Map<Key, Value>()
+  for name in ["ann", "bo"] { old_rows[name.bytes] = "hello".bytes }
+
+  plan = Plan { id: 1, range: Range { start: "a".bytes, end: "n".bytes } }
+  var source = Source.start(plan, Budget { keys: 100, bytes: 64_000, time: 200ms })
+  var destination = Destination.start(plan)
+
+  loop {
+    now = Clock.monotonic()
+    match source.next(now) {
+      :save(_record) => source.saved()  // Make the record durable first.
+      :scan(scan) => {
+        keys = old_rows.keys().filter(key => scan.range.has(key)).sorted()
+        source.scanned(keys.first_items(scan.max_keys).map(key => Row { key, value: old_rows[key] }))
+      }
+      :read(keys) => source.copied(keys.map(key => old_rows.get(key)))
+      :send(message) => match destination.receive(message) {
+        :store(update) => {
+          if update.batch.erase is some(span) { new_rows.retain((key, _) => not span.has(key)) }
+          for change in update.batch.changes {
+            match change.value {
+              some(value) => new_rows[change.key] = value
+              none => new_rows.swap_remove(change.key)
+            }
+          }
+
+          // Make the data durable first, and then update.record.
+          source.receive(destination.stored(), now)
+        }
+        :send(ack) => source.receive(ack, now)
+        :drop(_reason) => {}
+      }
+      :wait(_until) => {}  // Sleep until then, or until something else happens.
+      :done => break
+    }
+
+    // Meanwhile, a client deletes a key. The other answers are :hold, :redirect and :outside.
+    key: Key = "bo".bytes
+    if source.begin_write(key, 0, now) is :serve(ticket) {
+      old_rows.swap_remove(key)
+      source.end_write(ticket)
+    }
+  }
+
+  Console.print("{source.stage()}, with {new_rows.size} key")  // moved, with 1 key
+}
+```
+demo/main.stet is a fuller program to start from, with an ordered store, saved records, and writes that are held and redirected. Build it with `stet build demo/main.stet -o tmp/demo`, and run `tmp/demo`.
+
+## Requests
+Ask `source.begin_write(key, value_size, now)`, `source.route_read(key)` or `destination.route(key)`. A key that isn't in the range gets `:outside`. Keep a held request, and ask again after the next step.
+
+| While the move is | Reads at the source | Writes at the source | At the destination |
+|-|-|-|-|
+| `copying` | serve | serve | redirect |
+| `copying`, and `is_frozen()` | serve | hold | redirect |
+| `handing_over` | hold | hold | redirect, then hold, then serve |
+| `moved` | redirect | redirect | serve |
+| `aborting` or `aborted` | serve | serve | redirect |
+
+## Steering
+- **The budget.** After each pass, the freeze begins if `remainder()` is within the budget's `keys` and `bytes`. If the rest isn't copied within its `time`, writes resume and the source tries again later. `set_budget` changes it.
+- **`trend()`** is `unknown`, `converging`, `stalled` or `freezes_expire`. For the last two, slow the writers down, change the budget or abort.
+- **`abort()`** makes the source serve again at once, and has the destination erase its copy. From `handing_over` on, it fails with `:ownership_passed`. So if the destination dies just then, requests are held until it's back.
+- **`Settings`**, the last argument of `Source.start`, has the size of a batch, how many may be unacknowledged, when to resend, and how many passes make a stall.
+
+## Crashes
+Each side has one small record, which `bytes.encode` writes, as it does a `Message` and an `Ack`. After a crash, pass the last record that's durable to `Source.recover` or `Destination.recover`, or call `start` again if there's none. Do that before you serve the range. The destination carries on where it was. A source that was still copying starts the copy over, since nothing is saved for each write.
+
+## Your part
+- Send every write to the range through `begin_write`, and call `end_write` once it's durable and reads can see it, or has failed for good. Let writes from before `Source.start` end before you first call `next`.
+- A scan or a read may take its time and race with writes, but has to see every write that ended before it was handed out.
+- Report a save or an update only once it's durable. If one fails, do it again. If a read or a scan fails, do that again too.
+- If several tasks use one side, keep it behind a lock. Jobs and writes can run outside the lock.
+- Give every move a new id, and let one be `:done` before you move the same keys again.
+- The package never deletes the source's data. You can once the move is `:done` and `moved`. Keep both records for as long as you route by them.
+
+## What's proved, and what's tested
+These are proved of the real Source and Destination, for every key and every order of writes, jobs, aborts, crashes, and lost, late or repeated messages. They assume that you do your part, as src/world.stet spells it out.
+- When the destination serves, the source serves nothing and has no write in progress.
+- At handover the destination holds exactly the source's data, including deletions, whatever it held before. Whichever side serves a key has its latest value.
+- Once the source redirects, the destination serves.
+
+These are proved of each call:
+- A freeze begins only when every batch has been acknowledged and the remainder fits the budget. The remainder is the changed keys and the writes in progress, at the sizes that you reported.
+- The source serves a write to the range unless ownership has passed, or a freeze is within the budget's time.
+- Abort is refused exactly when ownership has passed, and otherwise ends any freeze.
+- The destination is never told to change a key outside the range.
+
+The rest is only tested: that a move finishes once the trouble stops, that an abort erases the copy, the trend, resending, batch sizes, the encoding of messages and records, and which keys `Range.has` counts as in a range. tests/simulation.tests runs whole moves with racing clients, crashes and a hostile network, and test/large.stet moves a million keys.
