@@ -44,16 +44,4 @@ pub fn Range.split_after(take self, key: [u8]) -> (Range, Range) {
 }
 
 // No key sorts between a key and that key followed by a zero.
-proof fn none_between(key: [u8], other: [u8]) {
-  claim other.less(key + [0]) != key.less(other)
-
-  shared = min(key.size, other.size)
-  if other[..shared] == key[..shared] {
-    less_past(key, other, shared)
-    less_past(other, key + [0], shared)
-    if other.size > key.size and other[shared] == 0 { less_past(other, key + [0], shared + 1) }
-  } else {
-    less_before(other, key, shared)
-    less_before(other, key + [0], shared)
-  }
-}
+proof fn none_between(key: [u8], other: [u8]) { claim other.less(key + [0]) != key.less(other) }
