@@ -46,7 +46,7 @@ pub fn Backlog.take_some(edit self, max_keys: Int, max_bytes: Int) -> List<Key> 
     decreases @sizes.size
 
     key = copy @sizes.key_at(@sizes.size - 1)
-    bytes = copy @sizes[key]
+    bytes = copy @sizes.value_at(@sizes.size - 1)
     if not taken.is_empty() and taken_bytes + bytes > max_bytes { break }
     @sizes.swap_remove(key)
     @bytes -= bytes
