@@ -91,12 +91,12 @@ Each side has one small record, which `bytes.encode` writes, as it does a `Messa
 These are proved of the real Source and Destination, for every key and every order of writes, jobs, aborts, crashes, and lost, late or repeated messages. They assume that you do your part, as src/world.stet spells it out.
 - When the destination serves, the source serves nothing and has no write in progress.
 - At handover the destination holds exactly the source's data, including deletions, whatever it held before. Whichever side serves a key has its latest value.
-- Once the source redirects, the destination serves.
+- Once the source redirects a read or a write, the destination serves it.
 
 These are proved of each call:
 - A freeze begins only when every batch has been acknowledged and the remainder fits the budget. The remainder is the changed keys and the writes in progress, at the sizes that you reported.
-- The source serves a write to the range unless ownership has passed, or a freeze is within the budget's time.
+- Requests are answered as the table above says, and get `:outside` exactly when their key isn't in the range. A freeze holds a write only within the budget's time.
 - Abort is refused exactly when ownership has passed, and otherwise ends any freeze.
 - The destination is never told to change a key outside the range.
 
-The rest is only tested: that a move finishes once the trouble stops, that an abort erases the copy, the trend, resending, batch sizes, the encoding of messages and records, and which keys `Range.has` counts as in a range. tests/simulation.tests runs whole moves with racing clients, crashes and a hostile network, and test/large.stet moves a million keys.
+The rest is only tested: that a move finishes once the trouble stops, that an abort erases the copy, the trend, resending, batch sizes, and the encoding of messages and records. tests/simulation.tests runs whole moves with racing clients, crashes and a hostile network, and test/large.stet moves a million keys.

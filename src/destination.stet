@@ -42,6 +42,12 @@ pub fn Destination.recover(take record: DestinationRecord) -> Destination { Dest
 
 // Says what to do with a read or a write.
 pub fn Destination.route(self, key: [u8]) -> Route {
+  claim (result is :outside) == not @record.plan.range.has(key)
+  claim if result is not :outside {
+    (result is :serve) == (@record.stage is :owner)
+      and (result is :hold) == (@record.stage is not :owner and @storing?.stage is some(:owner))
+  }
+
   if not @record.plan.range.has(key) { return :outside }
   if @record.stage is :owner { return :serve }
   if @storing is some(record) and record.stage is :owner { :hold } else { :redirect }

@@ -10,6 +10,9 @@ pub data Range { start: Key, end: Key? = none }
 pub Range is Bytes
 
 pub fn Range.has(self, key: [u8]) -> Bool {
+  // Most other claims lean on this function, so it has one of its own.
+  claim result == not (key.less(@start) or (@end is some(end) and not key.less(end)))
+
   @start[..] <= key and (if @end is some(end) { key < end[..] } else { true })
 }
 

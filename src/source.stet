@@ -145,6 +145,12 @@ pub fn Source.stage(self) -> SourceStage { @record.stage }
 
 // Says what to do with a read. Reads carry on during a freeze.
 pub fn Source.route_read(self, key: [u8]) -> Route {
+  claim (result is :outside) == not @record.plan.range.has(key)
+  claim if result is not :outside {
+    (result is :hold) == (@stage() is :handing_over)
+      and (result is :redirect) == (@stage() is :moved)
+  }
+
   if not @record.plan.range.has(key) { return :outside }
   match @record.stage {
     :copying | :aborting | :aborted => :serve
@@ -160,8 +166,12 @@ pub fn Source.begin_write(edit self, key: [u8], value_size: Size, now: Monotonic
   // A write to the range is served unless ownership has passed, or a freeze still has time left.
   claim (result is :serve(_))
     == (@record.plan.range.has(key)
-      and not @stage().has_ownership_passed()
+      and @stage() is :copying | :aborting | :aborted
       and not (old @frozen_until is some(deadline) and now < deadline))
+
+  // Any other is held until the move is confirmed. One that got `outside` would go untracked.
+  claim (result is :redirect) == (@record.plan.range.has(key) and @stage() is :moved)
+  claim (result is :outside) == not @record.plan.range.has(key)
 
   @thaw_if_late(now)
   match @route_read(key) {
@@ -272,7 +282,7 @@ fn Source.freeze(edit self, now: MonotonicTime) {
 // Calls the move off. The source serves every request again at once. Keep calling `next` until it's
 // done, so that the destination erases its copy.
 pub fn Source.abort(edit self) fails Problem {
-  claim fails == (old self).stage().has_ownership_passed()
+  claim fails == ((old self).stage() is :handing_over | :moved)
   claim if fails { identical(self, old self) }
   claim if succeeds { @stage() is :aborting | :aborted and not @is_frozen() }
 

@@ -8,7 +8,7 @@ import ./destination { Destination, DestinationRecord, DestinationStage, Update 
 import ./keys { Key, Value }
 import ./protocol { Ack, Batch, Content, Message, Plan, Position }
 import ./settings { Budget, Settings }
-import ./source { Row, Source, SourceRecord, Step }
+import ./source { Admission, Row, Source, SourceRecord, Step }
 import ./writes { Ticket }
 
 // What the job that's out has found under the key.
@@ -56,8 +56,10 @@ pub type World {
       and @source.route_read(@key) is not :serve
       and @source.stage().has_ownership_passed()
   }
-  // A request that the source redirects is never sent back.
+  // A read that the source redirects is never sent back. `begin_write` says the same of a write.
   claim if @source.route_read(@key) is :redirect { @destination.route(@key) is :serve }
+  // Neither side disowns the key, which would have its user serve it unasked.
+  claim @source.route_read(@key) is not :outside and @destination.route(@key) is not :outside
   // The remaining claims say why those hold. First, the source's records only move forward.
   claim @plan.range.has(@key) and @source.record.plan == @plan
   claim if @source_disk is some(disk) { leads_to(disk, @source.record) }
@@ -224,9 +226,20 @@ pub fn World.new(
 
 // What happens at the source.
 
-pub fn World.begin_write(edit self, key: Key, value_size: Size, now: MonotonicTime) {
+pub fn World.begin_write(edit self, key: Key, value_size: Size, now: MonotonicTime) -> Admission {
+  // A write is never sent back, never let through untracked, and never served by both sides.
+  claim if key == @key {
+    match result {
+      :serve(_) => @destination.route(key) is :redirect
+      :hold => true
+      :redirect => @destination.route(key) is :serve
+      :outside => false
+    }
+  }
+
   admission = @source.begin_write(key, value_size, now)
   if admission is :serve(ticket) and key == @key { @writers.add(ticket) }
+  admission
 }
 
 pub fn World.write_at_source(edit self, value: Value?) {

@@ -11,7 +11,7 @@ test "a World can get through a deletion and a handover" {
   for round in 0..20 {
     if round == 3 {
       expect world.destination_value == "old".bytes
-      world.begin_write([5], 0, now)
+      expect world.begin_write([5], 0, now) is :serve(_)
       world.write_at_source(none)
       world.end_write(world.writers.keys()[0])
     }

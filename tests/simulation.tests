@@ -79,8 +79,11 @@ fn Cluster.random_value(edit self) -> Value? {
 fn Cluster.request(edit self) {
   key = inside[@rng.below(inside.size)]
   if @source.route_read(key) is :serve { expect @source_data.get(key) == @expected.get(key) }
-  if @source.begin_write(key, @rng.below(4), @now) is :serve(ticket) {
-    @writers.push(Writer { ticket, key })
+  match @source.begin_write(key, @rng.below(4), @now) {
+    :serve(ticket) => @writers.push(Writer { ticket, key })
+    :hold => expect @source.is_frozen() or @source.stage() is :handing_over
+    :redirect => expect @destination.route(key) == :serve
+    :outside => panic("the key is in the range")
   }
 
   if @destination.route(key) is :serve {
