@@ -88,7 +88,7 @@ Each side has one small record, which `bytes.encode` writes, as it does a `Messa
 - The package never deletes the source's data. You can once the move is `:done` and `moved`. Keep both records for as long as you route by them.
 
 ## What's proved, and what's tested
-These are proved of the real Source and Destination, for every key and every order of writes, jobs, aborts, crashes, and lost, late or repeated messages. They assume that you do your part, as src/world.stet spells it out.
+These are proved of the real Source and Destination, for every key and every order of writes, jobs, aborts, crashes, and lost, late or repeated messages, with any traffic from other moves mixed in. They assume that you do your part, as src/world.stet spells it out.
 - When the destination serves, the source serves nothing and has no write in progress.
 - At handover the destination holds exactly the source's data, including deletions, whatever it held before. Whichever side serves a key has its latest value.
 - Once the source redirects a read or a write, the destination serves it.
@@ -98,5 +98,6 @@ These are proved of each call:
 - Requests are answered as the table above says, and get `:outside` exactly when their key isn't in the range. A freeze holds a write only within the budget's time.
 - Abort is refused exactly when ownership has passed, and otherwise ends any freeze.
 - The destination is never told to change a key outside the range.
+- A message or an acknowledgment from another move changes nothing, and isn't answered.
 
 The rest is only tested: that a move finishes once the trouble stops, that an abort erases the copy, the trend, resending, batch sizes, and the encoding of messages and records. tests/simulation.tests runs whole moves with racing clients, crashes and a hostile network, and test/large.stet moves a million keys.

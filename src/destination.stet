@@ -59,6 +59,10 @@ pub fn Destination.receive(edit self, take message: Message) -> Response {
     if result is :store(update) and update.batch.touches(key) { @record.plan.range.has(key) }
   }
 
+  // Another move's message is neither stored nor acknowledged, and no other is mistaken for one.
+  claim (result is :drop(:other_move)) == ((old message).plan != @record.plan)
+  claim if result is not :store(_) { identical(self, old self) }
+
   if message.plan != @record.plan { return :drop(:other_move) }
   if not message.position.is_after(@record.position) { return :send(@ack()) }
   if @drop_reason(message) is some(reason) { return :drop(reason) }

@@ -45,8 +45,16 @@ test "a new attempt supersedes the one before" {
 
 test "a message with another id or range is dropped" {
   var destination = Destination.start(plan)
-  other = each(Plan { ..plan, id: 8 }, Plan { ..plan, range: Range { start: "b".bytes } })
-  expect destination.receive(Message { ..message(1, 1), plan: other }) == :drop(:other_move)
+  if each(false, true) { _ = destination.store(message(1, 1)) }
+  before = copy destination
+  other = each(
+    Plan { ..plan, id: 6 },
+    Plan { ..plan, id: 8 },
+    Plan { ..plan, range: Range { start: "b".bytes } },
+  )
+  sent = each(message(1, 1), message(1, 2), message(1, 2, :hand_over), message(2, 1, :abort))
+  expect destination.receive(Message { ..sent, plan: other }) == :drop(:other_move)
+  expect destination == before
 }
 
 test "a batch that reaches outside the range is dropped" {

@@ -385,6 +385,8 @@ fn Source.add_batch(edit self, take batch: Batch) {
 
 // Reports an acknowledgment. One that's out of date, or from another move, is ignored.
 pub fn Source.receive(edit self, ack: Ack, now: MonotonicTime) fails Problem {
+  claim if ack.move_id != @record.plan.id { succeeds and identical(self, old self) }
+
   if ack.move_id != @record.plan.id { return }
   @outbox.acknowledge(ack.position, now)
   if not @outbox.messages.is_empty() { return }

@@ -69,6 +69,15 @@ test "copying waits while the window is full" {
   expect source.next(start) is :scan(_)
 }
 
+test "another move's acknowledgment is ignored, whatever its id and its position" {
+  var source = saved_source()
+  _ = source.scan([])
+  before = copy source
+  position = Position { attempt: each(1, 2), number: each(1, 2) }
+  source.receive(Ack { move_id: each(6, 8), position }, start)
+  expect source == before
+}
+
 fn Source.write(edit self, key: Str, value_size: Size = 5) { @end_write(@ticket(key, value_size)) }
 
 fn Source.ticket(edit self, key: Str, value_size: Size = 5) -> Ticket {
@@ -116,7 +125,8 @@ test "a write that ends during a read of its key is copied again, in the next pa
 }
 
 test "a ticket works once, and only where it was given out" {
-  var source = Source.start(plan, budget), other = Source.start(Plan { ..plan, id: 8 }, budget)
+  var source = Source.start(plan, budget)
+  var other = Source.start(Plan { ..plan, id: each(6, 8) }, budget)
   ticket = source.ticket("c")
   expect source.end_write(other.ticket("c")) fails :unknown_ticket
   source.end_write(ticket)

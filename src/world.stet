@@ -314,6 +314,12 @@ pub fn World.deliver_ack(edit self, index: Int, now: MonotonicTime) {
   @source.receive(ack, now) catch _ {}
 }
 
+// An acknowledgment with another id may say anything, whether its move is earlier or later.
+pub fn World.deliver_stray_ack(edit self, ack: Ack, now: MonotonicTime) {
+  if ack.move_id == @plan.id { return }
+  @source.receive(ack, now) catch _ {}
+}
+
 pub fn World.set_budget(edit self, budget: Budget) { @source.set_budget(budget) }
 
 pub fn World.abort(edit self) {
@@ -334,6 +340,17 @@ pub fn World.crash_source(edit self, budget: Budget, settings: Settings) {
 
 pub fn World.deliver_message(edit self, index: Int) {
   message = @messages.get(index) else return
+  @deliver(message)
+}
+
+// Another move's message may say anything, and may be for the same range.
+pub fn World.deliver_stray_message(edit self, message: Message) {
+  if message.plan != @plan { @deliver(message) }
+}
+
+fn World.deliver(edit self, message: Message) {
+  proved require message.plan != @plan or @messages.has(message)
+
   match @destination.receive(message) {
     :store(update) => (@update, @is_applied) = (update, false)
     :send(ack) => @acks.push(ack)
