@@ -100,4 +100,4 @@ These are proved of each call:
 - The destination is never told to change a key outside the range.
 - A message or an acknowledgment from another move changes nothing, and isn't answered.
 
-The rest is only tested: that a move finishes once the trouble stops, that an abort erases the copy, the trend, resending, batch sizes, and the encoding of messages and records. tests/simulation.tests runs whole moves with racing clients, crashes and a hostile network, and test/large.stet moves a million keys.
+The rest is only tested: that a move finishes once the trouble stops, that an abort erases the copy, the trend, resending, batch sizes, and the encoding of messages and records. tests/simulation.tests runs whole moves with racing clients, crashes and a hostile network, and moves a range again after an abort. test/large.stet moves a million keys.

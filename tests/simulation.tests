@@ -10,7 +10,7 @@ import shardmove {
 
 type Data = Map<Key, Value>
 
-const plan = Plan { id: 1, range: Range { start: [2], end: [6] } }
+const first_plan = Plan { id: 1, range: Range { start: [2], end: [6] } }
 const inside: List<Key> = [[2], [2, 0], [2, 0, 0], [3], [4], [4, 255], [5], [5, 255]]
 const outside: List<Key> = [[], [1, 255], [6], [6, 0]]
 
@@ -26,6 +26,7 @@ data Storing { update: Update, is_saved: Bool = false }
 type Cluster {
   rng: Rng,
   now: MonotonicTime = MonotonicTime.distant_past(),
+  plan: Plan = first_plan,
   budget: Budget,
   settings: Settings,
   source: Source,
@@ -36,12 +37,15 @@ type Cluster {
   // Slow writers are still at work when a freeze has copied everything else.
   writer_speed: F64 = 1.0,
   is_done: Bool = false,
-  destination: Destination = Destination.start(plan),
+  destination: Destination = Destination.start(first_plan),
   destination_data: Data,
   destination_disk: List<u8>? = none,
   storing: Storing? = none,
   messages: List<List<u8>> = [],
   acks: List<List<u8>> = [],
+  // Every packet that any move has sent. A hostile network may bring one back at any time.
+  past_messages: List<List<u8>> = [],
+  past_acks: List<List<u8>> = [],
   // What one machine would hold, had it taken all the writes.
   expected: Data,
 }
@@ -59,7 +63,7 @@ fn Cluster.new(seed: Int) -> Cluster {
   // The destination starts with leftovers in the range, and with data of its own around it.
   source_data = Map.of(inside.filter(_ => rng.chance(0.6)), key => (key, rng.bytes(2)))
   destination_data = Map.of(inside + outside, key => (key, copy "there".bytes))
-  source = Source.start(plan, budget, settings)
+  source = Source.start(first_plan, budget, settings)
   Cluster { rng, budget, settings, source, source_data, destination_data, expected: source_data }
 }
 
@@ -117,7 +121,10 @@ fn Cluster.ask_source(edit self) {
       expect @job is none
       @job = Job { step }
     }
-    :send(message) => @messages.push(bytes.encode(message))
+    :send(message) => {
+      @messages.push(bytes.encode(message))
+      @past_messages.push(bytes.encode(message))
+    }
     :wait(until) => expect until is none or until is some(time) and time > @now
     :done => @is_done = true
   }
@@ -156,8 +163,13 @@ fn Cluster.advance_update(edit self) {
     storing.is_saved = true
   } else {
     @storing = none
-    @acks.push(bytes.encode(@destination.stored()))
+    @send_ack(@destination.stored())
   }
+}
+
+fn Cluster.send_ack(edit self, ack: Ack) {
+  @acks.push(bytes.encode(ack))
+  @past_acks.push(bytes.encode(ack))
 }
 
 // Takes a packet off the network. A hostile one picks any, and may lose it or keep a copy.
@@ -172,12 +184,18 @@ fn next_packet(edit packets: List<List<u8>>, edit rng: Rng, is_hostile: Bool) ->
 fn Cluster.deliver_message(edit self, is_hostile: Bool) {
   if @storing is not none and not is_hostile { return }
   packet = next_packet(edit @messages, edit @rng, is_hostile) else return
-  match @destination.receive(bytes.try_decode<Message>(packet) else panic("a bad message")) {
+  message = bytes.try_decode<Message>(packet) else panic("a bad message")
+  if message.plan != @plan {
+    expect @destination.receive(message) == :drop(:other_move)
+    return
+  }
+
+  match @destination.receive(message) {
     :store(update) => {
       expect @storing is none
       @storing = Storing { update }
     }
-    :send(ack) => @acks.push(bytes.encode(ack))
+    :send(ack) => @send_ack(ack)
     :drop(reason) => expect reason is :busy | :too_early
   }
 }
@@ -185,6 +203,11 @@ fn Cluster.deliver_message(edit self, is_hostile: Bool) {
 fn Cluster.deliver_ack(edit self, is_hostile: Bool) {
   packet = next_packet(edit @acks, edit @rng, is_hostile) else return
   @source.receive(bytes.try_decode<Ack>(packet) else panic("a bad acknowledgment"), @now)
+}
+
+fn Cluster.bring_back_packets(edit self) {
+  if @rng.choice(@past_messages) is some(packet) { @messages.push(packet) }
+  if @rng.choice(@past_acks) is some(packet) { @acks.push(packet) }
 }
 
 fn Cluster.crash_source(edit self) {
@@ -195,7 +218,7 @@ fn Cluster.crash_source(edit self) {
     record = bytes.try_decode<SourceRecord>(saved) else panic("a bad record")
     Source.recover(record, @budget, @settings)
   } else {
-    Source.start(plan, @budget, @settings)
+    Source.start(@plan, @budget, @settings)
   }
 }
 
@@ -204,7 +227,7 @@ fn Cluster.crash_destination(edit self) {
   @destination = if @destination_disk is some(saved) {
     Destination.recover(bytes.try_decode<DestinationRecord>(saved) else panic("a bad record"))
   } else {
-    Destination.start(plan)
+    Destination.start(@plan)
   }
 }
 
@@ -252,6 +275,7 @@ fn Cluster.suffer(edit self, steps: Int, may_abort: Bool) {
   request_rate = @rng.float() * @writer_speed / 15.0
   for _ in 0..steps {
     if @rng.chance(request_rate) { @request() }
+    if @rng.chance(0.01) { @bring_back_packets() }
 
     // Trouble is made likelier around the handover, which would otherwise seldom meet any.
     risk = if @source.is_frozen() or @source.stage() is not :copying { 0.01 } else { 0.001 }
@@ -272,21 +296,34 @@ fn Cluster.finish(edit self) {
   panic("the move never ended")
 }
 
-// Runs one whole move, and returns whether the range ended up at the destination.
+// Lets the move end, and returns whether the range ended up at the destination.
+fn Cluster.settle(edit self) -> Bool {
+  @finish()
+
+  // The outcome has to survive a crash of both sides.
+  @crash_source()
+  @crash_destination()
+  @check_rules()
+  if @source.stage() is :moved { return true }
+
+  expect @source.stage() == :aborted and @source_data == @expected
+  expect not inside.any(key => @destination_data.has(key))
+  false
+}
+
+// Runs one whole move.
 fn run(seed: Int, may_abort: Bool) -> Bool {
   var cluster = Cluster(seed)
   cluster.suffer(cluster.rng.below(3000), may_abort)
-  cluster.finish()
+  cluster.settle()
+}
 
-  // The outcome has to survive a crash of both sides.
-  cluster.crash_source()
-  cluster.crash_destination()
-  cluster.check_rules()
-  if cluster.source.stage() is :moved { return true }
-
-  expect cluster.source.stage() == :aborted and cluster.source_data == cluster.expected
-  expect not inside.any(key => cluster.destination_data.has(key))
-  false
+// Begins another move of the same range, between the same machines and over the same network.
+fn Cluster.start_over(edit self, id: Int) {
+  @plan.id = id
+  (@source_disk, @destination_disk) = (none, none)
+  @crash_source()
+  @crash_destination()
 }
 
 test "a move that isn't aborted gets there, whatever goes wrong" (seed: Int) {
@@ -295,6 +332,19 @@ test "a move that isn't aborted gets there, whatever goes wrong" (seed: Int) {
 
 test "a move that may be aborted ends with exactly one owner" (seed: Int) {
   _ = run(seed, may_abort: true)
+}
+
+test "a range can be moved again after an abort, amid that move's late packets" (seed: Int) {
+  var cluster = Cluster(seed)
+  cluster.suffer(cluster.rng.below(500), may_abort: false)
+  cluster.source.abort() catch :ownership_passed { return }
+  expect not cluster.settle()
+
+  cluster.start_over(first_plan.id + each(-1, 1))
+  cluster.messages.extend(cluster.past_messages)
+  cluster.acks.extend(cluster.past_acks)
+  cluster.suffer(cluster.rng.below(3000), may_abort: false)
+  expect cluster.settle()
 }
 
 test "the runs reach both outcomes" {
