@@ -3,6 +3,7 @@
 ## Open questions about the spec
 - **When does ownership pass?** Taken as the moment that the source asks for its handover record to be saved, since that save may land even if it's never confirmed. Abort is refused from then on. If the destination dies just then, requests are held until it's back.
 - **What is the budget measured in?** Taken as keys and bytes, which the remainder has to fit, and a time after which a freeze is given up.
+- **How large is a key that was written more than once?** Taken as the largest size reported since it was last read, because `end_write` doesn't say whether a write failed or was overwritten. That can put a freeze off by a pass. A failed write also has the key's old value copied again, and the budget only knows the failed write's size, so there only its `time` limits the freeze. Mending that would need `end_write` to be told the outcome.
 - **What happens when the passes don't converge?** The package says so and keeps copying. Whether to slow the writers, raise the budget or abort is left to the user.
 
 ## Rules that must always hold

@@ -24,11 +24,15 @@ pub fn Backlog.amount(self) -> Amount {
   Amount { keys: @sizes.size, bytes: @bytes }
 }
 
-// Adds a key, or updates its size if it's already here.
+// Adds a key, or raises its size if it's already here. A size never drops, since the smaller write
+// may have failed or been overwritten, which would leave the larger value to be copied.
 pub fn Backlog.put(edit self, take key: Key, bytes: Int) {
   claim every other: Key { @has(other) == (other == old key or (old self).has(other)) }
 
-  @bytes += i128(bytes) - (@sizes.put(key, bytes) else 0)
+  edit size = @sizes.get_or_insert(key, 0)
+  if bytes <= size { return }
+  @bytes += bytes - size
+  size = bytes
 }
 
 // Removes as many keys as fit the limits. One that's too large to fit at all is taken by itself.

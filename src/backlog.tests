@@ -1,9 +1,11 @@
-test "a key counts once, at its latest size" {
+test "a key counts once, at its largest size" {
   var backlog = Backlog.empty()
   backlog.put([1], 10)
   backlog.put([2], 5)
   backlog.put([1], 3)
-  expect backlog.amount() == Amount { keys: 2, bytes: 8 }
+  expect backlog.amount() == Amount { keys: 2, bytes: 15 }
+  backlog.put([1], 12)
+  expect backlog.amount() == Amount { keys: 2, bytes: 17 }
 }
 
 test "keys are taken within both limits, and one that's too large goes alone" {

@@ -171,6 +171,29 @@ test "a write in progress counts toward the remainder" {
   expect source.is_frozen()
 }
 
+test "a small write that fails doesn't hide a large value from the budget" {
+  var source = scanned_source()
+  source.write("c", 5_000_000)
+  source.write("c", 0)  // This deletion fails, so the value still has to be copied.
+  expect source.next(start) == :read(["c".bytes]) and not source.is_frozen()
+}
+
+test "nor does one that was overwritten by that value, but ends later" {
+  var source = scanned_source()
+  ticket = source.ticket("c", 0)
+  source.write("c", 5_000_000)
+  source.end_write(ticket)
+  expect source.next(start) == :read(["c".bytes]) and not source.is_frozen()
+}
+
+test "a large value stops counting once it has been copied" {
+  var source = scanned_source()
+  source.write("c", 5_000_000)
+  source.acknowledge(source.copy_keys())
+  source.write("c", 1)
+  expect source.remainder() == Amount { keys: 1, bytes: 2 }
+}
+
 test "no freeze begins while a batch is on its way" {
   var source = saved_source()
   _ = source.scan([])
