@@ -11,6 +11,7 @@ pub fn Amount.plus(self, other: Amount) -> Amount {
 
 pub type Backlog { pub readonly sizes: Map<Key, Int> = Map(), bytes: i128 = 0 }
   claim @bytes == @sizes.values().sum()
+  claim every _, size in @sizes { size >= 0 }
 
 pub fn Backlog.empty() -> Backlog { Backlog {} }
 
@@ -27,7 +28,10 @@ pub fn Backlog.amount(self) -> Amount {
 // Adds a key, or raises its size if it's already here. A size never drops, since the smaller write
 // may have failed or been overwritten, which would leave the larger value to be copied.
 pub fn Backlog.put(edit self, take key: Key, bytes: Int) {
-  claim every other: Key { @has(other) == (other == old key or (old self).has(other)) }
+  claim @sizes.get(old key) == max(bytes, (old @sizes).get(old key) else 0)
+  claim every other: Key {
+    other == old key or @sizes.get(other) == (old @sizes).get(other)
+  }
 
   edit size = @sizes.get_or_insert(key, 0)
   if bytes <= size { return }
@@ -38,13 +42,21 @@ pub fn Backlog.put(edit self, take key: Key, bytes: Int) {
 // Removes as many keys as fit the limits. One that's too large to fit at all is taken by itself.
 pub fn Backlog.take_some(edit self, max_keys: Int, max_bytes: Int) -> List<Key> {
   claim every key: Key {
-    if (old self).has(key) { @has(key) or result.has(key) }
+    if result.has(key) {
+      (old self).has(key) and not @has(key)
+    } else {
+      @sizes.get(key) == (old @sizes).get(key)
+    }
   }
 
   var taken = List<Key>(), taken_bytes: i128 = 0
   while not @sizes.is_empty() and taken.size < max_keys {
     invariant every key: Key {
-      if (old @sizes).has(key) { @sizes.has(key) or taken.has(key) }
+      if taken.has(key) {
+        (old @sizes).has(key) and not @sizes.has(key)
+      } else {
+        @sizes.get(key) == (old @sizes).get(key)
+      }
     }
 
     decreases @sizes.size

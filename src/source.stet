@@ -78,6 +78,7 @@ pub type Source {
   claim if @frozen_until is not none { @record.stage is :copying }
   claim if @record.stage.has_ownership_passed() { @open.is_empty() }
   claim if @job is :save(_) { not @is_saved }
+  claim if @record.stage is :copying { (@job is :scan) == (@tracker.raced is not none) }
   claim @outbox.last.attempt == @record.position.attempt
   claim every message in @outbox.messages { @record.stage.sends(message.content) }
   // Once ownership has passed, it never comes back.
@@ -173,6 +174,13 @@ pub fn Source.begin_write(edit self, key: [u8], value_size: Size, now: Monotonic
   claim (result is :redirect) == (@record.plan.range.has(key) and @stage() is :moved)
   claim (result is :outside) == not @record.plan.range.has(key)
 
+  // It counts for its key and the size that was given.
+  claim if result is :serve(ticket) {
+    @open.writes.get(ticket) is some(write)
+      and write.key == key
+      and write.bytes == key.size + value_size
+  }
+
   @thaw_if_late(now)
   match @route_read(key) {
     :serve if @is_frozen() => :hold
@@ -185,6 +193,12 @@ pub fn Source.begin_write(edit self, key: [u8], value_size: Size, now: Monotonic
 
 // Reports that a write is over: it's durable and reads can see it, or else it has failed for good.
 pub fn Source.end_write(edit self, ticket: Ticket) fails Problem {
+  // Its key now waits at that size, or at a larger one that it already had.
+  claim if @stage() is :copying and (old @open).writes.get(ticket) is some(write) {
+    @tracker.awaits_scan(write.key)
+      or @tracker.size_of(write.key) == max(write.bytes, (old @tracker).size_of(write.key) else 0)
+  }
+
   write = @open.end(ticket) else fail :unknown_ticket
   if @record.stage is :copying { @tracker.note_write(write.key, write.bytes) }
 }
@@ -295,6 +309,7 @@ pub fn Source.abort(edit self) fails Problem {
 
 // Moves on to a stage that comes after the copying.
 fn Source.enter(edit self, stage: SourceStage, position: Position) {
+  proved require stage is not :copying
   proved require if stage.has_ownership_passed() { @open.is_empty() }
 
   @record = SourceRecord { ..@record, stage, position }
@@ -314,6 +329,8 @@ fn Source.is_between_passes(self) -> Bool {
 
 // Hands out a scan or a read, if there's one to do and room for its batch.
 fn Source.next_copy(edit self) -> Step? {
+  proved require @record.stage is :copying
+
   if @job is not :idle or @outbox.messages.size >= @settings.window { return none }
 
   if @tracker.unscanned is some(range) {
@@ -346,6 +363,7 @@ pub fn Source.scanned(edit self, take rows: List<Row>) fails Problem {
 
   // The destination erases the span first, since an earlier attempt may have left keys in it.
   span = @tracker.end_scan(rows.last()?.key)
+  @job = :idle
   @add_batch(Batch { erase: span, changes: changes_from(rows) })
 }
 
@@ -370,16 +388,20 @@ pub fn Source.copied(edit self, take values: List<Value?>) fails Problem {
 
   var changes = List<Change>()
   for i, value in take values { changes.push(Change { key: keys[i], value }) }
+  @job = :idle
   @add_batch(Batch { changes })
 }
 
 // Ends a job that was handed out before an abort.
-fn Source.drop_job(edit self) { @job = :idle }
+fn Source.drop_job(edit self) {
+  proved require @record.stage is not :copying
+
+  @job = :idle
+}
 
 fn Source.add_batch(edit self, take batch: Batch) {
   proved require @record.stage is :copying
 
-  @job = :idle
   @outbox.push(@record.plan, :batch(batch))
 }
 

@@ -12,10 +12,16 @@ pub type Tracker {
   pub readonly unscanned: Range?,
   // While a scan is out, nobody knows where it will stop. These are the unscanned keys that have
   // been written since it was handed out.
-  raced: Backlog? = none,
+  pub readonly raced: Backlog? = none,
   this_pass: Backlog = Backlog.empty(),
   next_pass: Backlog = Backlog.empty(),
 }
+  // A key waits in one place at most, so it counts once.
+  claim @unscanned is none or @this_pass.is_empty()
+  claim every key, _ in @next_pass.sizes { not @this_pass.has(key) and not @is_unscanned(key) }
+  claim if @raced is some(raced) {
+    @unscanned is not none and every key, _ in raced.sizes { @is_unscanned(key) }
+  }
 
 pub fn Tracker.new(take range: Range) -> Tracker {
   claim every key: Key {
@@ -28,11 +34,18 @@ pub fn Tracker.new(take range: Range) -> Tracker {
 // A tracker with nothing to copy.
 pub fn Tracker.empty() -> Tracker { Tracker { unscanned: none } }
 
+// The size at which a written key is waiting to be copied, or none if it isn't.
+pub spec fn Tracker.size_of(self, key: Key) -> Int? {
+  if @raced is some(raced) and raced.has(key) { return raced.sizes.get(key) }
+  if @this_pass.has(key) { @this_pass.sizes.get(key) } else { @next_pass.sizes.get(key) }
+}
+
+// Whether a scan that hasn't been handed out yet is certain to reach the key.
+pub spec fn Tracker.awaits_scan(self, key: Key) -> Bool { @is_unscanned(key) and @raced is none }
+
 // Whether the key is certain to be in a scan or a read that hasn't been handed out yet.
 pub spec fn Tracker.is_due(self, key: Key) -> Bool {
-  @this_pass.has(key)
-    or @next_pass.has(key)
-    or (@is_unscanned(key) and if @raced is some(raced) { raced.has(key) } else { true })
+  @size_of(key) is not none or @awaits_scan(key)
 }
 
 pub fn Tracker.is_unscanned(self, key: Key) -> Bool { @unscanned is some(rest) and rest.has(key) }
@@ -41,6 +54,11 @@ pub fn Tracker.note_write(edit self, take key: Key, bytes: Int) {
   claim @is_due(old key)
   claim every other: Key {
     if (old self).is_due(other) { @is_due(other) }
+  }
+
+  claim @awaits_scan(old key) or @size_of(old key) == max(bytes, (old self).size_of(old key) else 0)
+  claim every other: Key {
+    other == old key or @size_of(other) == (old self).size_of(other)
   }
 
   if @is_unscanned(key) {
@@ -53,6 +71,9 @@ pub fn Tracker.note_write(edit self, take key: Key, bytes: Int) {
 }
 
 pub fn Tracker.begin_scan(edit self) {
+  proved require @unscanned is not none and @raced is none
+  claim @raced is not none
+  claim every key: Key { @size_of(key) == (old self).size_of(key) }
   claim every key: Key {
     if (old self).is_due(key) { @is_due(key) or @is_unscanned(key) }
   }
@@ -62,6 +83,14 @@ pub fn Tracker.begin_scan(edit self) {
 
 // Ends a scan that got as far as `last`, or that found nothing. Returns the span that it covered.
 pub fn Tracker.end_scan(edit self, last: Key?) -> Range {
+  proved require @raced is not none and (last is none or last is some(row) and @is_unscanned(row))
+  claim @raced is none
+
+  // A write that raced with the scan keeps its size, unless a later scan will reach its key.
+  claim every key: Key {
+    @is_unscanned(key) or @size_of(key) == (old self).size_of(key)
+  }
+
   claim every key: Key {
     if (old self).is_due(key) { @is_due(key) }
   }
@@ -71,7 +100,7 @@ pub fn Tracker.end_scan(edit self, last: Key?) -> Range {
   }
 
   claim every key: Key {
-    if result.has(key) and (last is none or last is some(row) and (old self).is_unscanned(row)) {
+    if result.has(key) {
       (old self).is_unscanned(key) and not (last is some(row) and row < key)
     }
   }
@@ -93,6 +122,10 @@ pub fn Tracker.take_keys(edit self, max_keys: Int, max_bytes: Int) -> List<Key> 
     if (old self).is_due(key) { @is_due(key) or result.has(key) }
   }
 
+  claim every key: Key {
+    if result.has(key) { @size_of(key) is none } else { @size_of(key) == (old self).size_of(key) }
+  }
+
   @this_pass.take_some(max_keys, max_bytes)
 }
 
@@ -102,7 +135,9 @@ pub fn Tracker.is_pass_over(self) -> Bool { @unscanned is none and @this_pass.is
 pub fn Tracker.has_changes(self) -> Bool { not @next_pass.is_empty() }
 
 pub fn Tracker.begin_pass(edit self) {
+  proved require @is_pass_over()
   claim every key: Key { @is_due(key) == (old self).is_due(key) }
+  claim every key: Key { @size_of(key) == (old self).size_of(key) }
 
   swap(edit @this_pass, edit @next_pass)
 }

@@ -25,6 +25,11 @@ pub fn OpenWrites.begin(edit self, take write: Write) -> Ticket {
     @has_key(key) == (key == (old write).key or (old self).has_key(key))
   }
 
+  claim not (old @writes).has(result) and @writes.get(result) == old write
+  claim every other: Ticket {
+    other == result or @writes.get(other) == (old @writes).get(other)
+  }
+
   ticket = copy @next_ticket
   @next_ticket.number += 1
   @writes.put(ticket, write)
@@ -34,6 +39,11 @@ pub fn OpenWrites.begin(edit self, take write: Write) -> Ticket {
 pub fn OpenWrites.end(edit self, ticket: Ticket) -> Write? {
   claim every key: Key {
     (old self).has_key(key) == (@has_key(key) or (result is some(write) and write.key == key))
+  }
+
+  claim result == (old @writes).get(ticket) and not @writes.has(ticket)
+  claim every other: Ticket {
+    other == ticket or @writes.get(other) == (old @writes).get(other)
   }
 
   @writes.swap_remove(ticket)
