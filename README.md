@@ -91,10 +91,11 @@ Each side has one small record, which `bytes.encode` writes, as it does a `Messa
 These are proved of the real Source and Destination, for every key and every order of writes, jobs, aborts, crashes, and lost, late or repeated messages, with any traffic from other moves mixed in. They assume that you do your part, as src/world.stet spells it out.
 - When the destination serves, the source serves nothing and has no write in progress.
 - At handover the destination holds exactly the source's data, including deletions, whatever it held before. Whichever side serves a key has its latest value.
+- When a freeze begins, the remainder fits the budget that you last gave. It counts every key whose value the destination lacks, at no less than the size that you reported for that value.
 - Once the source redirects a read or a write, the destination serves it.
 
 These are proved of each call:
-- A freeze begins only when every batch has been acknowledged and the remainder fits the budget. The remainder is the changed keys and the writes in progress, at the sizes that you reported.
+- A freeze begins only when every batch has been acknowledged. The remainder is the total of the changed keys and the writes in progress. A write counts at the size that you reported, and a changed key at the largest since it was last read.
 - Requests are answered as the table above says, and get `:outside` exactly when their key isn't in the range. A freeze holds a write only within the budget's time.
 - Abort is refused exactly when ownership has passed, and otherwise ends any freeze.
 - The destination is never told to change a key outside the range.

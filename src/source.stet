@@ -93,6 +93,7 @@ pub type Source {
   claim every pub method {
     if @is_frozen() and @frozen_until != old @frozen_until {
       (old self).is_between_passes()
+        and (old @outbox).messages.is_empty()
         and (old self).remainder().keys <= old @budget.keys
         and (old self).remainder().bytes <= old @budget.bytes
     }

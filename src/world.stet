@@ -20,16 +20,21 @@ data LastCopy { number: Int, value: Value? }
 pub type World {
   plan: Plan,
   key: Key,
+  // The budget that the source was last given.
+  budget: Budget,
   // What the last write to either side left under the key. A deleted key is none.
   latest: Value?,
   source: Source,
   source_value: Value?,
+  // The write that left that value, and the size that it reported.
+  source_writer: Ticket? = none,
+  source_size: Size = 0,
   source_disk: SourceRecord? = none,
   // The source's job that hasn't been reported.
   job: Step? = none,
   reading: Reading? = none,
-  // The tickets for the key that the source has given out, and not had back.
-  writers: Set<Ticket> = Set(),
+  // The tickets for the key that the source has given out and not had back, with their sizes.
+  writers: Map<Ticket, Size> = Map(),
   destination: Destination,
   destination_value: Value?,
   destination_disk: DestinationRecord,
@@ -61,7 +66,7 @@ pub type World {
   // Neither side disowns the key, which would have its user serve it unasked.
   claim @source.route_read(@key) is not :outside and @destination.route(@key) is not :outside
   // The remaining claims say why those hold. First, the source's records only move forward.
-  claim @plan.range.has(@key) and @source.record.plan == @plan
+  claim @plan.range.has(@key) and @source.record.plan == @plan and @source.budget == @budget
   claim if @source_disk is some(disk) { leads_to(disk, @source.record) }
   claim if @source.is_saved { @source_disk == @source.record }
   claim if @job is some(:save(record)) {
@@ -73,7 +78,9 @@ pub type World {
     @source.outbox.messages.size == 1
       and @source.outbox.last.number == @source.record.position.number + 1
   }
-  claim every ticket in @writers { @source.open.writes.get(ticket) is some(w) and w.key == @key }
+  claim every ticket, size in @writers {
+    @source.open.writes.get(ticket) is some(w) and w.key == @key and w.bytes == @key.size + size
+  }
   // The destination's disk is at most one update ahead of it.
   claim @destination.record.plan == @plan
   claim @destination.storing == @update?.record
@@ -162,8 +169,17 @@ spec fn World.is_job_known(self) -> Bool {
   }
 }
 
+// Whether the remainder has the key, at no less than the size that was reported for its value.
+spec fn World.is_counted(self) -> Bool {
+  bytes = @key.size + @source_size
+  (@source.tracker.size_of(@key) is some(waiting) and waiting >= bytes)
+    or (@source_writer is some(ticket)
+      and @writers.get(ticket) is some(size)
+      and size >= @source_size)
+}
+
 spec fn World.is_tracked(self) -> Bool {
-  if @source.tracker.is_due(@key) or not @writers.is_empty() { return true }
+  if @source.tracker.awaits_scan(@key) or @is_counted() { return true }
   if @reading is some(reading) and reading.value != @source_value { return false }
   @is_key_in_job() or (@last_copy is some(made) and made.value == @source_value)
 }
@@ -215,6 +231,7 @@ pub fn World.new(
   World {
     plan,
     key,
+    budget,
     latest: values.0,
     source,
     source_value: values.0,
@@ -238,12 +255,14 @@ pub fn World.begin_write(edit self, key: Key, value_size: Size, now: MonotonicTi
   }
 
   admission = @source.begin_write(key, value_size, now)
-  if admission is :serve(ticket) and key == @key { @writers.add(ticket) }
+  if admission is :serve(ticket) and key == @key { @writers[ticket] = value_size }
   admission
 }
 
-pub fn World.write_at_source(edit self, value: Value?) {
-  if @writers.is_empty() { return }
+// Writes may take effect in any order, and one that fails may never do so.
+pub fn World.write_at_source(edit self, ticket: Ticket, value: Value?) {
+  @source_size = @writers.get(ticket) else return
+  @source_writer = ticket
   @source_value = value
   @latest = value
 }
@@ -254,6 +273,19 @@ pub fn World.end_write(edit self, ticket: Ticket) {
 }
 
 pub fn World.ask_source(edit self, now: MonotonicTime) {
+  // When a freeze begins, the remainder fits the budget, and has each value that's still to copy.
+  claim if @source.is_frozen() and not (old @source).is_frozen() {
+    (old @source).remainder().keys <= @budget.keys
+      and (old @source).remainder().bytes <= @budget.bytes
+      and (@destination_value == @source_value or (old self).is_counted())
+  }
+
+  // So nobody is frozen out while a value that's over the budget is copied.
+  claim if @source.is_frozen() and not (old @source).is_frozen() {
+    @destination_value == @source_value
+      or (@budget.keys >= 1 and @key.size + @source_size <= @budget.bytes)
+  }
+
   step = @source.next(now)
   match step {
     :save(_) | :scan(_) | :read(_) => (@job, @reading) = (step, none)
@@ -320,13 +352,17 @@ pub fn World.deliver_stray_ack(edit self, ack: Ack, now: MonotonicTime) {
   @source.receive(ack, now) catch _ {}
 }
 
-pub fn World.set_budget(edit self, budget: Budget) { @source.set_budget(budget) }
+pub fn World.set_budget(edit self, budget: Budget) {
+  @budget = budget
+  @source.set_budget(budget)
+}
 
 pub fn World.abort(edit self) {
   @source.abort() catch _ {}
 }
 
 pub fn World.crash_source(edit self, budget: Budget, settings: Settings) {
+  @budget = budget
   @job = none
   @writers.clear()
   @last_copy = proof_only(none)

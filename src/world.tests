@@ -11,9 +11,9 @@ test "a World can get through a deletion and a handover" {
   for round in 0..20 {
     if round == 3 {
       expect world.destination_value == "old".bytes
-      expect world.begin_write([5], 0, now) is :serve(_)
-      world.write_at_source(none)
-      world.end_write(world.writers.keys()[0])
+      :serve(ticket) = world.begin_write([5], 0, now) else panic("the write wasn't served")
+      world.write_at_source(ticket, none)
+      world.end_write(ticket)
     }
 
     world.ask_source(now)

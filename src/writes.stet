@@ -6,7 +6,7 @@ import ./keys { Key }
 // Stands for one write that's in progress.
 pub type Ticket { move_id: Int, attempt: Int, number: Int }
 
-pub data Write { key: Key, bytes: Int }
+pub data Write { key: Key, bytes: Int } where bytes >= 0
 
 pub type OpenWrites { pub readonly writes: Map<Ticket, Write> = Map(), next_ticket: Ticket }
   claim every ticket, _ in @writes { ticket.number < @next_ticket.number }
