@@ -171,6 +171,16 @@ test "a write in progress counts toward the remainder" {
   expect source.is_frozen()
 }
 
+test "a write counts at the size that was given, even if it races with a scan" (size: Size) {
+  var source = saved_source()
+  expect source.next(start) is :scan(_)
+  ticket = source.ticket("cc", size)
+  expect source.remainder() == Amount { keys: 1, bytes: 2 + size }
+  source.end_write(ticket)
+  source.scanned([])
+  expect source.remainder() == Amount { keys: 1, bytes: 2 + size }
+}
+
 test "a small write that fails doesn't hide a large value from the budget" {
   var source = scanned_source()
   source.write("c", 5_000_000)

@@ -4,8 +4,8 @@
 import bytes
 import random { Rng }
 import shardmove {
-  Ack, Budget, Destination, Key, Message, Plan, Range, Row, Settings, Source, SourceRecord, Step,
-  Ticket, Update, Value, DestinationRecord,
+  Ack, Amount, Budget, Destination, DestinationRecord, Key, Message, Plan, Range, Row, Settings,
+  Source, SourceRecord, Step, Ticket, Update, Value,
 }
 
 type Data = Map<Key, Value>
@@ -15,7 +15,7 @@ const inside: List<Key> = [[2], [2, 0], [2, 0, 0], [3], [4], [4, 255], [5], [5, 
 const outside: List<Key> = [[], [1, 255], [6], [6, 0]]
 
 // A client's write that the source has let through.
-data Writer { ticket: Ticket, key: Key, is_written: Bool = false }
+data Writer { ticket: Ticket, key: Key, value: Value?, is_over: Bool = false }
 
 // The source's job, with what has been read for it so far.
 data Job { step: Step, rows: List<Row>? = none, values: List<Value?> = [] }
@@ -29,6 +29,8 @@ type Cluster {
   plan: Plan = first_plan,
   budget: Budget,
   settings: Settings,
+  // Values and limits come in multiples of this many bytes.
+  unit: Size,
   source: Source,
   source_data: Data,
   source_disk: List<u8>? = none,
@@ -36,6 +38,9 @@ type Cluster {
   writers: List<Writer> = [],
   // Slow writers are still at work when a freeze has copied everything else.
   writer_speed: F64 = 1.0,
+  // The keys written since they were last asked for, each at its largest size.
+  changed: Map<Key, Int> = Map(),
+  is_scanned: Bool = false,
   is_done: Bool = false,
   destination: Destination = Destination.start(first_plan),
   destination_data: Data,
@@ -52,10 +57,12 @@ type Cluster {
 
 fn Cluster.new(seed: Int) -> Cluster {
   var rng = random.new(seed)
-  budget = Budget { keys: rng.below(5), bytes: rng.below(20), time: (20 + rng.below(200)) * 1ms }
+  unit = if rng.chance(0.7) { 1 } else { 700 }
+  time = (20 + rng.below(200)) * 1ms
+  budget = Budget { keys: rng.below(5), bytes: rng.below(20) * unit, time }
   settings = Settings {
     batch_keys: 1 + rng.below(4),
-    batch_bytes: 1 + rng.below(12),
+    batch_bytes: 1 + rng.below(12) * unit,
     window: 1 + rng.below(3),
     resend_after: 30ms,
   }
@@ -64,7 +71,8 @@ fn Cluster.new(seed: Int) -> Cluster {
   source_data = Map.of(inside.filter(_ => rng.chance(0.6)), key => (key, rng.bytes(2)))
   destination_data = Map.of(inside + outside, key => (key, copy "there".bytes))
   source = Source.start(first_plan, budget, settings)
-  Cluster { rng, budget, settings, source, source_data, destination_data, expected: source_data }
+  expected = copy source_data
+  Cluster { rng, budget, settings, unit, source, source_data, destination_data, expected }
 }
 
 fn set(edit data: Data, key: Key, value: Value?) {
@@ -75,23 +83,25 @@ fn is_in(range: Range, key: Key) -> Bool {
   key >= range.start and not (range.end is some(end) and key >= end)
 }
 
+fn weight(key: Key, value: Value?) -> Int { key.size + (value?.size else 0) }
+
 fn Cluster.random_value(edit self) -> Value? {
-  if @rng.chance(0.3) { none } else { @rng.bytes(@rng.below(4)) }
+  if @rng.chance(0.3) { none } else { @rng.bytes(@rng.below(4) * @unit) }
 }
 
 // A client asks both sides about a key.
 fn Cluster.request(edit self) {
   key = inside[@rng.below(inside.size)]
   if @source.route_read(key) is :serve { expect @source_data.get(key) == @expected.get(key) }
-  match @source.begin_write(key, @rng.below(4), @now) {
-    :serve(ticket) => @writers.push(Writer { ticket, key })
+  value = @random_value()
+  match @source.begin_write(key, value?.size else 0, @now) {
+    :serve(ticket) => @writers.push(Writer { ticket, key, value })
     :hold => expect @source.is_frozen() or @source.stage() is :handing_over
     :redirect => expect @destination.route(key) == :serve
     :outside => panic("the key is in the range")
   }
 
   if @destination.route(key) is :serve {
-    value = @random_value()
     set(edit @destination_data, key, value)
     set(edit @expected, key, value)
   }
@@ -100,21 +110,48 @@ fn Cluster.request(edit self) {
 fn Cluster.advance_writer(edit self) {
   if @writers.is_empty() { return }
   at = @rng.below(@writers.size)
-  if @writers[at].is_written { return @source.end_write(@writers.remove(at).ticket) }
+  if @writers[at].is_over { return @end_write(@writers.remove(at)) }
 
-  value = @random_value()
-  set(edit @source_data, @writers[at].key, value)
-  set(edit @expected, @writers[at].key, value)
-  @writers[at].is_written = true
+  // One write in five fails, and leaves the value as it was.
+  @writers[at].is_over = true
+  if @rng.chance(0.2) { return }
+  set(edit @source_data, @writers[at].key, @writers[at].value)
+  set(edit @expected, @writers[at].key, @writers[at].value)
+}
+
+fn Cluster.end_write(edit self, writer: Writer) {
+  @source.end_write(writer.ticket)
+  @changed[writer.key] = max(weight(writer.key, writer.value), @changed.get(writer.key) else 0)
+}
+
+fn Cluster.check_remainder(self) {
+  if not @is_scanned or @source.stage() is not :copying { return }
+  sizes = @changed.values() + @writers.map(writer => weight(writer.key, writer.value))
+  expect @source.remainder() == Amount { keys: sizes.size, bytes: sizes.sum() }
+}
+
+// What the destination really lacks has to fit the budget.
+fn Cluster.check_new_freeze(self) {
+  stale = inside.filter(key => @source_data.get(key) != @destination_data.get(key))
+  expect stale.size <= @budget.keys and @writers.size <= @budget.keys
+  expect stale.sum(key => weight(key, @source_data.get(key))) <= @budget.bytes
+}
+
+// Notes the keys that a step is about to copy.
+fn Cluster.note_copy(edit self, step: Step) {
+  if step is :scan(scan) { @changed.retain((key, _) => not is_in(scan.range, key)) }
+  :read(keys) = step else return
+  expect keys.size <= @settings.batch_keys
+  expect keys.size == 1 or keys.sum(key => @changed[key]) <= @settings.batch_bytes
+  for key in keys { @changed.swap_remove(key) }
 }
 
 fn Cluster.ask_source(edit self) {
   was_frozen = @source.is_frozen()
   step = @source.next(@now)
-  if @source.is_frozen() and not was_frozen {
-    stale = inside.filter(key => @source_data.get(key) != @destination_data.get(key))
-    expect stale.size <= @budget.keys and @writers.size <= @budget.keys
-  }
+  if @source.is_frozen() and not was_frozen { @check_new_freeze() }
+  @note_copy(step)
+  @check_remainder()
 
   match step {
     :save(_) | :scan(_) | :read(_) => {
@@ -138,7 +175,11 @@ fn Cluster.advance_job(edit self) {
       @source_disk = bytes.encode(record)
     }
     :scan(scan) => {
-      if job.rows is some(rows) { return @source.scanned(rows) }
+      if job.rows is some(rows) {
+        @is_scanned = rows.is_empty()
+        return @source.scanned(rows)
+      }
+
       keys = @source_data.keys().filter(key => is_in(scan.range, key)).sorted()
       job.rows = keys.first_items(scan.max_keys).map(key => Row { key, value: @source_data[key] })
     }
@@ -213,6 +254,7 @@ fn Cluster.bring_back_packets(edit self) {
 fn Cluster.crash_source(edit self) {
   @job = none
   @writers.clear()
+  @is_scanned = false
   @is_done = false
   @source = if @source_disk is some(saved) {
     record = bytes.try_decode<SourceRecord>(saved) else panic("a bad record")
@@ -238,7 +280,7 @@ fn Cluster.try_abort(edit self) {
   } else {
     @source.abort()
     :serve(ticket) = @source.begin_write(inside[0], 0, @now) else panic("still frozen")
-    @writers.push(Writer { ticket, key: inside[0] })
+    @writers.push(Writer { ticket, key: inside[0], value: none })
   }
 }
 
