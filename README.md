@@ -93,6 +93,8 @@ These are proved of the real Source and Destination, for every key and every ord
 - At handover the destination holds exactly the source's data, including deletions, whatever it held before. Whichever side serves a key has its latest value.
 - When a freeze begins, the remainder fits the budget that you last gave. It counts every key whose value the destination lacks, at no less than the size that you reported for that value.
 - Once the source redirects a read or a write, the destination serves it.
+- Once the stage is `aborted`, the destination's copy is erased. From `aborted` or `moved` on, no late message makes it store anything.
+- A move is only `:done` once its outcome is confirmed and saved.
 
 These are proved of each call:
 - A freeze begins only when every batch has been acknowledged. The remainder is the total of the changed keys and the writes in progress. A write counts at the size that you reported, and a changed key at the largest since it was last read.
@@ -101,4 +103,4 @@ These are proved of each call:
 - The destination is never told to change a key outside the range.
 - A message or an acknowledgment from another move changes nothing, and isn't answered.
 
-The rest is only tested: that a move finishes once the trouble stops, that an abort erases the copy, the trend, resending, batch sizes, and the encoding of messages and records. tests/simulation.tests runs whole moves with racing clients, crashes and a hostile network, and moves a range again after an abort. test/large.stet moves a million keys.
+The rest is only tested: that a move finishes once the trouble stops, the trend, resending, batch sizes, and the encoding of messages and records. tests/simulation.tests runs whole moves with racing clients, crashes and a hostile network, and moves a range again after an abort. test/large.stet moves a million keys.

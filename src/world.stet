@@ -65,8 +65,18 @@ pub type World {
   claim if @source.route_read(@key) is :redirect { @destination.route(@key) is :serve }
   // Neither side disowns the key, which would have its user serve it unasked.
   claim @source.route_read(@key) is not :outside and @destination.route(@key) is not :outside
+  // Once an abort is confirmed, the destination's copy is gone, and a crash won't bring it back.
+  claim if @source.stage() is :aborted {
+    @destination_value is none and @destination_disk.stage is :aborted
+  }
+  // Once either outcome is confirmed, the destination stores nothing more. So a late message can't
+  // overwrite a newer write, or erase what a later move has copied.
+  claim if @source.stage() is :moved | :aborted {
+    @update is none and @destination.record.stage is not :receiving
+  }
   // The remaining claims say why those hold. First, the source's records only move forward.
   claim @plan.range.has(@key) and @source.record.plan == @plan and @source.budget == @budget
+  claim @source.record.position.attempt >= 1
   claim if @source_disk is some(disk) { leads_to(disk, @source.record) }
   claim if @source.is_saved { @source_disk == @source.record }
   claim if @job is some(:save(record)) {
@@ -74,7 +84,7 @@ pub type World {
       and leads_to(record, @source.record)
       and if @source_disk is some(disk) { leads_to(disk, record) } else { true }
   }
-  claim if @source.stage() is :handing_over {
+  claim if @source.stage() is :handing_over | :aborting {
     @source.outbox.messages.size == 1
       and @source.outbox.last.number == @source.record.position.number + 1
   }
@@ -114,11 +124,16 @@ pub type World {
   claim if @source.stage() is :handing_over and @destination.record.stage is not :owner {
     not @source.record.position.is_after(@destination.record.position)
   }
+  // An abort is only recorded once it has erased the key.
+  claim if @update is some(update) and update.record.stage is :aborted {
+    update.batch == Batch { erase: @plan.range } and (not @is_applied or @destination_value is none)
+  }
+  claim if @destination.record.stage is :aborted { @destination_value is none }
 
 // Whether a source can get from one record to the other.
 spec fn leads_to(earlier: SourceRecord, later: SourceRecord) -> Bool {
   earlier.plan == later.plan
-    and earlier.position.attempt <= later.position.attempt
+    and 1 <= earlier.position.attempt <= later.position.attempt
     and match earlier.stage {
       :copying => true
       :handing_over => later == earlier or later.stage is :moved
@@ -146,7 +161,9 @@ spec fn World.allows(self, stage: DestinationStage, position: Position) -> Bool 
       :copying => not position.is_after(@source.outbox.last)
       :handing_over =>
         @destination.record.stage is :owner or not position.is_after(@source.record.position)
-      :moved | :aborting | :aborted => true
+      :aborting =>
+        @destination.record.stage is :aborted or position.attempt < @source.record.position.attempt
+      :moved | :aborted => true
     }
   }
 }
@@ -176,6 +193,13 @@ spec fn World.is_counted(self) -> Bool {
     or (@source_writer is some(ticket)
       and @writers.get(ticket) is some(size)
       and size >= @source_size)
+}
+
+proof fn counted_key_is_in_total(world: World) {
+  claim if world.source.stage() is :copying and world.source.job is :idle and world.is_counted() {
+    world.source.remainder().keys >= 1
+      and world.source.remainder().bytes >= world.key.size + world.source_size
+  }
 }
 
 spec fn World.is_tracked(self) -> Bool {
@@ -272,7 +296,12 @@ pub fn World.end_write(edit self, ticket: Ticket) {
   @writers.swap_remove(ticket)
 }
 
-pub fn World.ask_source(edit self, now: MonotonicTime) {
+pub fn World.ask_source(edit self, now: MonotonicTime) -> Step {
+  // A move is only done once its outcome is confirmed, and on the source's disk.
+  claim if result is :done {
+    @source.stage() is :moved | :aborted and @source_disk == @source.record
+  }
+
   // When a freeze begins, the remainder fits the budget, and has each value that's still to copy.
   claim if @source.is_frozen() and not (old @source).is_frozen() {
     (old @source).remainder().keys <= @budget.keys
@@ -286,12 +315,17 @@ pub fn World.ask_source(edit self, now: MonotonicTime) {
       or (@budget.keys >= 1 and @key.size + @source_size <= @budget.bytes)
   }
 
+  // Without this, the proof of the last claim takes a long search.
+  proof counted_key_is_in_total(self)
+
   step = @source.next(now)
   match step {
     :save(_) | :scan(_) | :read(_) => (@job, @reading) = (step, none)
     :send(message) => @messages.push(message)
     :wait(_) | :done => {}
   }
+
+  step
 }
 
 pub fn World.write_source_disk(edit self) {
