@@ -26,4 +26,4 @@
 - Whatever the destination already had in the range is erased, by the copy or by an abort.
 - A source that crashes before its abort is saved goes back to copying, and one that crashes before its handover is saved still owns the range.
 - The destination drops a message that comes early, or while it's storing another, and the source sends it again.
-- A report that wasn't asked for or has the wrong shape fails, and changes nothing. So does an acknowledgment of a message that the source never made.
+- A report that wasn't asked for or has the wrong shape fails, and changes nothing. So does an acknowledgment that's ahead of the source's newest message. One from an earlier attempt or another move is ignored.

@@ -101,6 +101,7 @@ These are proved of each call:
 - Requests are answered as the table above says, and get `:outside` exactly when their key isn't in the range. A freeze holds a write only within the budget's time.
 - Abort is refused exactly when ownership has passed, and otherwise ends any freeze.
 - The destination is never told to change a key outside the range.
+- A report that was asked for and has the right shape is accepted. A call that's refused changes nothing.
 - A message or an acknowledgment from another move changes nothing, and isn't answered.
 
 The rest is only tested: that a move finishes once the trouble stops, the trend, resending, batch sizes, and the encoding of messages and records. tests/simulation.tests runs whole moves with racing clients, crashes and a hostile network, and moves a range again after an abort. test/large.stet moves a million keys.

@@ -92,6 +92,9 @@ fn Destination.drop_reason(self, message: Message) -> DropReason? {
 
 // Reports that the update from `receive` is durable, and returns the acknowledgment to send.
 pub fn Destination.stored(edit self) -> Ack fails Problem {
+  claim fails == (old @storing is none)
+  claim if fails { identical(self, old self) }
+
   @record = @storing.take() else fail :not_asked
   @ack()
 }

@@ -85,6 +85,10 @@ pub type Source {
   claim every pub method {
     if (old self).stage().has_ownership_passed() { @stage().has_ownership_passed() }
   }
+  // A call that's refused changes nothing.
+  claim every pub method {
+    if fails { identical(self, old self) }
+  }
   // Only `next` begins a freeze, and nothing extends one.
   claim every pub method except [next] {
     @frozen_until is none or @frozen_until == old @frozen_until
@@ -194,6 +198,8 @@ pub fn Source.begin_write(edit self, key: [u8], value_size: Size, now: Monotonic
 
 // Reports that a write is over: it's durable and reads can see it, or else it has failed for good.
 pub fn Source.end_write(edit self, ticket: Ticket) fails Problem {
+  claim fails == not (old @open).writes.has(ticket)
+
   // Its key now waits at that size, or at a larger one that it already had.
   claim if @stage() is :copying and (old @open).writes.get(ticket) is some(write) {
     @tracker.awaits_scan(write.key)
@@ -298,7 +304,6 @@ fn Source.freeze(edit self, now: MonotonicTime) {
 // done, so that the destination erases its copy.
 pub fn Source.abort(edit self) fails Problem {
   claim fails == ((old self).stage() is :handing_over | :moved)
-  claim if fails { identical(self, old self) }
   claim if succeeds { @stage() is :aborting | :aborted and not @is_frozen() }
 
   if @record.stage.has_ownership_passed() { fail :ownership_passed }
@@ -349,6 +354,8 @@ fn Source.next_copy(edit self) -> Step? {
 
 // Reports that the record from a `save` step is durable.
 pub fn Source.saved(edit self) fails Problem {
+  claim fails == (old @job is not :save(_))
+
   :save(record) = @job else fail :not_asked
   @is_saved = record == @record
   @job = :idle
@@ -356,6 +363,10 @@ pub fn Source.saved(edit self) fails Problem {
 
 // Reports the rows that a `scan` step found. No rows means that the range has no more.
 pub fn Source.scanned(edit self, take rows: List<Row>) fails Problem {
+  // After an abort, the rows are thrown away unread.
+  claim succeeds
+    == (old @job is :scan and (@stage() is not :copying or (old self).is_scan_result(old rows)))
+
   if @job is not :scan { fail :not_asked }
   if @record.stage is not :copying { return @drop_job() }
   if not rows.all(row => @tracker.is_unscanned(row.key)) or not is_ascending(rows) {
@@ -366,6 +377,14 @@ pub fn Source.scanned(edit self, take rows: List<Row>) fails Problem {
   span = @tracker.end_scan(rows.last()?.key)
   @job = :idle
   @add_batch(Batch { erase: span, changes: changes_from(rows) })
+}
+
+spec fn Source.is_scan_result(self, rows: [Row]) -> Bool {
+  every i, row in rows {
+    @tracker.unscanned is some(range)
+      and range.has(row.key)
+      and (i == 0 or rows[i - 1].key < row.key)
+  }
 }
 
 fn changes_from(take rows: List<Row>) -> List<Change> {
@@ -383,6 +402,8 @@ fn is_ascending(rows: [Row]) -> Bool {
 
 // Reports the values of a `read` step's keys, in the same order, with none for a key that's absent.
 pub fn Source.copied(edit self, take values: List<Value?>) fails Problem {
+  claim succeeds == (old @job is :read(asked) and asked.size == (old values).size)
+
   :read(keys) = @job else fail :not_asked
   if values.size != keys.size { fail :wrong_count }
   if @record.stage is not :copying { return @drop_job() }
@@ -409,6 +430,7 @@ fn Source.add_batch(edit self, take batch: Batch) {
 // Reports an acknowledgment. One that's out of date, or from another move, is ignored.
 pub fn Source.receive(edit self, ack: Ack, now: MonotonicTime) fails Problem {
   claim if ack.move_id != @record.plan.id { succeeds and identical(self, old self) }
+  claim if ack.move_id == @record.plan.id { fails == ack.position.is_after((old @outbox).last) }
 
   if ack.move_id != @record.plan.id { return }
   @outbox.acknowledge(ack.position, now)
