@@ -137,6 +137,15 @@ fn Cluster.check_new_freeze(self) {
   expect stale.sum(key => weight(key, @source_data.get(key))) <= @budget.bytes
 }
 
+// A user who sleeps for as long as they're told mustn't miss anything.
+fn Cluster.check_wait(self, until: MonotonicTime?) {
+  wakes_at = until else (@now + 1h)
+  expect wakes_at > @now
+
+  var source = copy @source
+  expect source.next(wakes_at - 1us) is :wait(_) and source.is_frozen() == @source.is_frozen()
+}
+
 // Notes the keys that a step is about to copy.
 fn Cluster.note_copy(edit self, step: Step) {
   if step is :scan(scan) { @changed.retain((key, _) => not is_in(scan.range, key)) }
@@ -162,7 +171,7 @@ fn Cluster.ask_source(edit self) {
       @messages.push(bytes.encode(message))
       @past_messages.push(bytes.encode(message))
     }
-    :wait(until) => expect until is none or until is some(time) and time > @now
+    :wait(until) => @check_wait(until)
     :done => @is_done = true
   }
 }
