@@ -57,6 +57,12 @@ test "a message with another id or range is dropped" {
   expect destination == before
 }
 
+test "an acknowledgment names its move, whatever the id" (id: Int) {
+  own = Plan { ..plan, id }
+  var destination = Destination.start(own)
+  expect destination.store(Message { ..message(1, 1), plan: own }).move_id == id
+}
+
 test "a batch that reaches outside the range is dropped" {
   var destination = Destination.start(plan)
   batch = each(
@@ -94,6 +100,7 @@ test "an abort erases the copy, and late batches can't bring it back" {
     and update.batch == Batch { erase: plan.range }
   expect destination.stored() == ack(2, 1)
   expect destination.receive(message(1, 2)) == :send(ack(2, 1))
+  expect destination.receive(each(message(2, 2, :hand_over), message(3, 1))) == :drop(:closed)
   expect destination.route("c") == :redirect
 }
 

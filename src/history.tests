@@ -30,3 +30,16 @@ test "fewer keys don't help if the bytes stay over the budget" {
   expect history.trend(budget) == :stalled
   expect history.trend(Budget { ..budget, bytes: 5000 }) == :converging
 }
+
+// The trend after passes that left this many bytes, in one key.
+fn trend_after_bytes(byte_counts: [Int]) -> Trend {
+  var history = History(3)
+  for bytes in byte_counts { history.note_pass(Amount { keys: 1, bytes }) }
+  history.trend(budget)
+}
+
+test trend_after_bytes {
+  [9000, 8000, 7000, 6000] => :converging
+  [9000, 2000, 9000, 9000] => :converging
+  [9000, 8900, 8800, 8700] => :stalled
+}

@@ -36,6 +36,14 @@ test "nothing happens until the first record is saved" {
   expect source.next(start) == :scan(Scan { range: plan.range, max_keys: 1000, max_bytes: 1 << 20 })
 }
 
+test "the settings give a scan's limits, and when to send again" {
+  var source = saved_source(Settings { batch_keys: 5, batch_bytes: 60, resend_after: 7s })
+  expect source.next(start) == :scan(Scan { range: plan.range, max_keys: 5, max_bytes: 60 })
+  source.scanned([])
+  message = source.sent(start)
+  expect source.next(start) == :wait(start + 7s) and source.sent(start + 7s) == message
+}
+
 test "each scan's batch replaces the span that it covered" {
   var source = saved_source()
   after_c: Key = ['c', 0]
@@ -219,11 +227,22 @@ test "a freeze holds writes until its time is up" {
   expect source.begin_write("d", 1, start + 100ms) is :serve(_)
 }
 
+test "a new budget doesn't affect a freeze that has begun" {
+  var source = scanned_source()
+  source.write("c")
+  _ = source.copy_keys()
+  source.set_budget(Budget { keys: 0, bytes: 0, time: each(1ms, 1h) })
+  expect source.begin_write("d", 1, start + 99ms) == :hold
+  expect source.begin_write("d", 1, start + 100ms) is :serve(_)
+}
+
 test "writers get a rest after a freeze that was given up" {
   var source = scanned_source()
   source.write("c")
   source.acknowledge(source.copy_keys())
   expect source.next(start + 150ms) == :wait(start + 250ms) and not source.is_frozen()
+  source.set_budget(Budget { ..budget, keys: 9 })
+  expect source.next(start + 249ms) == :wait(start + 250ms) and not source.is_frozen()
   _ = source.next(start + 250ms)
   expect source.is_frozen()
 }
@@ -341,6 +360,14 @@ test "a crash during a freeze thaws the range, and starts a new attempt" {
   expect source.next(start) is :wait(_) and not source.is_frozen()
 }
 
+test "a ticket from the attempt before a crash doesn't end a newer write" {
+  var before = saved_source()
+  stale = before.ticket("c")
+  var source = before.restarted()
+  _ = source.ticket("d")
+  expect source.end_write(stale) fails :unknown_ticket
+}
+
 test "a crash after the handover is saved never gives the range back" {
   var before = handing_over_source()
   var source = before.restarted()
@@ -383,8 +410,9 @@ test "waiting doesn't count as passes" {
 }
 
 test "freezes that keep running out of time are reported" {
-  var source = scanned_source(), now = start
-  for _ in 0..3 {
+  patience = each(1, 3, 5)
+  var source = scanned_source(Settings { patience }), now = start
+  for _ in 0..patience {
     probe = source.sent(now)
     expect source.trend() == :converging
     expect source.next(now + 100ms) is :wait(_)
@@ -392,6 +420,8 @@ test "freezes that keep running out of time are reported" {
     source.acknowledge(probe, now)
   }
 
+  expect source.trend() == :freezes_expire
+  source.set_budget(budget)
   expect source.trend() == :freezes_expire
   source.set_budget(Budget { ..budget, time: 1s })
   expect source.trend() == :converging
