@@ -61,6 +61,10 @@ pub type World {
       and @source.route_read(@key) is not :serve
       and @source.stage().has_ownership_passed()
   }
+  // Until ownership passes, the destination sends every request to the source.
+  claim if @source.stage() is :copying | :aborting | :aborted {
+    @destination.route(@key) is :redirect
+  }
   // A read that the source redirects is never sent back. `begin_write` says the same of a write.
   claim if @source.route_read(@key) is :redirect { @destination.route(@key) is :serve }
   // Neither side disowns the key, which would have its user serve it unasked.
