@@ -408,10 +408,19 @@ pub fn Source.copied(edit self, take values: List<Value?>) fails Problem {
   if values.size != keys.size { fail :wrong_count }
   if @record.stage is not :copying { return @drop_job() }
 
-  var changes = List<Change>()
-  for i, value in take values { changes.push(Change { key: keys[i], value }) }
+  changes = changes_to(keys, values)
   @job = :idle
   @add_batch(Batch { changes })
+}
+
+fn changes_to(keys: [Key], take values: List<Value?>) -> List<Change> {
+  require keys.size == values.size
+  claim result.size == keys.size
+  claim every i, change in result { change.key == keys[i] and change.value == (old values)[i] }
+
+  var changes = List<Change>()
+  for i, value in take values { changes.push(Change { key: keys[i], value }) }
+  changes
 }
 
 // Ends a job that was handed out before an abort.
