@@ -235,6 +235,21 @@ pub fn Source.next(edit self, now: MonotonicTime) -> Step {
     @frozen_until == now + @budget.time
   }
 
+  // A key keeps its place and its size until it's handed out to be read or scanned.
+  claim every key: Key {
+    if result is :read(keys) and keys.has(key) {
+      @tracker.size_of(key) is none
+    } else {
+      @tracker.size_of(key) == (old @tracker).size_of(key)
+    }
+  }
+
+  claim every key: Key {
+    if (old @tracker).awaits_scan(key) {
+      @tracker.awaits_scan(key) or (result is :scan(scan) and scan.range.has(key))
+    }
+  }
+
   @thaw_if_late(now)
   if @is_between_passes() { @plan_pass(now) }
   if not @is_saved { return @next_save() }

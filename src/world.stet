@@ -329,6 +329,16 @@ pub fn World.ask_source(edit self, now: MonotonicTime) -> Step {
     :wait(_) | :done => {}
   }
 
+  // The key is still tracked: it stays due unless it's in a new job.
+  prove if (old @source).tracker.awaits_scan(@key) or (old self).is_counted() {
+    @source.tracker.awaits_scan(@key) or @is_counted() or (@is_key_in_job() and @reading is none)
+  }
+
+  // A job that was out, and what it has read, are as they were.
+  prove if @source.stage() is :copying and old @job is not none {
+    @job == old @job and @reading == old @reading
+  }
+
   step
 }
 
@@ -358,6 +368,16 @@ pub fn World.report_scan(edit self, rows: List<Row>) {
   @source.scanned(rows) catch _ { return }
   @job = none
   @last_copy = proof_only(newest_copy(@source, @key, reading, @last_copy))
+
+  // The key is still tracked: one that was counted stays due, since the scan may have missed it.
+  prove if @source.stage() is :copying and (old self).is_counted() {
+    @source.tracker.awaits_scan(@key) or @is_counted()
+  }
+
+  // One in the scan's range is either in its batch or left for a later scan.
+  prove if @source.stage() is :copying and (old self).is_key_in_job() {
+    @source.tracker.awaits_scan(@key) or (@last_copy is some(made) and made.value == reading.value)
+  }
 }
 
 pub fn World.report_read(edit self, values: List<Value?>) {
