@@ -14,6 +14,7 @@
 5. A crash of either side, or a message that's lost, late or repeated, breaks none of these rules.
 6. A request is never sent back and forth between the two sides.
 7. The destination's data outside the range is never touched.
+8. Another move's messages and acknowledgments change nothing, even if it had the same range.
 
 ## Other rules
 - A key counts for its own length plus the size given for its value. A key that's both changed and being written counts twice.

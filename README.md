@@ -71,7 +71,7 @@ Ask `source.begin_write(key, value_size, now)`, `source.route_read(key)` or `des
 | `aborting` or `aborted` | serve | serve | redirect |
 
 ## Steering
-- **The budget.** After each pass, the freeze begins if `remainder()` is within the budget's `keys` and `bytes`. If the rest isn't copied within its `time`, writes resume and the source tries again later. `set_budget` changes it.
+- **The budget.** After each pass, the freeze begins if `remainder()` is within the budget's `keys` and `bytes`. A changed key counts at the largest size that you reported since it was last read. If the rest isn't copied within its `time`, writes resume and the source tries again later. `set_budget` changes it.
 - **`trend()`** is `unknown`, `converging`, `stalled` or `freezes_expire`. For the last two, slow the writers down, change the budget or abort.
 - **`abort()`** makes the source serve again at once, and has the destination erase its copy. From `handing_over` on, it fails with `:ownership_passed`. So if the destination dies just then, requests are held until it's back.
 - **`Settings`**, the last argument of `Source.start`, has the size of a batch, how many may be unacknowledged, when to resend, and how many passes make a stall.
@@ -80,7 +80,7 @@ Ask `source.begin_write(key, value_size, now)`, `source.route_read(key)` or `des
 Each side has one small record, which `bytes.encode` writes, as it does a `Message` and an `Ack`. After a crash, pass the last record that's durable to `Source.recover` or `Destination.recover`, or call `start` again if there's none. Do that before you serve the range. The destination carries on where it was. A source that was still copying starts the copy over, since nothing is saved for each write.
 
 ## Your part
-- Send every write to the range through `begin_write`, and call `end_write` once it's durable and reads can see it, or has failed for good. Let writes from before `Source.start` end before you first call `next`.
+- Send every write to the range through `begin_write`, with its value's real size, and call `end_write` once it's durable and reads can see it, or has failed for good. Let writes from before `Source.start` end before you first call `next`.
 - A scan or a read may take its time and race with writes, but has to see every write that ended before it was handed out.
 - Report a save or an update only once it's durable. If one fails, do it again. If a read or a scan fails, do that again too.
 - If several tasks use one side, keep it behind a lock. Jobs and writes can run outside the lock.
@@ -97,11 +97,13 @@ These are proved of the real Source and Destination, for every key and every ord
 - A move is only `:done` once its outcome is confirmed and saved.
 
 These are proved of each call:
-- A freeze begins only when every batch has been acknowledged. The remainder is the total of the changed keys and the writes in progress. A write counts at the size that you reported, and a changed key at the largest since it was last read.
+- A freeze begins only when every batch has been acknowledged. The remainder is the total of the changed keys and the writes in progress. A write counts for its key and the size that you reported. When it ends, its key waits at that size or a larger one that it already had, unless a scan has yet to reach it.
 - Requests are answered as the table above says, and get `:outside` exactly when their key isn't in the range. A freeze holds a write only within the budget's time.
 - Abort is refused exactly when ownership has passed, and otherwise ends any freeze.
 - The destination is never told to change a key outside the range.
 - A report that was asked for and has the right shape is accepted. A call that's refused changes nothing.
 - A message or an acknowledgment from another move changes nothing, and isn't answered.
 
-The rest is only tested: that a move finishes once the trouble stops, the trend, resending, batch sizes, and the encoding of messages and records. tests/simulation.tests runs whole moves with racing clients, crashes and a hostile network, and moves a range again after an abort. test/large.stet moves a million keys.
+The proofs stop at the package's edge, and are about calls that return. They believe the sizes that you report, and don't bound the bytes that a freeze copies again: a failed write has its key's old value recopied, however large, and then only the budget's `time` limits the freeze.
+
+The rest is only tested: that a move finishes once the trouble stops, that no call panics, that the remainder counts nothing extra, the times in `:wait`, the trend, resending, batch sizes, the encoding of messages and records, and the demo. tests/simulation.tests runs whole moves with racing and failing writes, crashes and a hostile network, and moves a range again after an abort. test/large.stet moves a million keys.
