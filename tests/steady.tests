@@ -1,0 +1,64 @@
+// Moves in which nothing goes wrong, and the writers never let up. These have to end, and soon.
+
+import shardmove { Budget, Destination, Key, Plan, Range, Settings, Source, Value }
+import /demo/store { Store }
+
+const plan = Plan { id: 1, range: Range { start: [] } }
+const budget = Budget { keys: 100, bytes: 64_000, time: 200ms }
+
+type Move {
+  source: Source,
+  source_data: Store,
+  destination: Destination = Destination.start(plan),
+  destination_data: Store = Store(),
+  now: MonotonicTime = MonotonicTime.distant_past(),
+}
+
+fn key_of(number: Int) -> Key { number.zero_pad(6).bytes }
+
+// Begins to move the rows with these numbers.
+fn Move.new(first: Int, end: Int, settings: Settings = Settings {}) -> Move {
+  var source_data = Store()
+  for number in first..end { source_data.set(key_of(number), "old".bytes) }
+  Move { source: Source.start(plan, budget, settings), source_data }
+}
+
+// Takes one step, which lasts a millisecond.
+fn Move.step(edit self) {
+  match @source.next(@now) {
+    :save(_) => @source.saved()
+    :scan(scan) => @source.scanned(@source_data.scan(scan))
+    :read(keys) => @source.copied(keys.map(key => @source_data.get(key)))
+    :send(message) => {
+      :store(update) = @destination.receive(message) else panic("nothing is lost or repeated here")
+      @destination_data.apply(update.batch)
+      @source.receive(@destination.stored(), @now)
+    }
+    :wait(_) | :done => {}
+  }
+
+  @now += 1ms
+}
+
+// A write that isn't served is left out.
+fn Move.write(edit self, number: Int, value: Value?) {
+  key = key_of(number)
+  :serve(ticket) = @source.begin_write(key, value?.size else 0, @now) else return
+  @source_data.set(key, value)
+  @source.end_write(ticket)
+}
+
+fn Move.expect_moved(self) {
+  expect @source.stage() == :moved
+  expect @destination_data.rows_in(plan.range) == @source_data.rows_in(plan.range)
+}
+
+test "a move ends while rows keep being added after the last one" {
+  var move = Move(0, 10)
+  for number in 10..1000 {
+    move.step()
+    move.write(number, "new".bytes)
+  }
+
+  move.expect_moved()
+}
