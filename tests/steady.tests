@@ -62,3 +62,39 @@ test "a move ends while rows keep being added after the last one" {
 
   move.expect_moved()
 }
+
+// Where the writes land. A queue adds rows at one end, and deletes them at the other.
+type Pattern = upward | downward | queue | scattered | one_key
+
+fn Move.write_in(edit self, pattern: Pattern, count: Int, rows: Int) {
+  match pattern {
+    :upward => @write(first_row + rows + count, "new".bytes)
+    :downward => @write(first_row - 1 - count, "new".bytes)
+    :queue if count % 2 == 0 => @write(first_row + rows + count / 2, "new".bytes)
+    :queue => @write(first_row + count / 2, none)
+    :scattered => @write(first_row + count * 7919 % 1000, "new".bytes)
+    :one_key => @write(first_row + rows, "{count}".bytes)
+  }
+}
+
+const first_row = 10_000
+
+type RowCount = Int where 0 <= it <= 200
+type WritesPerStep = Int where 0 <= it <= 3
+type BatchKeys = Int where 12 <= it <= 300
+
+// A batch takes two steps, so it holds at least twice as many keys as are written meanwhile.
+test "a move ends wherever the writes land, if it copies faster than they come" (
+  pattern: Pattern,
+  rows: RowCount,
+  rate: WritesPerStep,
+  batch_keys: BatchKeys,
+) {
+  var move = Move(first_row, first_row + rows, Settings { batch_keys })
+  for step in 0..200 {
+    move.step()
+    for i in 0..rate { move.write_in(pattern, step * rate + i, rows) }
+  }
+
+  move.expect_moved()
+}
