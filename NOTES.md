@@ -5,6 +5,7 @@
 - **What is the budget measured in?** Taken as keys and bytes, which the remainder has to fit, and a time after which a freeze is given up.
 - **How large is a key that was written more than once?** Taken as the largest size reported since it was last read, because `end_write` doesn't say whether a write failed or was overwritten. That can put a freeze off by a pass. A failed write also has the key's old value copied again, and the budget only knows the failed write's size, so there only its `time` limits the freeze. Mending that would need `end_write` to be told the outcome.
 - **What happens when the passes don't converge?** The package says so and keeps copying. Whether to slow the writers, raise the budget or abort is left to the user.
+- **Should the first pass be judged too?** It isn't. If rows are added ahead of the scan faster than it copies them, that pass never ends, and the trend stays `unknown`. The source can't tell a new row from a changed one, so judging it would need the shard's size from the user.
 
 ## Rules that must always hold
 1. The two sides never accept writes for the same key at once.

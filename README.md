@@ -23,7 +23,8 @@ fn main() {
       :save(_record) => source.saved()  // Make the record durable first.
       :scan(scan) => {
         keys = old_rows.keys().filter(key => scan.range.has(key)).sorted()
-        source.scanned(keys.first_items(scan.max_keys).map(key => Row { key, value: old_rows[key] }))
+        rows = keys.first_items(scan.max_keys).map(key => Row { key, value: old_rows[key] })
+        source.scanned(rows, has_more: rows.size < keys.size)
       }
       :read(keys) => source.copied(keys.map(key => old_rows.get(key)))
       :send(message) => match destination.receive(message) {
@@ -82,6 +83,7 @@ Each side has one small record, which `bytes.encode` writes, as it does a `Messa
 ## Your part
 - Send every write to the range through `begin_write`, with its value's real size, and call `end_write` once it's durable and reads can see it, or has failed for good. Let writes from before `Source.start` end before you first call `next`.
 - A scan or a read may take its time and race with writes, but has to see every write that ended before it was handed out.
+- Tell `scanned` whether the scan stopped early or ran to the end of its range. If you say `has_more: false` too soon, the rest isn't copied. If you only say it of an empty scan, rows that keep being appended keep the first pass going.
 - Report a save or an update only once it's durable. If one fails, do it again. If a read or a scan fails, do that again too.
 - If several tasks use one side, keep it behind a lock. Jobs and writes can run outside the lock.
 - Give every move a new id, and let one be `:done` before you move the same keys again.
@@ -106,4 +108,4 @@ These are proved of each call:
 
 The proofs stop at the package's edge, and are about calls that return. They believe the sizes that you report, and don't bound the bytes that a freeze copies again: a failed write has its key's old value recopied, however large, and then only the budget's `time` limits the freeze.
 
-The rest is only tested: that a move finishes once the trouble stops, that no call panics, that the remainder counts nothing extra, the times in `:wait`, the trend, resending, batch sizes, the encoding of messages and records, and the demo. tests/simulation.tests runs whole moves with racing and failing writes, crashes and a hostile network, and moves a range again after an abort. test/large.stet moves a million keys.
+The rest is only tested: that a move finishes once the trouble stops, or under writes that are slower than the copying, that no call panics, that the remainder counts nothing extra, the times in `:wait`, the trend, resending, batch sizes, the encoding of messages and records, and the demo. tests/simulation.tests runs whole moves with racing and failing writes, crashes and a hostile network, and moves a range again after an abort. test/large.stet moves a million keys.

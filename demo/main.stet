@@ -20,7 +20,10 @@ fn OldMachine.work(edit self, edit peer: NewMachine, now: MonotonicTime) -> Bool
       @saved = bytes.encode(record)
       @source.saved()
     }
-    :scan(scan) => @source.scanned(@store.scan(scan))
+    :scan(scan) => {
+      (rows, has_more) = @store.scan(scan)
+      @source.scanned(rows, has_more)
+    }
     :read(keys) => @source.copied(keys.map(key => @store.get(key)))
     :send(message) => if peer.receive(message) is some(ack) { @source.receive(ack, now) }
     :wait(_) => {}

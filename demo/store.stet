@@ -17,22 +17,22 @@ pub fn Store.set(edit self, take key: Key, take value: Value?) {
   }
 }
 
-pub fn Store.scan(self, scan: Scan) -> List<Row> {
+// Returns the first rows in the scan's range, and whether it has more.
+pub fn Store.scan(self, scan: Scan) -> (List<Row>, Bool) {
   var rows = List<Row>(), size = 0
   for entry in @rows.iter().at_least(scan.range.start) {
-    if not scan.range.has(entry.key) or rows.size >= scan.max_keys or size >= scan.max_bytes {
-      break
-    }
+    if not scan.range.has(entry.key) { break }
+    if rows.size >= scan.max_keys or size >= scan.max_bytes { return (rows, true) }
 
     size += entry.key.size + entry.value.size
     rows.push(Row { key: entry.key, value: entry.value })
   }
 
-  rows
+  (rows, false)
 }
 
 pub fn Store.rows_in(self, range: Range) -> List<Row> {
-  @scan(Scan { range, max_keys: Int.max_value(), max_bytes: Int.max_value() })
+  @scan(Scan { range, max_keys: Int.max_value(), max_bytes: Int.max_value() }).0
 }
 
 pub fn Store.apply(edit self, take batch: Batch) {

@@ -75,7 +75,7 @@ pub type Route = serve | hold | redirect | outside
 pub table Problem  | why: Str {
   not_asked        | "this wasn't asked for, or has already been reported"
   never_sent       | "the destination acknowledged a message that this source never sent"
-  wrong_rows       | "a scan has to return keys from its range, in ascending order"
+  wrong_rows       | "a scan has to return ascending keys from its range, and one if there are more"
   wrong_count      | "a read has to return one answer for each key"
   unknown_ticket   | "this write wasn't begun here, or has already ended"
   ownership_passed | "the move can't be aborted, since ownership has passed"

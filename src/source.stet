@@ -376,11 +376,17 @@ pub fn Source.saved(edit self) fails Problem {
   @job = :idle
 }
 
-// Reports the rows that a `scan` step found. No rows means that the range has no more.
-pub fn Source.scanned(edit self, take rows: List<Row>) fails Problem {
+// Reports the rows that a `scan` step found. `has_more` is true if the scan stopped early, and
+// false if it ran to the end of its range. Don't wait for an empty scan to say so, since there may
+// never be one while rows are being appended.
+pub fn Source.scanned(edit self, take rows: List<Row>, has_more: Bool) fails Problem {
   // After an abort, the rows are thrown away unread.
   claim succeeds
-    == (old @job is :scan and (@stage() is not :copying or (old self).is_scan_result(old rows)))
+    == (old @job is :scan
+      and (@stage() is not :copying or (old self).is_scan_result(old rows, has_more)))
+
+  // The first pass ends with the scan that reaches the end, whatever has been written since.
+  claim if succeeds and @stage() is :copying { (@tracker.unscanned is none) == not has_more }
 
   if @job is not :scan { fail :not_asked }
   if @record.stage is not :copying { return @drop_job() }
@@ -388,13 +394,17 @@ pub fn Source.scanned(edit self, take rows: List<Row>) fails Problem {
     fail :wrong_rows
   }
 
+  // A scan that stops without a row doesn't say how far it got.
+  if has_more and rows.is_empty() { fail :wrong_rows }
+
   // The destination erases the span first, since an earlier attempt may have left keys in it.
-  span = @tracker.end_scan(rows.last()?.key)
+  span = @tracker.end_scan(if has_more { rows.last()?.key } else { none })
   @job = :idle
   @add_batch(Batch { erase: span, changes: changes_from(rows) })
 }
 
-spec fn Source.is_scan_result(self, rows: [Row]) -> Bool {
+spec fn Source.is_scan_result(self, rows: [Row], has_more: Bool) -> Bool {
+  if has_more and rows.is_empty() { return false }
   every i, row in rows {
     @tracker.unscanned is some(range)
       and range.has(row.key)

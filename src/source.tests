@@ -11,10 +11,10 @@ fn saved_source(settings: Settings = Settings {}) -> Source {
   source
 }
 
-// Does a scan that finds these rows, and returns its message.
+// Does a scan that stops after these rows, or finds none, and returns its message.
 fn Source.scan(edit self, take rows: List<Row>) -> Message {
   expect @next(start) is :scan(_)
-  @scanned(rows)
+  @scanned(rows, has_more: not rows.is_empty())
   @sent(start)
 }
 
@@ -39,7 +39,7 @@ test "nothing happens until the first record is saved" {
 test "the settings give a scan's limits, and when to send again" {
   var source = saved_source(Settings { batch_keys: 5, batch_bytes: 60, resend_after: 7s })
   expect source.next(start) == :scan(Scan { range: plan.range, max_keys: 5, max_bytes: 60 })
-  source.scanned([])
+  source.scanned([], has_more: false)
   message = source.sent(start)
   expect source.next(start) == :wait(start + 7s) and source.sent(start + 7s) == message
 }
@@ -55,14 +55,32 @@ test "each scan's batch replaces the span that it covered" {
   expect source.scan([]).content == :batch(Batch { erase: Range { ..plan.range, start: after_c } })
 }
 
+test "a scan that runs to the end covers the rest of the range, and what was appended meanwhile" {
+  var source = saved_source()
+  expect source.next(start) is :scan(_)
+  source.write("d")
+  source.scanned([row("c")], has_more: false)
+
+  message = source.sent(start)
+  expect message.content is :batch(batch) and batch.erase == plan.range
+  source.acknowledge(message)
+  expect source.next(start) == :read(["d".bytes])
+}
+
+test "an empty scan that has more isn't taken for the end" {
+  var source = saved_source()
+  expect source.next(start) is :scan(_)
+  expect source.scanned([], has_more: true) fails :wrong_rows
+}
+
 test "rows that are out of order, repeated or outside the scan are refused" {
   var source = saved_source()
-  expect source.scanned([]) fails :not_asked
+  expect source.scanned([], has_more: false) fails :not_asked
   _ = source.scan([row("c")])
   expect source.next(start) is :scan(_)
   keys: List<Str> = each(["e", "d"], ["d", "d"], ["c"], ["d", "m"])
-  expect source.scanned(keys.map(row)) fails :wrong_rows
-  expect source.scanned([row("d")]) succeeds
+  expect source.scanned(keys.map(row), has_more: each(true, false)) fails :wrong_rows
+  expect source.scanned([row("d")], has_more: true) succeeds
 }
 
 test "copying waits while the window is full" {
@@ -185,7 +203,7 @@ test "a write counts at the size that was given, even if it races with a scan" (
   ticket = source.ticket("cc", size)
   expect source.remainder() == Amount { keys: 1, bytes: 2 + size }
   source.end_write(ticket)
-  source.scanned([])
+  source.scanned([], has_more: false)
   expect source.remainder() == Amount { keys: 1, bytes: 2 + size }
 }
 
@@ -316,7 +334,7 @@ test "an abort waits for the job that's out, and throws its result away" {
   expect source.next(start) is :scan(_)
   source.abort()
   expect source.next(start) == :wait(none)
-  source.scanned([row("c")])
+  source.scanned([row("c")], has_more: true)
   expect source.next(start) is :save(_)
   source.saved()
   expect source.sent(start).content is :abort

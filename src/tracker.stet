@@ -81,7 +81,7 @@ pub fn Tracker.begin_scan(edit self) {
   @raced = Backlog.empty()
 }
 
-// Ends a scan that got as far as `last`, or that found nothing. Returns the span that it covered.
+// Ends a scan that stopped at `last`, or else ran to the end. Returns the span that it covered.
 pub fn Tracker.end_scan(edit self, last: Key?) -> Range {
   proved require @raced is not none and (last is none or last is some(row) and @is_unscanned(row))
   claim @raced is none

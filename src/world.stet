@@ -357,15 +357,16 @@ pub fn World.report_save(edit self) {
 pub fn World.look_at_key(edit self) { @reading = Reading { value: @source_value } }
 
 // The rows can be anything, so long as they tell the truth about the key.
-pub fn World.report_scan(edit self, rows: List<Row>) {
+pub fn World.report_scan(edit self, rows: List<Row>, has_more: Bool) {
   some(:scan(scan)) = @job else return
   reading = @reading else return
   if rows.any(row => row.key == @key and row.value != reading.value) { return }
 
-  was_passed = scan.range.has(@key) and not (rows.last() is some(last) and last.key < @key)
+  stopped_short = has_more and rows.last() is some(last) and last.key < @key
+  was_passed = scan.range.has(@key) and not stopped_short
   if was_passed and reading.value is not none and not rows.any(row => row.key == @key) { return }
 
-  @source.scanned(rows) catch _ { return }
+  @source.scanned(rows, has_more) catch _ { return }
   @job = none
   @last_copy = proof_only(newest_copy(@source, @key, reading, @last_copy))
 

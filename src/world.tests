@@ -15,7 +15,8 @@ fn World.play(edit self, round: Int) {
   @write_source_disk()
   @report_save()
   @look_at_key()
-  @report_scan(if round == 1 { [Row { key: [5], value: "old".bytes }] } else { [] })
+  rows: List<Row> = if round == 1 { [Row { key: [5], value: "old".bytes }] } else { [] }
+  @report_scan(rows, has_more: round == 1)
   @report_read([none])
   @deliver_message(@messages.size - 1)
   @apply()

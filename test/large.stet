@@ -42,7 +42,10 @@ fn main() -> u8 {
     now = Clock.monotonic()
     match source.next(now) {
       :save(_) => source.saved()
-      :scan(scan) => source.scanned(scan_rows(from, scan))
+      :scan(scan) => {
+        rows = scan_rows(from, scan)
+        source.scanned(rows, has_more: rows.size == scan.max_keys)
+      }
       :read(keys) => source.copied(keys.map(key => from[number_of(key)]))
       :send(message) => {
         :store(update) = destination.receive(message) else panic("nothing is lost or repeated here")

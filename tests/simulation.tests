@@ -18,7 +18,7 @@ const outside: List<Key> = [[], [1, 255], [6], [6, 0]]
 data Writer { ticket: Ticket, key: Key, value: Value?, is_over: Bool = false }
 
 // The source's job, with what has been read for it so far.
-data Job { step: Step, rows: List<Row>? = none, values: List<Value?> = [] }
+data Job { step: Step, rows: List<Row>? = none, has_more: Bool = false, values: List<Value?> = [] }
 
 // The destination's update, with the parts that are left to do.
 data Storing { update: Update, is_saved: Bool = false }
@@ -185,12 +185,15 @@ fn Cluster.advance_job(edit self) {
     }
     :scan(scan) => {
       if job.rows is some(rows) {
-        @is_scanned = rows.is_empty()
-        return @source.scanned(rows)
+        @is_scanned = not job.has_more
+        return @source.scanned(rows, job.has_more)
       }
 
       keys = @source_data.keys().filter(key => is_in(scan.range, key)).sorted()
       job.rows = keys.first_items(scan.max_keys).map(key => Row { key, value: @source_data[key] })
+
+      // A store can't always tell that it has reached the end.
+      job.has_more = keys.size > scan.max_keys or (not keys.is_empty() and @rng.chance(0.5))
     }
     :read(keys) => {
       key = keys.get(job.values.size) else return @source.copied(job.values)

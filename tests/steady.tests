@@ -27,7 +27,10 @@ fn Move.new(first: Int, end: Int, settings: Settings = Settings {}) -> Move {
 fn Move.step(edit self) {
   match @source.next(@now) {
     :save(_) => @source.saved()
-    :scan(scan) => @source.scanned(@source_data.scan(scan))
+    :scan(scan) => {
+      (rows, has_more) = @source_data.scan(scan)
+      @source.scanned(rows, has_more)
+    }
     :read(keys) => @source.copied(keys.map(key => @source_data.get(key)))
     :send(message) => {
       :store(update) = @destination.receive(message) else panic("nothing is lost or repeated here")
