@@ -1,6 +1,6 @@
 // Moves in which nothing goes wrong, and the writers never let up. These have to end, and soon.
 
-import shardmove { Budget, Destination, Key, Plan, Range, Settings, Source, Value }
+import shardmove { Budget, Destination, Key, Message, Plan, Range, Settings, Source, Value }
 import /demo/store { Store }
 
 const plan = Plan { id: 1, range: Range { start: [] } }
@@ -11,6 +11,9 @@ type Move {
   source_data: Store,
   destination: Destination = Destination.start(plan),
   destination_data: Store = Store(),
+  // How long the destination takes to store an update, and when it'll be done with this one.
+  store_time: Duration = 0s,
+  stored_at: MonotonicTime? = none,
   now: MonotonicTime = MonotonicTime.distant_past(),
 }
 
@@ -32,15 +35,28 @@ fn Move.step(edit self) {
       @source.scanned(rows, has_more)
     }
     :read(keys) => @source.copied(keys.map(key => @source_data.get(key)))
-    :send(message) => {
-      :store(update) = @destination.receive(message) else panic("nothing is lost or repeated here")
-      @destination_data.apply(update.batch)
-      @source.receive(@destination.stored(), @now)
-    }
+    :send(message) => @deliver(message)
     :wait(_) | :done => {}
   }
 
+  if @stored_at is some(time) and @now >= time {
+    @stored_at = none
+    @source.receive(@destination.stored(), @now)
+  }
+
   @now += 1ms
+}
+
+// The destination is handed each message as it arrives, even while it's storing another.
+fn Move.deliver(edit self, take message: Message) {
+  match @destination.receive(message) {
+    :store(update) => {
+      @destination_data.apply(update.batch)
+      @stored_at = @now + @store_time
+    }
+    :send(ack) => @source.receive(ack, @now)
+    :drop(reason) => expect reason is :busy | :too_early
+  }
 }
 
 // A write that isn't served is left out.
@@ -63,6 +79,13 @@ test "a move ends while rows keep being added after the last one" {
     move.write(number, "new".bytes)
   }
 
+  move.expect_moved()
+}
+
+test "200 batches that take 5 ms each to store are moved within 2 s" {
+  var move = Move(0, 2000, Settings { batch_keys: 10 })
+  move.store_time = 5ms
+  for _ in 0..2000 { move.step() }
   move.expect_moved()
 }
 
