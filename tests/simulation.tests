@@ -23,6 +23,14 @@ data Job { step: Step, rows: List<Row>? = none, has_more: Bool = false, values: 
 // The destination's update, with the parts that are left to do.
 data Storing { update: Update, is_saved: Bool = false }
 
+type Network =
+  // Packets arrive in order, and a message waits until the destination is free.
+  | calm
+  // Packets arrive in any order and at any time, but each arrives once.
+  | jumbled
+  // They may also be lost or repeated.
+  | hostile
+
 type Cluster {
   rng: Rng,
   now: MonotonicTime = MonotonicTime.distant_past(),
@@ -225,18 +233,19 @@ fn Cluster.send_ack(edit self, ack: Ack) {
   @past_acks.push(bytes.encode(ack))
 }
 
-// Takes a packet off the network. A hostile one picks any, and may lose it or keep a copy.
-fn next_packet(edit packets: List<List<u8>>, edit rng: Rng, is_hostile: Bool) -> List<u8>? {
+// Takes a packet off the network.
+fn next_packet(edit packets: List<List<u8>>, edit rng: Rng, network: Network) -> List<u8>? {
   if packets.is_empty() { return none }
-  if not is_hostile { return packets.remove(0) }
+  if network is :calm { return packets.remove(0) }
   packet = packets.remove(rng.below(packets.size))
+  if network is :jumbled { return packet }
   if rng.chance(0.3) { packets.push(packet) }
   if rng.chance(0.2) { none } else { packet }
 }
 
-fn Cluster.deliver_message(edit self, is_hostile: Bool) {
-  if @storing is not none and not is_hostile { return }
-  packet = next_packet(edit @messages, edit @rng, is_hostile) else return
+fn Cluster.deliver_message(edit self, network: Network) {
+  if @storing is not none and network is :calm { return }
+  packet = next_packet(edit @messages, edit @rng, network) else return
   message = bytes.try_decode<Message>(packet) else panic("a bad message")
   if message.plan != @plan {
     expect @destination.receive(message) == :drop(:other_move)
@@ -253,8 +262,8 @@ fn Cluster.deliver_message(edit self, is_hostile: Bool) {
   }
 }
 
-fn Cluster.deliver_ack(edit self, is_hostile: Bool) {
-  packet = next_packet(edit @acks, edit @rng, is_hostile) else return
+fn Cluster.deliver_ack(edit self, network: Network) {
+  packet = next_packet(edit @acks, edit @rng, network) else return
   @source.receive(bytes.try_decode<Ack>(packet) else panic("a bad acknowledgment"), @now)
 }
 
@@ -310,15 +319,15 @@ fn Cluster.check_rules(self) {
 }
 
 // Lets one part of the cluster do a little of its work.
-fn Cluster.work(edit self, is_hostile: Bool) {
+fn Cluster.work(edit self, network: Network) {
   match @rng.below(7) {
     0 => @ask_source()
     1 => @advance_job()
-    2 => if not is_hostile or @rng.chance(@writer_speed) { @advance_writer() }
+    2 => if network is not :hostile or @rng.chance(@writer_speed) { @advance_writer() }
     3 => @advance_update()
-    4 => @deliver_message(is_hostile)
-    5 => @deliver_ack(is_hostile)
-    else => @now += if is_hostile { @rng.below(4) * 1ms } else { 100us }
+    4 => @deliver_message(network)
+    5 => @deliver_ack(network)
+    else => @now += if network is :hostile { @rng.below(4) * 1ms } else { 100us }
   }
 
   @check_rules()
@@ -336,15 +345,15 @@ fn Cluster.suffer(edit self, steps: Int, may_abort: Bool) {
     if @rng.chance(risk) { @crash_source() }
     if @rng.chance(risk) { @crash_destination() }
     if may_abort and @rng.chance(risk) { @try_abort() }
-    @work(is_hostile: true)
+    @work(:hostile)
   }
 }
 
 // Once the trouble stops, the move has to end.
-fn Cluster.finish(edit self) {
+fn Cluster.finish(edit self, network: Network) {
   for _ in 0..100_000 {
     if @is_done { return }
-    @work(is_hostile: false)
+    @work(network)
   }
 
   panic("the move never ended")
@@ -352,7 +361,7 @@ fn Cluster.finish(edit self) {
 
 // Lets the move end, and returns whether the range ended up at the destination.
 fn Cluster.settle(edit self) -> Bool {
-  @finish()
+  @finish(:calm)
 
   // The outcome has to survive a crash of both sides.
   @crash_source()
@@ -398,6 +407,19 @@ test "a range can be moved again after an abort, amid that move's late packets" 
   cluster.messages.extend(cluster.past_messages)
   cluster.acks.extend(cluster.past_acks)
   cluster.suffer(cluster.rng.below(3000), may_abort: false)
+  expect cluster.settle()
+}
+
+test "a move never has to wait for `resend_after` unless a packet is lost" (seed: Int) {
+  var cluster = Cluster(seed)
+  cluster.settings.resend_after = 24h
+  cluster.source = Source.start(first_plan, cluster.budget, cluster.settings)
+  for _ in 0..cluster.rng.below(1000) {
+    if cluster.rng.chance(0.05) { cluster.request() }
+    cluster.work(:jumbled)
+  }
+
+  cluster.finish(:jumbled)
   expect cluster.settle()
 }
 
