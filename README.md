@@ -85,7 +85,7 @@ Each side has one small record, which `bytes.encode` writes, as it does a `Messa
 - A scan or a read may take its time and race with writes, but has to see every write that ended before it was handed out.
 - Tell `scanned` whether the scan stopped early or ran to the end of its range. If you say `has_more: false` too soon, the rest isn't copied. If you only say it of an empty scan, rows that keep being appended keep the first pass going.
 - Report a save or an update only once it's durable. If one fails, do it again. If a read or a scan fails, do that again too.
-- If several tasks use one side, keep it behind a lock. Jobs and writes can run outside the lock.
+- If several tasks use one side, keep it behind a lock. Jobs, writes and updates can run outside the lock. A message that arrives during an update is dropped and sent again, so to save bandwidth, queue it until you've called `stored`.
 - Give every move a new id, and let one be `:done` before you move the same keys again.
 - The package never deletes the source's data. You can once the move is `:done` and `moved`. Keep both records for as long as you route by them.
 

@@ -30,6 +30,8 @@ pub type Destination {
   pub readonly record: DestinationRecord,
   // The record of the update that's being stored.
   internal readonly storing: DestinationRecord? = none,
+  // The furthest message that was dropped only because its turn hadn't come.
+  missed: Position = Position { attempt: 0, number: 0 },
 }
 
 pub fn Destination.start(take plan: Plan) -> Destination {
@@ -61,11 +63,23 @@ pub fn Destination.receive(edit self, take message: Message) -> Response {
 
   // Another move's message is neither stored nor acknowledged, and no other is mistaken for one.
   claim (result is :drop(:other_move)) == ((old message).plan != @record.plan)
-  claim if result is not :store(_) { identical(self, old self) }
+
+  // A message that isn't stored changes nothing, except that one that's still needed is noted.
+  claim if result is :drop(:busy | :too_early) {
+    identical(self, Destination { ..old self, missed: @missed })
+  } else {
+    result is :store(_) or identical(self, old self)
+  }
 
   if message.plan != @record.plan { return :drop(:other_move) }
   if not message.position.is_after(@record.position) { return :send(@ack()) }
-  if @drop_reason(message) is some(reason) { return :drop(reason) }
+  if @drop_reason(message) is some(reason) {
+    if reason is :busy | :too_early and message.position.is_after(@missed) {
+      @missed = message.position
+    }
+
+    return :drop(reason)
+  }
 
   (stage, batch) = match take message.content {
     :batch(batch) => (DestinationStage.receiving, batch)
@@ -99,4 +113,7 @@ pub fn Destination.stored(edit self) -> Ack fails Problem {
   @ack()
 }
 
-fn Destination.ack(self) -> Ack { Ack { move_id: @record.plan.id, position: @record.position } }
+fn Destination.ack(self) -> Ack {
+  position = @record.position
+  Ack { move_id: @record.plan.id, position, wants_resend: @missed.is_after(position) }
+}

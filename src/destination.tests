@@ -11,6 +11,10 @@ fn ack(attempt: Count, number: Count) -> Ack {
   Ack { move_id: 7, position: Position { attempt, number } }
 }
 
+fn ack_wanting_resend(attempt: Count, number: Count) -> Ack {
+  Ack { ..ack(attempt, number), wants_resend: true }
+}
+
 fn Destination.store(edit self, take sent: Message) -> Ack {
   expect @receive(sent) is :store(_)
   @stored()
@@ -29,18 +33,30 @@ test "a batch is acknowledged only once it's stored" {
 test "messages are stored in order, and only once" {
   var destination = Destination.start(plan)
   expect destination.receive(message(1, 2)) == :drop(:too_early)
-  expect destination.store(message(1, 1)) == ack(1, 1)
+  expect destination.store(message(1, 1)) == ack_wanting_resend(1, 1)
   expect destination.store(message(1, 2)) == ack(1, 2)
   expect destination.receive(message(1, 1)) == :send(ack(1, 2))
   expect destination.receive(message(1, 4)) == :drop(:too_early)
+}
+
+test "acknowledgments ask for a resend until the furthest dropped message is stored" {
+  var destination = Destination.start(plan)
+  expect destination.receive(message(1, 1)) is :store(_)
+  for number in [3, 2] {
+    expect destination.receive(message(1, number)) == :drop(:busy)
+  }
+
+  expect destination.stored() == ack_wanting_resend(1, 1)
+  expect destination.store(message(1, 2)) == ack_wanting_resend(1, 2)
+  expect destination.store(message(1, 3)) == ack(1, 3)
 }
 
 test "a new attempt supersedes the one before" {
   var destination = Destination.start(plan)
   _ = destination.store(message(1, 1))
   expect destination.receive(message(3, 2)) == :drop(:too_early)
-  expect destination.store(message(3, 1)) == ack(3, 1)
-  expect destination.receive(message(1, 2)) == :send(ack(3, 1))
+  expect destination.store(message(3, 1)) == ack_wanting_resend(3, 1)
+  expect destination.receive(message(1, 2)) == :send(ack_wanting_resend(3, 1))
 }
 
 test "a message with another id or range is dropped" {
@@ -81,7 +97,7 @@ test "requests are redirected, then held while the handover is saved, and then s
   expect destination.route("c") == :redirect
   expect destination.receive(message(1, 2, :hand_over)) is :store(_)
   expect destination.route("c") == :hold
-  expect destination.stored() == ack(1, 2)
+  expect destination.stored() == ack_wanting_resend(1, 2)
   expect destination.route("c") == :serve and destination.route("m") == :outside
 }
 

@@ -1,7 +1,7 @@
-// The source's messages that haven't been acknowledged. If no acknowledgment comes for a while, all
-// of them are sent again, oldest first.
+// The source's messages that haven't been acknowledged. If no acknowledgment comes for a while, or
+// one asks for it, all of them are sent again, oldest first.
 
-import ./protocol { Content, Message, Plan, Position, Problem }
+import ./protocol { Ack, Content, Message, Plan, Position, Problem }
 
 pub type Outbox {
   // The position of the newest message, whether or not it's still here.
@@ -46,14 +46,18 @@ pub fn Outbox.wake_at(self) -> MonotonicTime? {
   if @messages.is_empty() { none } else { @resend_at }
 }
 
-pub fn Outbox.acknowledge(edit self, position: Position, now: MonotonicTime) fails Problem {
+pub fn Outbox.acknowledge(edit self, ack: Ack, now: MonotonicTime) fails Problem {
+  position = ack.position
+
   // A destination can only be ahead if this source has lost its record, or the id was used twice.
   if position.is_after(@last) { fail :never_sent }
   if position.attempt != @last.attempt or position.number <= @acknowledged() { return }
 
   count = position.number - @acknowledged()
   @messages.remove_range(0, count)
-  @sent = max(@sent - count, 0)
+
+  // Only an acknowledgment that's news gets this far, so repeats can't set off a flood.
+  @sent = if ack.wants_resend { 0 } else { max(@sent - count, 0) }
 
   // The destination is keeping up, so the rest get a full wait from now.
   @resend_at = now + @resend_after

@@ -1,5 +1,5 @@
 import ./keys { Range }
-import ./protocol { Batch }
+import ./protocol { Batch, Count }
 
 const start = MonotonicTime.distant_past()
 
@@ -10,6 +10,10 @@ fn outbox_of_three() -> Outbox {
   }
 
   outbox
+}
+
+fn ack(attempt: Count, number: Count) -> Ack {
+  Ack { move_id: 7, position: Position { attempt, number } }
 }
 
 fn Outbox.numbers_sent(edit self, now: MonotonicTime) -> List<Int> {
@@ -29,21 +33,30 @@ test "messages are sent once, and again after a silence" {
 test "an acknowledgment covers earlier messages, and puts off the resend" {
   var outbox = outbox_of_three()
   _ = outbox.numbers_sent(start)
-  outbox.acknowledge(Position { attempt: 2, number: 2 }, start + 500ms)
+  outbox.acknowledge(ack(2, 2), start + 500ms)
   expect outbox.numbers_sent(start + 1s) == []
   expect outbox.numbers_sent(start + 1500ms) == [3]
-  outbox.acknowledge(Position { attempt: 2, number: 3 }, start + 2s)
+  outbox.acknowledge(ack(2, 3), start + 2s)
   expect outbox.wake_at() is none
+}
+
+test "an acknowledgment can ask for the rest at once, but a repeat of it can't" {
+  var outbox = outbox_of_three()
+  _ = outbox.numbers_sent(start)
+  asking = Ack { ..ack(2, 1), wants_resend: true }
+  outbox.acknowledge(asking, start)
+  expect outbox.numbers_sent(start) == [2, 3]
+  outbox.acknowledge(asking, start)
+  expect outbox.numbers_sent(start) == []
 }
 
 test "an acknowledgment from an earlier attempt counts for nothing" {
   var outbox = outbox_of_three()
-  outbox.acknowledge(Position { attempt: 1, number: 3 }, start)
+  outbox.acknowledge(ack(1, 3), start)
   expect outbox.numbers_sent(start) == [1, 2, 3]
 }
 
 test "an acknowledgment of what was never sent is refused" {
   var outbox = outbox_of_three()
-  position = each(Position { attempt: 2, number: 4 }, Position { attempt: 3, number: 1 })
-  expect outbox.acknowledge(position, start) fails :never_sent
+  expect outbox.acknowledge(each(ack(2, 4), ack(3, 1)), start) fails :never_sent
 }

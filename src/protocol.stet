@@ -63,8 +63,9 @@ pub type Content = batch(Batch) | hand_over | abort
 pub data Message { plan: Plan, position: Position, content: Content }
 pub Message is Bytes
 
-// From the destination to the source: everything up to this position is durably stored.
-pub data Ack { move_id: Int, position: Position }
+// From the destination to the source: everything up to this position is durably stored. If it has
+// had to drop a later message, it asks for the rest to be sent again.
+pub data Ack { move_id: Int, position: Position, wants_resend: Bool = false }
 pub Ack is Bytes
 
 // What to do with a request. `hold` means ask again later, `redirect` that it belongs to the other

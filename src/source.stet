@@ -467,7 +467,7 @@ pub fn Source.receive(edit self, ack: Ack, now: MonotonicTime) fails Problem {
   claim if ack.move_id == @record.plan.id { fails == ack.position.is_after((old @outbox).last) }
 
   if ack.move_id != @record.plan.id { return }
-  @outbox.acknowledge(ack.position, now)
+  @outbox.acknowledge(ack, now)
   if not @outbox.messages.is_empty() { return }
 
   match @record.stage {
