@@ -230,6 +230,15 @@ test "a large value stops counting once it has been copied" {
   expect source.remainder() == Amount { keys: 1, bytes: 2 }
 }
 
+test "a write that changed nothing doesn't have a large value copied during a freeze" {
+  var source = scanned_source()
+  source.write("c", 5_000_000)
+  source.acknowledge(source.copy_keys())
+  source.end_write(source.ticket("c", 0))  // The store refused this deletion.
+  expect source.next(start) is :send(message) and message.content == :batch(Batch {})
+  expect source.is_frozen()
+}
+
 test "no freeze begins while a batch is on its way" {
   var source = saved_source()
   _ = source.scan([])
