@@ -15,7 +15,10 @@ const inside: List<Key> = [[2], [2, 0], [2, 0, 0], [3], [4], [4, 255], [5], [5, 
 const outside: List<Key> = [[], [1, 255], [6], [6, 0]]
 
 // A client's write that the source has let through.
-data Writer { ticket: Ticket, key: Key, value: Value?, is_over: Bool = false }
+data Writer { ticket: Ticket, key: Key, value: Value?, outcome: Outcome? = none }
+
+// What the client hears from the store. A write that timed out may or may not have taken effect.
+type Outcome = written | refused | timed_out
 
 // The source's job, with what has been read for it so far.
 data Job { step: Step, rows: List<Row>? = none, has_more: Bool = false, values: List<Value?> = [] }
@@ -46,7 +49,7 @@ type Cluster {
   writers: List<Writer> = [],
   // Slow writers are still at work when a freeze has copied everything else.
   writer_speed: F64 = 1.0,
-  // The keys written since they were last asked for, each at its largest size.
+  // The keys that may have changed since they were last asked for, each at its largest size.
   changed: Map<Key, Int> = Map(),
   is_scanned: Bool = false,
   is_done: Bool = false,
@@ -118,17 +121,23 @@ fn Cluster.request(edit self) {
 fn Cluster.advance_writer(edit self) {
   if @writers.is_empty() { return }
   at = @rng.below(@writers.size)
-  if @writers[at].is_over { return @end_write(@writers.remove(at)) }
+  if @writers[at].outcome is not none { return @end_write(@writers.remove(at)) }
 
-  // One write in five fails, and leaves the value as it was.
-  @writers[at].is_over = true
-  if @rng.chance(0.2) { return }
+  outcome: Outcome = match @rng.below(10) {
+    0 => :refused
+    1 | 2 => :timed_out
+    else => :written
+  }
+
+  @writers[at].outcome = outcome
+  if outcome is :refused or (outcome is :timed_out and @rng.chance(0.5)) { return }
   set(edit @source_data, @writers[at].key, @writers[at].value)
   set(edit @expected, @writers[at].key, @writers[at].value)
 }
 
 fn Cluster.end_write(edit self, writer: Writer) {
   @source.end_write(writer.ticket)
+  if writer.outcome is some(:refused) { return }
   @changed[writer.key] = max(weight(writer.key, writer.value), @changed.get(writer.key) else 0)
 }
 
@@ -158,6 +167,9 @@ fn Cluster.check_wait(self, until: MonotonicTime?) {
 fn Cluster.note_copy(edit self, step: Step) {
   if step is :scan(scan) { @changed.retain((key, _) => not is_in(scan.range, key)) }
   :read(keys) = step else return
+
+  // Any other key's value would be copied without having counted toward any limit.
+  expect keys.all(key => @changed.has(key))
   expect keys.size <= @settings.batch_keys
   expect keys.size == 1 or keys.sum(key => @changed[key]) <= @settings.batch_bytes
   for key in keys { @changed.swap_remove(key) }
