@@ -3,7 +3,7 @@
 ## Open questions about the spec
 - **When does ownership pass?** Taken as the moment that the source asks for its handover record to be saved, since that save may land even if it's never confirmed. Abort is refused from then on. If the destination dies just then, requests are held until it's back.
 - **What is the budget measured in?** Taken as keys and bytes, which the remainder has to fit, and a time after which a freeze is given up.
-- **How large is a key that was written more than once?** Taken as the largest size reported since it was last read, because `end_write` doesn't say whether a write failed or was overwritten. That can put a freeze off by a pass. A failed write also has the key's old value copied again, and the budget only knows the failed write's size, so there only its `time` limits the freeze. Mending that would need `end_write` to be told the outcome.
+- **How large is a key that was written more than once?** Taken as the largest size reported since it was last read, because `end_write` doesn't say whether a write failed or was overwritten. That can put a freeze off by a pass. Such a write also has the key's value copied again, and if that value has already been read, the budget only knows the write's own size. There only its `time` limits the freeze, and a batch may exceed `batch_bytes`. `end_refused_write` avoids this for a write that's known to have changed nothing. For one that timed out or was overwritten, the source would need the stored value's size.
 - **What happens when the passes don't converge?** The package says so and keeps copying. Whether to slow the writers, raise the budget or abort is left to the user.
 - **Should the first pass be judged too?** It isn't. If rows are added ahead of the scan faster than it copies them, that pass never ends, and the trend stays `unknown`. The source can't tell a new row from a changed one, so judging it would need the shard's size from the user.
 
@@ -23,7 +23,7 @@
 - After a freeze runs out of time, no other begins for the budget's `time`. A new budget doesn't affect a freeze that has begun.
 - The destination has to acknowledge something during the freeze, even an empty batch, before it's given the range.
 - The trend is `stalled` when the best of the last `patience` passes isn't a tenth below the best of those before, in keys or bytes, whichever is over the budget. It's `freezes_expire` after `patience` freezes have run out of time under one budget. It only looks at finished passes, so a silent destination doesn't change it.
-- A key that's larger than `batch_bytes` is copied in a batch of its own after the first pass. In the first pass, the limits are advice to the user's scan.
+- A key that counts for more than `batch_bytes` is copied in a batch of its own after the first pass. In the first pass, the limits are advice to the user's scan.
 - A range includes its start and not its end. One whose end isn't after its start is empty, and moves like any other.
 - Whatever the destination already had in the range is erased, by the copy or by an abort.
 - A source that crashes before its abort is saved goes back to copying, and one that crashes before its handover is saved still owns the range.

@@ -196,7 +196,8 @@ pub fn Source.begin_write(edit self, key: [u8], value_size: Size, now: Monotonic
   }
 }
 
-// Reports that a write is over: it's durable and reads can see it, or else it has failed for good.
+// Reports that a write is over: it's durable and reads can see it, or else it has failed for good
+// and may have changed something.
 pub fn Source.end_write(edit self, ticket: Ticket) fails Problem {
   claim fails == not (old @open).writes.has(ticket)
 
@@ -208,6 +209,17 @@ pub fn Source.end_write(edit self, ticket: Ticket) fails Problem {
 
   write = @open.end(ticket) else fail :unknown_ticket
   if @record.stage is :copying { @tracker.note_write(write.key, write.bytes) }
+}
+
+// Takes the place of `end_write` for a write that certainly changed nothing, even for a moment,
+// such as a failed compare-and-set. Its key isn't copied again, so if in doubt, use `end_write`.
+pub fn Source.end_refused_write(edit self, ticket: Ticket) fails Problem {
+  claim fails == not (old @open).writes.has(ticket)
+
+  // It no longer counts, and leaves nothing to copy.
+  claim not @open.writes.has(ticket) and identical(self, Source { ..old self, open: @open })
+
+  if @open.end(ticket) is none { fail :unknown_ticket }
 }
 
 // The keys that changed since they were copied, and the writes in progress. It leaves out what the

@@ -234,9 +234,19 @@ test "a write that changed nothing doesn't have a large value copied during a fr
   var source = scanned_source()
   source.write("c", 5_000_000)
   source.acknowledge(source.copy_keys())
-  source.end_write(source.ticket("c", 0))  // The store refused this deletion.
+  source.end_refused_write(source.ticket("c", 0))
   expect source.next(start) is :send(message) and message.content == :batch(Batch {})
   expect source.is_frozen()
+}
+
+test "a refused write ends once, and doesn't hide another write to its key" {
+  var source = scanned_source()
+  ticket = source.ticket("c", 9)
+  source.write("c", 5)
+  source.end_refused_write(ticket)
+  expect source.remainder() == Amount { keys: 1, bytes: 6 }
+  expect source.end_refused_write(ticket) fails :unknown_ticket
+  expect source.end_write(ticket) fails :unknown_ticket
 }
 
 test "no freeze begins while a batch is on its way" {

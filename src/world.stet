@@ -300,6 +300,13 @@ pub fn World.end_write(edit self, ticket: Ticket) {
   @writers.swap_remove(ticket)
 }
 
+// A refused write never took effect, so it isn't the one that left the key's value.
+pub fn World.end_refused_write(edit self, ticket: Ticket) {
+  if @source_writer == ticket { return }
+  @source.end_refused_write(ticket) catch _ { return }
+  @writers.swap_remove(ticket)
+}
+
 pub fn World.ask_source(edit self, now: MonotonicTime) -> Step {
   // A move is only done once its outcome is confirmed, and on the source's disk.
   claim if result is :done {
@@ -424,6 +431,7 @@ pub fn World.crash_source(edit self, budget: Budget, settings: Settings) {
   @budget = budget
   @job = none
   @writers.clear()
+  @source_writer = none
   @last_copy = proof_only(none)
   @source = match @source_disk {
     some(record) => Source.recover(record, budget, settings)

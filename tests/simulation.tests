@@ -136,8 +136,8 @@ fn Cluster.advance_writer(edit self) {
 }
 
 fn Cluster.end_write(edit self, writer: Writer) {
+  if writer.outcome is some(:refused) { return @source.end_refused_write(writer.ticket) }
   @source.end_write(writer.ticket)
-  if writer.outcome is some(:refused) { return }
   @changed[writer.key] = max(weight(writer.key, writer.value), @changed.get(writer.key) else 0)
 }
 
