@@ -284,10 +284,29 @@ test "writers get a rest after a freeze that was given up" {
   expect source.is_frozen()
 }
 
+// Returns a source whose freeze began at the start, and has nothing left to copy.
+fn frozen_source(settings: Settings = Settings {}) -> Source {
+  var source = scanned_source(settings)
+  source.acknowledge(source.sent(start))
+  source
+}
+
+test "allowing more time during a freeze doesn't put off the next one" {
+  var source = frozen_source()
+  source.set_budget(Budget { ..budget, time: 1h })
+  expect source.next(start + 100ms) == :wait(start + 200ms)
+}
+
+test "a freeze that runs out of time isn't held against a newer budget" {
+  var source = frozen_source(Settings { patience: 1 })
+  source.set_budget(Budget { ..budget, time: 1h })
+  _ = source.next(start + 100ms)
+  expect source.trend() == :converging
+}
+
 // Returns a source that has just asked for its handover to be saved.
 fn handing_over_source() -> Source {
-  var source = scanned_source()
-  source.acknowledge(source.sent(start))
+  var source = frozen_source()
   expect source.next(start) is :save(record) and record.stage is :handing_over
   source
 }
