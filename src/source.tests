@@ -304,6 +304,17 @@ test "a freeze that runs out of time isn't held against a newer budget" {
   expect source.trend() == :converging
 }
 
+test "it's all the same whether a budget is set during a freeze or just after it" (next: Budget) {
+  var during = frozen_source(Settings { patience: each(1, 2) })
+  var after = copy during
+  now = start + each(100ms, 150ms, 1h)
+
+  during.set_budget(next)
+  expect during.begin_write("c", 1, now) == after.begin_write("c", 1, now)
+  after.set_budget(next)
+  expect during == after
+}
+
 // Returns a source that has just asked for its handover to be saved.
 fn handing_over_source() -> Source {
   var source = frozen_source()
