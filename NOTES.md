@@ -20,7 +20,7 @@
 ## Other rules
 - A key counts for its own length plus the size given for its value. A key that's both changed and being written counts twice.
 - A pass begins only when the one before has been acknowledged.
-- After a freeze runs out of time, no other begins for the budget's `time`. A new budget doesn't affect a freeze that has begun.
+- After a freeze runs out of time, no other begins for the `time` that it had. A new budget doesn't affect a freeze that has begun, or the rest that follows it.
 - The destination has to acknowledge something during the freeze, even an empty batch, before it's given the range.
 - The trend is `stalled` when the best of the last `patience` passes isn't a tenth below the best of those before, in keys or bytes, whichever is over the budget. It's `freezes_expire` after `patience` freezes have run out of time under one budget. It only looks at finished passes, so a silent destination doesn't change it.
 - A key that counts for more than `batch_bytes` is copied in a batch of its own after the first pass. In the first pass, the limits are advice to the user's scan.

@@ -59,6 +59,9 @@ pub type Admission = serve(Ticket) | hold | redirect | outside
 
 internal type Job = idle | save(SourceRecord) | scan | read(List<Key>)
 
+// A freeze is given up at `until`, and is judged by the budget that it began under.
+data Freeze { until: MonotonicTime, budget: Budget }
+
 pub type Source {
   pub readonly budget: Budget,
   settings: Settings,
@@ -70,12 +73,11 @@ pub type Source {
   internal readonly outbox: Outbox,
   internal readonly open: OpenWrites,
   history: History,
-  // While writes are frozen, when to give up.
-  frozen_until: MonotonicTime? = none,
+  freeze: Freeze? = none,
   // No freeze begins before this.
   rest_until: MonotonicTime = MonotonicTime.distant_past(),
 }
-  claim if @frozen_until is not none { @record.stage is :copying }
+  claim if @freeze is not none { @record.stage is :copying }
   claim if @record.stage.has_ownership_passed() { @open.is_empty() }
   claim if @job is :save(_) { not @is_saved }
   claim if @record.stage is :copying { (@job is :scan) == (@tracker.raced is not none) }
@@ -90,12 +92,10 @@ pub type Source {
     if fails { identical(self, old self) }
   }
   // Only `next` begins a freeze, and nothing extends one.
-  claim every pub method except [next] {
-    @frozen_until is none or @frozen_until == old @frozen_until
-  }
+  claim every pub method except [next] { @freeze is none or @freeze == old @freeze }
   // A freeze begins only when everything else has been acknowledged, and the remainder fits.
   claim every pub method {
-    if @is_frozen() and @frozen_until != old @frozen_until {
+    if @is_frozen() and @freeze != old @freeze {
       (old self).is_between_passes()
         and (old @outbox).messages.is_empty()
         and (old self).remainder().keys <= old @budget.keys
@@ -173,7 +173,7 @@ pub fn Source.begin_write(edit self, key: [u8], value_size: Size, now: Monotonic
   claim (result is :serve(_))
     == (@record.plan.range.has(key)
       and @stage() is :copying | :aborting | :aborted
-      and not (old @frozen_until is some(deadline) and now < deadline))
+      and not (old @freeze is some(freeze) and now < freeze.until))
 
   // Any other is held until the move is confirmed. One that got `outside` would go untracked.
   claim (result is :redirect) == (@record.plan.range.has(key) and @stage() is :moved)
@@ -231,7 +231,7 @@ pub fn Source.remainder(self) -> Amount {
   @tracker.changed().plus(@open.amount())
 }
 
-pub fn Source.is_frozen(self) -> Bool { @frozen_until is not none }
+pub fn Source.is_frozen(self) -> Bool { @freeze is not none }
 
 // Changes the budget for later freezes.
 pub fn Source.set_budget(edit self, budget: Budget) {
@@ -243,8 +243,8 @@ pub fn Source.set_budget(edit self, budget: Budget) {
 pub fn Source.trend(self) -> Trend { @history.trend(@budget) }
 
 pub fn Source.next(edit self, now: MonotonicTime) -> Step {
-  claim if @is_frozen() and @frozen_until != old @frozen_until {
-    @frozen_until == now + @budget.time
+  claim if @is_frozen() and @freeze != old @freeze {
+    @freeze == Freeze { until: now + @budget.time, budget: @budget }
   }
 
   // A key keeps its place and its size until it's handed out to be read or scanned.
@@ -285,17 +285,17 @@ fn Source.next_save(edit self) -> Step {
 // The next time at which something is due to happen by itself.
 fn Source.wake_at(self, now: MonotonicTime) -> MonotonicTime? {
   rest_ends = if @rest_until > now { some(@rest_until) } else { none }
-  [@outbox.wake_at(), @frozen_until, rest_ends].filter_map(time => time).min()
+  [@outbox.wake_at(), @freeze?.until, rest_ends].filter_map(time => time).min()
 }
 
 fn Source.thaw_if_late(edit self, now: MonotonicTime) {
-  deadline = @frozen_until else return
-  if now < deadline { return }
-  @frozen_until = none
-  @history.note_expired_freeze()
+  freeze = @freeze else return
+  if now < freeze.until { return }
+  @freeze = none
+  if freeze.budget == @budget { @history.note_expired_freeze() }
 
   // The remainder may still fit, so without a rest the writers would be frozen again at once.
-  @rest_until = now + @budget.time
+  @rest_until = now + freeze.budget.time
 }
 
 // Decides what follows a pass that has been acknowledged.
@@ -311,16 +311,16 @@ fn Source.plan_pass(edit self, now: MonotonicTime) {
 
     // Otherwise the source is only waiting, and would count the same pass on every call.
     if freezes or @tracker.has_changes() { @history.note_pass(remainder) }
-    if freezes { @freeze(now) }
+    if freezes { @begin_freeze(now) }
   }
 
   @tracker.begin_pass()
 }
 
-fn Source.freeze(edit self, now: MonotonicTime) {
+fn Source.begin_freeze(edit self, now: MonotonicTime) {
   proved require @is_between_passes()
 
-  @frozen_until = now + @budget.time
+  @freeze = Freeze { until: now + @budget.time, budget: @budget }
 
   // A handover can't be taken back, so the destination has to answer during the freeze, even if
   // there's nothing left to copy.
@@ -347,7 +347,7 @@ fn Source.enter(edit self, stage: SourceStage, position: Position) {
 
   @record = SourceRecord { ..@record, stage, position }
   @is_saved = false
-  @frozen_until = none
+  @freeze = none
   @tracker = Tracker.empty()
   @outbox = outbox_under(@record, @settings)
 }
