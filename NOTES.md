@@ -27,5 +27,5 @@
 - A range includes its start and not its end. One whose end isn't after its start is empty, and moves like any other.
 - Whatever the destination already had in the range is erased, by the copy or by an abort.
 - A source that crashes before its abort is saved goes back to copying, and one that crashes before its handover is saved still owns the range.
-- The destination drops a message that comes early, or while it's storing another, and its next acknowledgment has the source send the rest again at once. Only a lost packet costs a wait of `resend_after`, or an abort or a restarted source that finds the destination busy.
+- The destination drops a message that comes early, or while it's storing another, and its next acknowledgment has the source send the rest again at once. The source only waits out `resend_after` if a packet is lost, or if its first message after an abort or a crash finds the destination busy.
 - A report that wasn't asked for or has the wrong shape fails, and changes nothing. So does an acknowledgment that's ahead of the source's newest message. One from an earlier attempt or another move is ignored.

@@ -81,13 +81,14 @@ Ask `source.begin_write(key, value_size, now)`, `source.route_read(key)` or `des
 Each side has one small record, which `bytes.encode` writes, as it does a `Message` and an `Ack`. After a crash, pass the last record that's durable to `Source.recover` or `Destination.recover`, or call `start` again if there's none. Do that before you serve the range. The destination carries on where it was. A source that was still copying starts the copy over, since nothing is saved for each write.
 
 ## Your part
-- Send every write to the range through `begin_write`, with its value's real size, and call `end_write` once it's durable and reads can see it, or has failed for good. If it certainly changed nothing, as when a compare-and-set fails, call `end_refused_write` instead, so that its key isn't copied again. Let writes from before `Source.start` end before you first call `next`.
+- Send every write to the range through `begin_write`, with its value's real size, and call `end_write` once it's durable and reads can see it, or has failed for good. If it certainly changed nothing, as when a compare-and-set fails, call `end_refused_write` instead, so that its key isn't copied again.
+- Let writes from before `Source.start` end before you first call `next`. Before you recover from a crash, make sure that no earlier write, save or update can still land, as one might if your store is another process. A write that lands unreported may be lost.
 - A scan or a read may take its time and race with writes, but has to see every write that ended before it was handed out.
 - Tell `scanned` whether the scan stopped early or ran to the end of its range. If you say `has_more: false` too soon, the rest isn't copied. If you only say it of an empty scan, rows that keep being appended keep the first pass going.
 - Report a save or an update only once it's durable. If one fails, do it again. If a read or a scan fails, do that again too.
 - If several tasks use one side, keep it behind a lock. Jobs, writes and updates can run outside the lock. A message that arrives during an update is dropped and sent again, so to save bandwidth, queue it until you've called `stored`.
 - Give every move a new id, and let one be `:done` before you move the same keys again.
-- The package never deletes the source's data. You can once the move is `:done` and `moved`. Keep both records for as long as you route by them.
+- The package never deletes the source's data. You can once the move is `:done` and `moved`, and the reads that it was serving have ended. Keep both records for as long as you route by them.
 
 ## What's proved, and what's tested
 These are proved of the real Source and Destination, for every key and every order of writes, jobs, aborts, crashes, and lost, late or repeated messages, with any traffic from other moves mixed in. They assume that you do your part, as src/world.stet spells it out.
@@ -103,9 +104,9 @@ These are proved of each call:
 - Requests are answered as the table above says, and get `:outside` exactly when their key isn't in the range. A freeze holds a write only within the budget's time.
 - Abort is refused exactly when ownership has passed, and otherwise ends any freeze.
 - The destination is never told to change a key outside the range.
-- A report that was asked for and has the right shape is accepted. A call that's refused changes nothing.
+- A report that was asked for and has the right shape is accepted. A call that fails changes nothing.
 - A message or an acknowledgment from another move changes nothing, and isn't answered.
 
 The proofs stop at the package's edge, and are about calls that return. They believe the sizes that you report, and don't bound the bytes that a freeze copies again: if you call `end_write` for a write that failed or was overwritten, its key's value is recopied, however large, and then only the budget's `time` limits the freeze.
 
-The rest is only tested: that a move finishes once the trouble stops, or under writes that are slower than the copying, that no call panics, that the remainder counts nothing extra, the times in `:wait`, the trend, resending, batch sizes, the encoding of messages and records, and the demo. tests/simulation.tests runs whole moves with racing and failing writes, crashes and a hostile network, and moves a range again after an abort. test/large.stet moves a million keys.
+The rest is only tested: that a move finishes once the trouble stops, or under writes that are slower than the copying, that no call panics, that the remainder counts nothing extra, the times in `:wait`, the rest between freezes, the trend, resending, batch sizes, the encoding of messages and records, and the demo. tests/simulation.tests runs whole moves with racing and failing writes, crashes and a hostile network, and moves a range again after an abort. tests/steady.tests runs them under writes that never stop, and test/large.stet moves a million keys.
