@@ -400,6 +400,14 @@ pub fn Source.scanned(edit self, take rows: List<Row>, has_more: Bool) fails Pro
   // The first pass ends with the scan that reaches the end, whatever has been written since.
   claim if succeeds and @stage() is :copying { (@tracker.unscanned is none) == not has_more }
 
+  // A key that the scan could have found is either in its batch or left for a later scan.
+  claim every key: Key {
+    if succeeds and @stage() is :copying and (old @tracker).is_unscanned(key) {
+      @tracker.awaits_scan(key)
+        or (@outbox.messages.last()?.content is some(:batch(batch)) and batch.touches(key))
+    }
+  }
+
   if @job is not :scan { fail :not_asked }
   if @record.stage is not :copying { return @drop_job() }
   if not rows.all(row => @tracker.is_unscanned(row.key)) or not is_ascending(rows) {
