@@ -1,10 +1,7 @@
 # Notes
 
 ## Open questions about the spec
-- **When does ownership pass?** Taken as the moment that the source asks for its handover record to be saved, since that save may land even if it's never confirmed. Abort is refused from then on. If the destination dies just then, requests are held until it's back.
-- **What is the budget measured in?** Taken as keys and bytes, which the remainder has to fit, and a time after which a freeze is given up.
-- **How large is a key that was written more than once?** Taken as the largest size reported since it was last read, because `end_write` doesn't say whether a write failed or was overwritten. That can put a freeze off by a pass. Such a write also has the key's value copied again, and if that value has already been read, the budget only knows the write's own size. There only its `time` limits the freeze, and a batch may exceed `batch_bytes`. `end_refused_write` avoids this for a write that's known to have changed nothing. For one that timed out or was overwritten, the source would need the stored value's size.
-- **What happens when the passes don't converge?** The package says so and keeps copying. Whether to slow the writers, raise the budget or abort is left to the user.
+- **Should a freeze limit what it copies again?** A write that timed out or was overwritten has its key's value copied again, and if that value has already been read, the budget only knows the write's own size. There only its `time` limits the freeze, and a batch may exceed `batch_bytes`.
 - **Should the first pass be judged too?** It isn't. If rows are added ahead of the scan faster than it copies them, that pass never ends, and the trend stays `unknown`. The source can't tell a new row from a changed one, so judging it would need the shard's size from the user.
 
 ## Rules that must always hold
@@ -12,13 +9,16 @@
 2. At handover the destination holds exactly the source's data, including deletions.
 3. The freeze begins only when the remainder fits the user's budget.
 4. Abort is refused after ownership passes. Before that it always works, and the source serves again at once.
-5. A crash of either side, or a message that's lost, late or repeated, breaks none of these rules.
+5. A crash of either side, or a message that's lost, late or repeated, breaks none of these rules. The user makes sure that nothing from before a crash lands after recovery.
 6. A request is never sent back and forth between the two sides.
 7. The destination's data outside the range is never touched.
 8. Another move's messages and acknowledgments change nothing, even if it had the same range.
 
 ## Other rules
-- A key counts for its own length plus the size given for its value. A key that's both changed and being written counts twice.
+- Ownership passes when the source asks for its handover record to be saved, since that save may land even if it's never confirmed. If the destination dies then, requests are held until it's back.
+- The budget is keys and bytes, which the remainder has to fit, and a time after which a freeze is given up.
+- A key counts for its own length plus the largest size given for its value since it was last read, which can put a freeze off by a pass. A key that's both changed and being written counts twice.
+- A stall is reported, and the copying goes on. Whether to slow the writers, raise the budget or abort is left to the user.
 - A pass begins only when the one before has been acknowledged.
 - After a freeze runs out of time, no other begins for the `time` that it had. A new budget doesn't affect a freeze that has begun, or the rest that follows it.
 - The destination has to acknowledge something during the freeze, even an empty batch, before it's given the range.
