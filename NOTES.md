@@ -1,6 +1,7 @@
 # Notes
 
 ## Open questions about the spec
+- **When have acknowledgments "been coming within `resend_after`" again, after a silence?** Taken as once a batch that was first sent after it is acknowledged within `resend_after`, or two in a row if the link had been slow. While more batches are on their way, it's enough that such a batch's acknowledgment follows the one before that soon. Quick answers to the batches that were sent again don't count, since a slow link gives those too. So a second loss right after the first waits twice as long.
 - **Should a freeze limit what it copies again?** A write that timed out or was overwritten has its key's value copied again, and if that value has already been read, the budget only knows the write's own size. There only its `time` limits the freeze, and a batch may exceed `batch_bytes`.
 - **Should the first pass be judged too?** It isn't. If rows are added ahead of the scan faster than it copies them, that pass never ends, and the trend stays `unknown`. The source can't tell a new row from a changed one, so judging it would need the shard's size from the user.
 
@@ -13,6 +14,7 @@
 6. A request is never sent back and forth between the two sides.
 7. The destination's data outside the range is never touched.
 8. Another move's messages and acknowledgments change nothing, even if it had the same range.
+9. Sending again never keeps a move from ending on a link that loses nothing, if a full window gets across and is stored within 30 times `resend_after`.
 
 ## Other rules
 - Ownership passes when the source asks for its handover record to be saved, since that save may land even if it's never confirmed. If the destination dies then, requests are held until it's back.
@@ -27,5 +29,6 @@
 - A range includes its start and not its end. One whose end isn't after its start is empty, and moves like any other.
 - Whatever the destination already had in the range is erased, by the copy or by an abort.
 - A source that crashes before its abort is saved goes back to copying, and one that crashes before its handover is saved still owns the range.
-- The destination drops a message that comes early, or while it's storing another, and its next acknowledgment has the source send the rest again at once. The source only waits out `resend_after` if a packet is lost, or if its first message after an abort or a crash finds the destination busy.
+- The destination drops a message that comes early, or while it's storing another, and its next acknowledgment has the source send the rest again at once. The source only has to wait to send again if a packet is lost, or if its first message after an abort or a crash finds the destination busy.
+- On a link whose acknowledgments take longer than `resend_after`, the wait never shrinks, so losses can bring it up to the full 64 times. A crash of the source starts it over.
 - A report that wasn't asked for or has the wrong shape fails, and changes nothing. So does an acknowledgment that's ahead of the source's newest message. One from an earlier attempt or another move is ignored.

@@ -76,6 +76,7 @@ Ask `source.begin_write(key, value_size, now)`, `source.route_read(key)` or `des
 - **`trend()`** is `unknown`, `converging`, `stalled` or `freezes_expire`. For the last two, slow the writers down, change the budget or abort.
 - **`abort()`** makes the source serve again at once, and has the destination erase its copy. From `handing_over` on, it fails with `:ownership_passed`. So if the destination dies just then, requests are held until it's back.
 - **`Settings`**, the last argument of `Source.start`, has the size of a batch, how many may be unacknowledged, when to resend, and how many passes make a stall.
+- **Slow links.** While acknowledgments come within `resend_after`, a lost batch is sent again after that long. Each silence doubles the wait, up to 64 times `resend_after`, but the handover and the abort are always repeated every `resend_after`. On a link that loses nothing, sending again doesn't keep a move from ending, so long as a full window gets across and is stored within 30 times `resend_after`. That's about 4 MB in 30 s by default. For a slower link, raise `resend_after` or shrink the window or the batches. A freeze still needs a `time` in which the remainder can cross.
 
 ## Crashes
 Each side has one small record, which `bytes.encode` writes, as it does a `Message` and an `Ack`. After a crash, pass the last record that's durable to `Source.recover` or `Destination.recover`, or call `start` again if there's none. Do that before you serve the range. The destination carries on where it was. A source that was still copying starts the copy over, since nothing is saved for each write.
@@ -109,4 +110,4 @@ These are proved of each call:
 
 The proofs stop at the package's edge, and are about calls that return. They believe the sizes that you report, and don't bound the bytes that a freeze copies again: if you call `end_write` for a write that failed or was overwritten, its key's value is recopied, however large, and then only the budget's `time` limits the freeze.
 
-The rest is only tested: that a move finishes once the trouble stops, or under writes that are slower than the copying, that no call panics, that the remainder counts nothing extra, the times in `:wait`, the rest between freezes, the trend, resending, batch sizes, the encoding of messages and records, and the demo. tests/simulation.tests runs whole moves with racing and failing writes, crashes and a hostile network, and moves a range again after an abort. tests/steady.tests runs them under writes that never stop, and test/large.stet moves a million keys.
+The rest is only tested: that a move finishes once the trouble stops, or under writes that are slower than the copying, that no call panics, that the remainder counts nothing extra, the times in `:wait`, the rest between freezes, the trend, resending, batch sizes, the encoding of messages and records, and the demo. tests/simulation.tests runs whole moves with racing and failing writes, crashes and a hostile network, and moves a range again after an abort. tests/steady.tests runs them under writes that never stop, tests/slow_link.tests over slow links, and test/large.stet moves a million keys.

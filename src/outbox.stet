@@ -1,24 +1,46 @@
 // The source's messages that haven't been acknowledged. If no acknowledgment comes for a while, or
 // one asks for it, all of them are sent again, oldest first.
+//
+// A silence may only mean that the link is slow, and then the copies hold up all that follows them.
+// So each silence doubles the wait, and it's only short again once the link has proved to be quick.
 
 import ./protocol { Ack, Content, Message, Plan, Position, Problem }
+import ./settings { Interval }
+
+// The longest wait, as a multiple of `resend_after`. A link that takes up to 30 of those for a
+// window then clears the copies over twice as fast as they come.
+const max_backoff = 64
 
 pub type Outbox {
   // The position of the newest message, whether or not it's still here.
   pub readonly last: Position,
   pub readonly messages: List<Message> = [],
-  resend_after: Duration,
+  resend_after: Interval,
   // How many of the messages have gone out in this round.
   sent: Size = 0,
-  resend_at: MonotonicTime = MonotonicTime.distant_past(),
+  // When each message first went out, for those that have.
+  first_sent: List<MonotonicTime> = [],
+  // When a message last went out or was acknowledged.
+  quiet_since: MonotonicTime = MonotonicTime.distant_past(),
+  // How many times `resend_after` to wait for a batch, unless they're flowing.
+  backoff: Int = 1,
+  // Whether acknowledgments are following each other within `resend_after`. It ends when the outbox
+  // is empty, since the next one then needs a whole round trip.
+  is_flowing: Bool = false,
+  // The newest message that has sat through a silence. Up to there, quick acknowledgments prove
+  // nothing, since they may be a burst, or answer an earlier copy.
+  delayed_through: Int = 0,
+  // Whether the last acknowledgment that proved anything took longer than `resend_after`.
+  was_slow: Bool = false,
 }
   claim @sent <= @messages.size <= @last.number
+  claim 1 <= @backoff <= max_backoff
   claim every i, message in @messages {
     message.position.attempt == @last.attempt and message.position.number == @acknowledged() + 1 + i
   }
 
 // The first message will come right after `last`.
-pub fn Outbox.new(last: Position, resend_after: Duration) -> Outbox {
+pub fn Outbox.new(last: Position, resend_after: Interval) -> Outbox {
   Outbox { last, resend_after }
 }
 
@@ -34,16 +56,34 @@ pub fn Outbox.push(edit self, take plan: Plan, take content: Content) {
 pub fn Outbox.next(edit self, now: MonotonicTime) -> Message? {
   claim if result is some(message) { @messages.has(message) }
 
-  if @sent == @messages.size and now >= @resend_at { @sent = 0 }
+  if @sent == @messages.size and @wake_at() is some(time) and now >= time {
+    @sent = 0
+    @backoff = min(@wait_factor() * 2, max_backoff)
+    @is_flowing = false
+    @delayed_through = @last.number
+  }
+
   message = try @messages.get(@sent)
+  if @sent == @first_sent.size { @first_sent.push(now) }
   @sent += 1
-  @resend_at = now + @resend_after
+  @quiet_since = now
   message
 }
 
 // When `next` will have something to send again.
 pub fn Outbox.wake_at(self) -> MonotonicTime? {
-  if @messages.is_empty() { none } else { @resend_at }
+  claim (result is none) == @messages.is_empty()
+  claim if result is some(time) {
+    @quiet_since + @resend_after <= time <= @quiet_since + @resend_after * 64
+      and (@messages[0].content is :batch(_) or time == @quiet_since + @resend_after)
+  }
+
+  if @messages.is_empty() { none } else { @quiet_since + @resend_after * @wait_factor() }
+}
+
+// Only batches back off. The handover and the abort are small, and someone is waiting on them.
+fn Outbox.wait_factor(self) -> Int {
+  if @messages.first()?.content is some(:batch(_)) and not @is_flowing { @backoff } else { 1 }
 }
 
 pub fn Outbox.acknowledge(edit self, ack: Ack, now: MonotonicTime) fails Problem {
@@ -59,6 +99,25 @@ pub fn Outbox.acknowledge(edit self, ack: Ack, now: MonotonicTime) fails Problem
   // Only an acknowledgment that's news gets this far, so repeats can't set off a flood.
   @sent = if ack.wants_resend { 0 } else { max(@sent - count, 0) }
 
+  @judge_link(position.number, @first_sent.get(count - 1), now)
+  @first_sent.remove_range(0, min(count, @first_sent.size))
+
   // The destination is keeping up, so the rest get a full wait from now.
-  @resend_at = now + @resend_after
+  @quiet_since = now
+}
+
+// Learns what it can from the acknowledgment of a message. That may answer any copy of it, so the
+// round trip is timed from the first.
+fn Outbox.judge_link(edit self, number: Int, first_sent: MonotonicTime?, now: MonotonicTime) {
+  if now - @quiet_since > @resend_after {
+    @delayed_through = @last.number
+    @was_slow = true
+  } else if number > @delayed_through and first_sent is some(time) {
+    // One quick round trip after a slow one may only be the short batch at the end of a pass.
+    is_slow = now - time > @resend_after
+    if not is_slow and not @was_slow { @backoff = 1 }
+    @was_slow = is_slow
+  }
+
+  @is_flowing = number > @delayed_through and not @messages.is_empty()
 }

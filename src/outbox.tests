@@ -3,12 +3,13 @@ import ./protocol { Batch, Count }
 
 const start = MonotonicTime.distant_past()
 
+fn Outbox.push_batch(edit self) {
+  @push(Plan { id: 7, range: Range { start: [] } }, :batch(Batch {}))
+}
+
 fn outbox_of_three() -> Outbox {
   var outbox = Outbox(Position { attempt: 2, number: 0 }, 1s)
-  for _ in 0..3 {
-    outbox.push(Plan { id: 7, range: Range { start: [] } }, :batch(Batch {}))
-  }
-
+  for _ in 0..3 { outbox.push_batch() }
   outbox
 }
 
@@ -59,4 +60,62 @@ test "an acknowledgment from an earlier attempt counts for nothing" {
 test "an acknowledgment of what was never sent is refused" {
   var outbox = outbox_of_three()
   expect outbox.acknowledge(each(ack(2, 4), ack(3, 1)), start) fails :never_sent
+}
+
+// Sends all that's due, sleeps until it has to be sent again, and returns how long that was.
+fn Outbox.sit_out(edit self, edit now: MonotonicTime) -> Duration {
+  expect not @numbers_sent(now).is_empty()
+  wait = (@wake_at() else panic("a message is waiting")) - now
+  now += wait
+  expect @numbers_sent(now - 1us) == []
+  wait
+}
+
+test "each silence doubles the wait, up to 64 times the first" {
+  var outbox = outbox_of_three(), now = start
+  for seconds in [1, 2, 4, 8, 16, 32, 64, 64, 64] {
+    expect outbox.sit_out(edit now) == 1s * seconds
+  }
+}
+
+test "having nothing to send isn't a silence" {
+  var outbox = Outbox(Position { attempt: 2, number: 0 }, 1s), now = start + 1h
+  for _ in 0..3 { expect outbox.numbers_sent(now) == [] }
+  outbox.push_batch()
+  expect outbox.sit_out(edit now) == 1s
+}
+
+test "on a quick link, every other batch can be lost without the wait growing" {
+  var outbox = Outbox(Position { attempt: 2, number: 0 }, 1s), now = start
+  round_trip = each(10ms, 1s)
+  for number in 1..=20 {
+    outbox.push_batch()
+    if number % 2 == 0 { expect outbox.sit_out(edit now) == 1s }
+    expect outbox.numbers_sent(now) == [number]
+    now += round_trip
+    outbox.acknowledge(ack(2, number), now)
+  }
+}
+
+test "a steady run of acknowledgments shortens the wait, even if each batch queues for longer" {
+  var outbox = outbox_of_three(), now = start
+  for _ in 0..7 { _ = outbox.sit_out(edit now) }
+  _ = outbox.numbers_sent(now)
+  for number in 1..=4 {
+    expect outbox.wake_at() == now + 64s
+    now += 1s
+    outbox.acknowledge(ack(2, number), now)
+    outbox.push_batch()
+    expect outbox.numbers_sent(now) == [number + 3]
+  }
+
+  expect outbox.wake_at() == now + 1s
+  now += 1s
+  expect outbox.sit_out(edit now) == 2s
+}
+
+test "an acknowledgment may cover messages that haven't gone out yet" {
+  var outbox = outbox_of_three(), now = start
+  outbox.acknowledge(ack(2, 2), now)
+  expect outbox.sit_out(edit now) == 1s
 }

@@ -493,3 +493,70 @@ test "freezes that keep running out of time are reported" {
   source.set_budget(Budget { ..budget, time: 1s })
   expect source.trend() == :converging
 }
+
+// Does the scans of a first pass of 25 batches, and returns what's sent before the source waits.
+fn Source.run_first_pass(edit self, now: MonotonicTime) -> List<Message> {
+  var messages = List<Message>()
+  loop {
+    match @next(now) {
+      :scan(_) => {
+        number = @outbox.last.number + 1
+        @scanned([row("c{number.zero_pad(2)}")], has_more: number < 25)
+      }
+      :send(message) => messages.push(message)
+      else => return messages
+    }
+  }
+}
+
+fn Source.wakes_at(edit self, now: MonotonicTime) -> MonotonicTime {
+  :wait(some(time)) = @next(now) else panic("the source isn't waiting for a time")
+  time
+}
+
+// Loses all that's sent for an hour, and returns when the source next sends.
+fn Source.lose_an_hour(edit self) -> MonotonicTime {
+  var now = start
+  while now < start + 1h {
+    _ = @run_first_pass(now)
+    now = @wakes_at(now)
+  }
+
+  now
+}
+
+test "after an hour's silence, quick acknowledgments bring the wait back to `resend_after`" {
+  var source = saved_source(Settings { window: each(1, 4) })
+  var now = source.lose_an_hour()
+  expect now <= start + 1h + 64s
+
+  var on_the_way = source.run_first_pass(now)
+  for _ in 0..24 {
+    now += 2ms
+    source.acknowledge(on_the_way.remove(0), now)
+    on_the_way.append(source.run_first_pass(now))
+  }
+
+  // The last batch is lost.
+  expect on_the_way.size == 1 and source.wakes_at(now) == now + 1s
+  expect source.run_first_pass(now + 1s) == on_the_way
+}
+
+test "the handover and the abort are repeated every `resend_after`, however slow the batches were" {
+  var source = scanned_source()
+  probe = source.sent(start)
+  source.set_budget(Budget { ..budget, time: 24h })
+  var now = source.lose_an_hour()
+  source.acknowledge(probe, now)
+  second_probe = source.sent(now)
+  expect source.wakes_at(now) == now + 64s
+
+  content: Content = each(:hand_over, :abort)
+  if content is :abort { source.abort() } else { source.acknowledge(second_probe, now) }
+  expect source.next(now) is :save(_)
+  source.saved()
+  for _ in 0..100 {
+    expect source.sent(now).content == content and source.wakes_at(now) == now + 1s
+    now += 1s
+  }
+}
