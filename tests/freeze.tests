@@ -27,9 +27,14 @@ fn Move.new(keys: [Str], size: Size, settings: Settings = Settings {}) -> Move {
   move
 }
 
-// Does what the source asks for next, and all that follows from it at the destination.
 fn Move.step(edit self) -> Step {
   step = @source.next(now)
+  @carry_out(step)
+  step
+}
+
+// Does what the source asked for, and all that follows from it at the destination.
+fn Move.carry_out(edit self, step: Step) {
   match step {
     :save(_) => @source.saved()
     :scan(scan) => {
@@ -42,11 +47,9 @@ fn Move.step(edit self) -> Step {
       @destination_data.apply(update.batch)
       @source.receive(@destination.stored(), now)
     }
-    :wait(_) => panic("there's never anything to wait for here")
+    :wait(_) => panic("there's nothing to wait for here")
     :done => {}
   }
-
-  step
 }
 
 fn Move.report(edit self, keys: [Key]) { @source.copied(keys.map(key => @source_data.get(key))) }
@@ -81,6 +84,10 @@ fn Move.expect_handover(edit self) {
   }
 
   while @step() is not :done {}
+  @expect_moved()
+}
+
+fn Move.expect_moved(self) {
   expect @source.stage() == :moved
   expect @destination_data.rows_in(plan.range) == @source_data.rows_in(plan.range)
 }
@@ -100,4 +107,51 @@ test "a freeze that reads 5 MB under a budget of 1,000 bytes is given up, and an
   move.report(move.freeze())
   move.expect_handover()
   expect move.destination_data.rows_in(plan.range).size == 6
+}
+
+type Name = a | b | c | d
+type ValueSize = Int where 0 <= it <= 1200
+type BatchKeys = Int where 1 <= it <= 4
+
+// A write that has been served. It may take effect at any time before it ends, or never.
+data Pending { name: Name, size: ValueSize, deletes: Bool, lands_at: Turn?, ends_at: Turn }
+type Turn = Int where 0 <= it <= 8
+type Writes = List<Pending> where it.size <= 5
+
+fn Move.advance(edit self, write: Pending, ticket: Ticket, turn: Int) {
+  if turn <= write.ends_at and write.lands_at == turn {
+    @source_data.set(write.name.name.bytes, if write.deletes { none } else { value_of(write.size) })
+  }
+
+  if turn == write.ends_at { @source.end_write(ticket) }
+}
+
+test "a freeze goes on exactly as long as all that it has read fits its budget" (
+  stored_size: ValueSize,
+  batch_keys: BatchKeys,
+  writes: Writes,
+) {
+  var move = Move(["a", "b", "c"], stored_size, Settings { batch_keys })
+  tickets =
+    writes.map(write => move.ticket(write.name.name, if write.deletes { 0 } else { write.size }))
+
+  var read_sizes = Map<Key, Int>()
+  for turn in 0..60 {
+    for i, write in writes { move.advance(write, tickets[i], turn) }
+    if not move.source.is_frozen() { read_sizes.clear() }
+
+    step = move.source.next(now)
+    was_frozen = move.source.is_frozen()
+    if step is not :wait(_) { move.carry_out(step) }
+    if was_frozen and step is :read(keys) {
+      for key in keys {
+        size = key.size + (move.source_data.get(key)?.size else 0)
+        read_sizes[key] = max(size, read_sizes.get(key) else 0)
+      }
+
+      expect move.source.is_frozen() == (read_sizes.values().sum() <= budget.bytes)
+    }
+  }
+
+  move.expect_moved()
 }

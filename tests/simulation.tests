@@ -51,6 +51,8 @@ type Cluster {
   writer_speed: F64 = 1.0,
   // The keys that may have changed since they were last asked for, each at its largest size.
   changed: Map<Key, Int> = Map(),
+  // The keys that the latest freeze has read, each at its largest size.
+  read_in_freeze: Map<Key, Int> = Map(),
   is_scanned: Bool = false,
   is_done: Bool = false,
   destination: Destination = Destination.start(first_plan),
@@ -178,7 +180,11 @@ fn Cluster.note_copy(edit self, step: Step) {
 fn Cluster.ask_source(edit self) {
   was_frozen = @source.is_frozen()
   step = @source.next(@now)
-  if @source.is_frozen() and not was_frozen { @check_new_freeze() }
+  if @source.is_frozen() and not was_frozen {
+    @check_new_freeze()
+    @read_in_freeze.clear()
+  }
+
   @note_copy(step)
   @check_remainder()
 
@@ -216,13 +222,26 @@ fn Cluster.advance_job(edit self) {
       job.has_more = keys.size > scan.max_keys or (not keys.is_empty() and @rng.chance(0.5))
     }
     :read(keys) => {
-      key = keys.get(job.values.size) else return @source.copied(job.values)
+      key = keys.get(job.values.size) else return @report_read(keys, job.values)
       job.values.push(@source_data.get(key))
     }
     else => panic("that isn't a job")
   }
 
   @job = job
+}
+
+// A freeze goes on exactly as long as all that it has read fits the budget.
+fn Cluster.report_read(edit self, keys: [Key], values: List<Value?>) {
+  was_frozen = @source.is_frozen()
+  @source.copied(values)
+  if not was_frozen { return }
+
+  for i, key in keys {
+    @read_in_freeze[key] = max(weight(key, values[i]), @read_in_freeze.get(key) else 0)
+  }
+
+  expect @source.is_frozen() == (@read_in_freeze.values().sum() <= @budget.bytes)
 }
 
 fn Cluster.advance_update(edit self) {
