@@ -2,7 +2,6 @@
 
 ## Open questions about the spec
 - **When have acknowledgments "been coming within `resend_after`" again, after a silence?** Taken as once a batch that was first sent after it is acknowledged within `resend_after`, or two in a row if the link had been slow. While more batches are on their way, it's enough that such a batch's acknowledgment follows the one before that soon. Quick answers to the batches that were sent again don't count, since a slow link gives those too. So a second loss right after the first waits twice as long.
-- **Should a freeze limit what it copies again?** A write that timed out or was overwritten has its key's value copied again, and if that value has already been read, the budget only knows the write's own size. There only its `time` limits the freeze, and a batch may exceed `batch_bytes`.
 - **Should the first pass be judged too?** It isn't. If rows are added ahead of the scan faster than it copies them, that pass never ends, and the trend stays `unknown`. The source can't tell a new row from a changed one, so judging it would need the shard's size from the user.
 
 ## Rules that must always hold
@@ -15,6 +14,8 @@
 7. The destination's data outside the range is never touched.
 8. Another move's messages and acknowledgments change nothing, even if it had the same range.
 9. Sending again never keeps a move from ending on a link that loses nothing, if a full window gets across and is stored within 30 times `resend_after`.
+10. A freeze holds no write once it has read more than its budget allows.
+11. A freeze that's given up loses nothing.
 
 ## Other rules
 - Ownership passes when the source asks for its handover record to be saved, since that save may land even if it's never confirmed. If the destination dies then, requests are held until it's back.
@@ -23,8 +24,9 @@
 - A stall is reported, and the copying goes on. Whether to slow the writers, raise the budget or abort is left to the user.
 - A pass begins only when the one before has been acknowledged.
 - After a freeze runs out of time, no other begins for the `time` that it had. A new budget doesn't affect a freeze that has begun, or the rest that follows it.
+- No rest follows a freeze that read too much, and the next may begin once that pass is acknowledged. `copied` isn't told the time, so that holds even if the freeze's time was up, unless an earlier call had ended it.
 - The destination has to acknowledge something during the freeze, even an empty batch, before it's given the range.
-- The trend is `stalled` when the best of the last `patience` passes isn't a tenth below the best of those before, in keys or bytes, whichever is over the budget. It's `freezes_expire` after `patience` freezes have run out of time under one budget. It only looks at finished passes, so a silent destination doesn't change it.
+- The trend is `stalled` when the best of the last `patience` passes isn't a tenth below the best of those before, in keys or bytes, whichever is over the budget. It's `freezes_expire` after `patience` freezes have run out of time or read too much under one budget. It only looks at finished passes, so a silent destination doesn't change it.
 - A key that counts for more than `batch_bytes` is copied in a batch of its own after the first pass. In the first pass, the limits are advice to the user's scan.
 - A range includes its start and not its end. One whose end isn't after its start is empty, and moves like any other.
 - Whatever the destination already had in the range is erased, by the copy or by an abort.

@@ -73,6 +73,7 @@ Ask `source.begin_write(key, value_size, now)`, `source.route_read(key)` or `des
 
 ## Steering
 - **The budget.** After each pass, the freeze begins if `remainder()` is within the budget's `keys` and `bytes`. A changed key counts at the largest size that you reported since it was last read. If the rest isn't copied within its `time`, writes resume and the source tries again later. `set_budget` changes it.
+- **A freeze that reads too much.** If a write timed out or was overwritten, its key's value is copied again, and may be far larger than the size that you reported. So a freeze adds up what it really reads, with each key once, at its length plus the largest value read. When `copied` takes that over the budget's `bytes`, writes resume at once. Those values are still copied, and then another freeze may begin. Such a freeze can still begin, and holds writes until that read is reported, and its batch can exceed `batch_bytes`.
 - **`trend()`** is `unknown`, `converging`, `stalled` or `freezes_expire`. For the last two, slow the writers down, change the budget or abort.
 - **`abort()`** makes the source serve again at once, and has the destination erase its copy. From `handing_over` on, it fails with `:ownership_passed`. So if the destination dies just then, requests are held until it's back.
 - **`Settings`**, the last argument of `Source.start`, has the size of a batch, how many may be unacknowledged, when to resend, and how many passes make a stall.
@@ -108,6 +109,6 @@ These are proved of each call:
 - A report that was asked for and has the right shape is accepted. A call that fails changes nothing.
 - A message or an acknowledgment from another move changes nothing, and isn't answered.
 
-The proofs stop at the package's edge, and are about calls that return. They believe the sizes that you report, and don't bound the bytes that a freeze copies again: if you call `end_write` for a write that failed or was overwritten, its key's value is recopied, however large, and then only the budget's `time` limits the freeze.
+The proofs stop at the package's edge, and are about calls that return. They believe the sizes that you report.
 
-The rest is only tested: that a move finishes once the trouble stops, or under writes that are slower than the copying, that no call panics, that the remainder counts nothing extra, the times in `:wait`, the rest between freezes, the trend, resending, batch sizes, the encoding of messages and records, and the demo. tests/simulation.tests runs whole moves with racing and failing writes, crashes and a hostile network, and moves a range again after an abort. tests/steady.tests runs them under writes that never stop, tests/slow_link.tests over slow links, and test/large.stet moves a million keys.
+The rest is only tested: that a move finishes once the trouble stops, or under writes that are slower than the copying, that no call panics, that the remainder counts nothing extra, the times in `:wait`, the limit on what a freeze reads, the rest between freezes, the trend, resending, batch sizes, the encoding of messages and records, and the demo. tests/simulation.tests runs whole moves with racing and failing writes, crashes and a hostile network, and moves a range again after an abort. tests/steady.tests runs them under writes that never stop, tests/slow_link.tests over slow links, and test/large.stet moves a million keys.

@@ -1,4 +1,4 @@
-// A set of keys that are waiting to be copied, with a running total of their sizes.
+// A set of keys, such as those that are waiting to be copied, with a running total of their sizes.
 
 import ./keys { Key }
 

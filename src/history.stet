@@ -10,7 +10,8 @@ pub type Trend =
   | converging
   // Keys change as fast as they're copied. Slow the writers down, raise the budget or abort.
   | stalled
-  // The remainder fits, but the freezes run out of time. Allow more time or less data, or abort.
+  // The remainder fits, but the freezes run out of time, or read more than the budget's bytes.
+  // Change the budget or abort.
   | freezes_expire
 
 pub type History {

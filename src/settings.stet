@@ -4,7 +4,7 @@ pub type Positive = Int where it >= 1
 pub type Interval = Duration where it > 0s
 
 // What a freeze may cost. It begins only when the remainder is within `keys` and `bytes`, and it's
-// given up if the copying isn't done after `time`.
+// given up if the copying isn't done after `time`, or once it has read more than `bytes`.
 pub data Budget { keys: Size, bytes: Size, time: Interval }
 
 pub fn Budget.fits(self, amount: Amount) -> Bool { amount.keys <= @keys and amount.bytes <= @bytes }
@@ -18,6 +18,6 @@ pub data Settings {
   // How long to wait for an acknowledgment before sending again. On a link that's slow or silent,
   // batches wait up to 64 times as long.
   resend_after: Interval = 1s,
-  // How many passes without progress, or freezes that run out of time, count as not converging.
+  // How many passes without progress, or freezes that are given up, count as not converging.
   patience: Positive = 3,
 }

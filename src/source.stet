@@ -1,7 +1,7 @@
 // The side that gives up the range. It decides what happens next, and its user does the work.
 
 import bytes { Bytes }
-import ./backlog { Amount }
+import ./backlog { Amount, Backlog }
 import ./history { History, Trend }
 import ./keys { Key, Range, Value }
 import ./outbox { Outbox }
@@ -59,8 +59,18 @@ pub type Admission = serve(Ticket) | hold | redirect | outside
 
 internal type Job = idle | save(SourceRecord) | scan | read(List<Key>)
 
-// A freeze is given up at `until`, and is judged by the budget that it began under.
-data Freeze { until: MonotonicTime, budget: Budget }
+// A freeze is judged by the budget that it began under. It's given up at `until`, or once it has
+// read too much, which can happen because a write that fails leaves a value of any size to copy.
+data Freeze { until: MonotonicTime, budget: Budget, read: Backlog = Backlog.empty() }
+
+// Counts each key once, at the largest size that has been read for it.
+fn Freeze.note_read(edit self, changes: [Change]) {
+  for change in changes {
+    @read.put(change.key, change.key.size + (change.value?.size else 0))
+  }
+}
+
+fn Freeze.has_read_too_much(self) -> Bool { @read.amount().bytes > @budget.bytes }
 
 pub type Source {
   pub readonly budget: Budget,
@@ -291,11 +301,14 @@ fn Source.wake_at(self, now: MonotonicTime) -> MonotonicTime? {
 fn Source.thaw_if_late(edit self, now: MonotonicTime) {
   freeze = @freeze else return
   if now < freeze.until { return }
-  @freeze = none
-  if freeze.budget == @budget { @history.note_expired_freeze() }
 
   // The remainder may still fit, so without a rest the writers would be frozen again at once.
   @rest_until = now + freeze.budget.time
+  @give_up_freeze()
+}
+
+fn Source.give_up_freeze(edit self) {
+  if @freeze.take()?.budget == @budget { @history.note_expired_freeze() }
 }
 
 // Decides what follows a pass that has been acknowledged.
@@ -446,6 +459,7 @@ fn is_ascending(rows: [Row]) -> Bool {
 }
 
 // Reports the values of a `read` step's keys, in the same order, with none for a key that's absent.
+// If they take a freeze over its budget, it ends, so ask again about any writes that are held.
 pub fn Source.copied(edit self, take values: List<Value?>) fails Problem {
   claim succeeds == (old @job is :read(asked) and asked.size == (old values).size)
 
@@ -454,6 +468,11 @@ pub fn Source.copied(edit self, take values: List<Value?>) fails Problem {
   if @record.stage is not :copying { return @drop_job() }
 
   changes = changes_to(keys, values)
+  if edit @freeze is some(freeze) {
+    freeze.note_read(changes)
+    if freeze.has_read_too_much() { @give_up_freeze() }
+  }
+
   @job = :idle
   @add_batch(Batch { changes })
 }

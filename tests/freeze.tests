@@ -109,6 +109,60 @@ test "a freeze that reads 5 MB under a budget of 1,000 bytes is given up, and an
   expect move.destination_data.rows_in(plan.range).size == 6
 }
 
+test "a freeze that reads exactly its budget leads to the handover" {
+  var move = Move(["k0"], 998)
+  move.fail_to_delete("k0")
+  move.report(move.freeze())
+  move.expect_handover()
+}
+
+test "one that reads a byte more is given up, and counts as having expired" {
+  var move = Move(["k0"], 999, Settings { patience: 1 })
+  move.fail_to_delete("k0")
+  keys = move.freeze()
+  expect move.source.trend() == :converging
+  move.report(keys)
+  expect not move.source.is_frozen() and move.source.trend() == :freezes_expire
+}
+
+test "a key that's read twice in a freeze counts once" {
+  var move = Move(["k"], 5)
+  move.write("k", 1)
+  ticket = move.ticket("k", 600)
+  expect move.source.remainder().bytes == 603
+
+  keys = move.freeze()
+  move.source_data.set("k".bytes, value_of(600))
+  move.report(keys)
+  move.source.end_write(ticket)
+  expect move.step() is :send(_)
+  expect move.step() == :read(keys)
+  move.expect_handover()
+}
+
+test "what a freeze reads is held against the budget that it began under, and no other" {
+  size = each(998, 999)
+  var move = Move(["k0"], size, Settings { patience: 1 })
+  move.fail_to_delete("k0")
+  keys = move.freeze()
+  move.source.set_budget(Budget { ..budget, bytes: each(2, 1_000_000) })
+  move.report(keys)
+  expect move.source.is_frozen() == (size == 998) and move.source.trend() == :converging
+}
+
+test "the rest of the pass is copied while writes are served, and the next freeze starts from 0" {
+  var move = Move(["a", "b", "c"], 600, Settings { batch_keys: 1 })
+  for key in ["a", "b", "c"] { move.fail_to_delete(key) }
+  for is_frozen in [true, false, false] {
+    expect move.step() is :read(_) and move.source.is_frozen() == is_frozen
+    expect move.step() is :send(_)
+  }
+
+  move.write("z", 999)
+  move.report(move.freeze())
+  move.expect_handover()
+}
+
 type Name = a | b | c | d
 type ValueSize = Int where 0 <= it <= 1200
 type BatchKeys = Int where 1 <= it <= 4
