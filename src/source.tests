@@ -560,3 +560,28 @@ test "the handover and the abort are repeated every `resend_after`, however slow
     now += 1s
   }
 }
+
+// Does a scan that finds this many new rows, and has its batch acknowledged.
+fn Source.scan_rows(edit self, count: Size, has_more: Bool = true) {
+  prefix = "c{@outbox.last.number.zero_pad(4)}"
+  expect @next(start) is :scan(_)
+  @scanned(List.filled_by(count, i => row("{prefix}{i.zero_pad(4)}")), has_more)
+  @acknowledge(@sent(start))
+}
+
+// Does four scans of 100 rows, in a range that's said to hold 100 keys.
+fn Source.outrun(edit self) {
+  for _ in 0..4 {
+    expect @trend() == :unknown
+    @scan_rows(100)
+  }
+
+  expect @trend() == :stalled
+}
+
+test "a first pass that has scanned far more rows than expected is stalled, until it ends" {
+  var source = saved_source(Settings { expected_keys: 100 })
+  source.outrun()
+  source.scan_rows(100, has_more: false)
+  expect source.trend() == :unknown
+}
