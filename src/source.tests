@@ -408,7 +408,7 @@ test "abort is refused as soon as the handover might be on disk" {
 // Returns the source that a crash and a restart would leave, once it has saved its record again.
 fn Source.restarted(self) -> Source {
   record = bytes.try_decode<SourceRecord>(bytes.encode(@record)) else panic("it was just encoded")
-  var source = Source.recover(record, budget)
+  var source = Source.recover(record, budget, @settings)
   expect source.next(start) is :save(_)
   source.saved()
   source
@@ -584,4 +584,46 @@ test "a first pass that has scanned far more rows than expected is stalled, unti
   source.outrun()
   source.scan_rows(100, has_more: false)
   expect source.trend() == :unknown
+}
+
+type Few = Int where 0 <= it <= 12
+type Patience = Int where 1 <= it <= 4
+type Event = scan(Few) | last_scan(Few) | refused_scan | write | crash | abort
+
+// Returns whether that was possible.
+fn Source.undergo(edit self, event: Event) -> Bool {
+  if @stage() is not :copying or @tracker.unscanned is none { return false }
+  match event {
+    :scan(rows) => if rows == 0 { return false } else { @scan_rows(rows) }
+    :last_scan(rows) => @scan_rows(rows, has_more: false)
+    :refused_scan => expect @scanned([row("c")], has_more: true) fails :not_asked
+    :write => @write("b")
+    :crash => self = @restarted()
+    :abort => @abort()
+  }
+
+  true
+}
+
+test "the expected number of keys decides when a first pass is stalled, and nothing else" (
+  expected_keys: Few,
+  patience: Patience,
+  events: List<Event>,
+) {
+  var told = saved_source(Settings { patience, expected_keys })
+  var untold = saved_source(Settings { patience })
+  var rows = 0
+  for event in events {
+    if not told.undergo(event) { continue }
+    expect untold.undergo(event)
+    rows = match event {
+      :scan(count) => rows + count
+      :last_scan(_) | :crash | :abort => 0
+      :refused_scan | :write => rows
+    }
+
+    expect untold.trend() == :unknown
+    expect told.trend() == if rows > patience * expected_keys { :stalled } else { :unknown }
+    expect Source { ..told, settings: untold.settings } == untold
+  }
 }
