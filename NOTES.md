@@ -2,7 +2,6 @@
 
 ## Open questions about the spec
 - **When have acknowledgments "been coming within `resend_after`" again, after a silence?** Taken as once a batch that was first sent after it is acknowledged within `resend_after`, or two in a row if the link had been slow. While more batches are on their way, it's enough that such a batch's acknowledgment follows the one before that soon. Quick answers to the batches that were sent again don't count, since a slow link gives those too. So a second loss right after the first waits twice as long.
-- **Should the first pass be judged too?** It isn't. If rows are added ahead of the scan faster than it copies them, that pass never ends, and the trend stays `unknown`. The source can't tell a new row from a changed one, so judging it would need the shard's size from the user.
 
 ## Rules that must always hold
 1. The two sides never accept writes for the same key at once.
@@ -26,7 +25,7 @@
 - After a freeze runs out of time, no other begins for the `time` that it had. A new budget doesn't affect a freeze that has begun, or the rest that follows it.
 - No rest follows a freeze that read too much, and the next may begin once that pass is acknowledged. `copied` isn't told the time, so that holds even if the freeze's time was up, unless an earlier call had ended it.
 - The destination has to acknowledge something during the freeze, even an empty batch, before it's given the range.
-- The trend is `stalled` when the best of the last `patience` passes isn't a tenth below the best of those before, in keys or bytes, whichever is over the budget. It's `freezes_expire` after `patience` freezes have run out of time or read too much under one budget. It only looks at finished passes, so a silent destination doesn't change it.
+- After the first pass, the trend is `stalled` when the best of the last `patience` passes isn't a tenth below the best of those before, in keys or bytes, whichever is over the budget. It's `freezes_expire` after `patience` freezes have run out of time or read too much under one budget. It only looks at finished passes and, given `expected_keys`, at the rows that the first has scanned, so a silent destination doesn't change it.
 - A key that counts for more than `batch_bytes` is copied in a batch of its own after the first pass. In the first pass, the limits are advice to the user's scan.
 - A range includes its start and not its end. One whose end isn't after its start is empty, and moves like any other.
 - Whatever the destination already had in the range is erased, by the copy or by an abort.

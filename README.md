@@ -75,8 +75,9 @@ Ask `source.begin_write(key, value_size, now)`, `source.route_read(key)` or `des
 - **The budget.** After each pass, the freeze begins if `remainder()` is within the budget's `keys` and `bytes`. A changed key counts at the largest size that you reported since it was last read. If the rest isn't copied within its `time`, writes resume and the source tries again later. `set_budget` changes it.
 - **A freeze that reads too much.** If a write timed out or was overwritten, its key's value is copied again, and may be far larger than the size that you reported. So a freeze adds up what it really reads, with each key once, at its length plus the largest value read. When `copied` takes that over the budget's `bytes`, writes resume at once. Those values are still copied, and then another freeze may begin. Such a freeze can still begin, and holds writes until that read is reported, and its batch can exceed `batch_bytes`.
 - **`trend()`** is `unknown`, `converging`, `stalled` or `freezes_expire`. For the last two, slow the writers down, change the budget or abort.
+- **A first pass that's being outrun.** If rows are added ahead of the scan faster than it copies them, it never ends, whatever the budget. To be told, set `expected_keys` to about how many keys the range holds. The trend is then `stalled` while the first pass is unfinished and has scanned more than `patience` times that many rows. The count starts over when the copy does, and changes nothing but the trend. A pass that's called stalled may still end.
 - **`abort()`** makes the source serve again at once, and has the destination erase its copy. From `handing_over` on, it fails with `:ownership_passed`. So if the destination dies just then, requests are held until it's back.
-- **`Settings`**, the last argument of `Source.start`, has the size of a batch, how many may be unacknowledged, when to resend, and how many passes make a stall.
+- **`Settings`**, the last argument of `Source.start`, has the size of a batch, how many may be unacknowledged, when to resend, how many passes make a stall, and `expected_keys`. They aren't saved, so give them to `Source.recover` too.
 - **Slow links.** While acknowledgments come within `resend_after`, a lost batch is sent again after that long. Each silence doubles the wait, up to 64 times `resend_after`, but the handover and the abort are always repeated every `resend_after`. On a link that loses nothing, sending again doesn't keep a move from ending, so long as a full window gets across and is stored within 30 times `resend_after`. That's about 4 MB in 30 s by default. For a slower link, raise `resend_after` or shrink the window or the batches. A freeze still needs a `time` in which the remainder can cross.
 
 ## Crashes

@@ -8,7 +8,8 @@ pub type Trend =
   | unknown
   // The remainder fits the budget, or is shrinking toward it.
   | converging
-  // Keys change as fast as they're copied. Slow the writers down, raise the budget or abort.
+  // Keys change or are added as fast as they're copied. Slow the writers down, raise the budget or
+  // abort.
   | stalled
   // The remainder fits, but the freezes run out of time, or read more than the budget's bytes.
   // Change the budget or abort.

@@ -20,7 +20,7 @@ pub data Settings {
   resend_after: Interval = 1s,
   // How many passes without progress, or freezes that are given up, count as not converging.
   patience: Positive = 3,
-  // About how many keys the range holds. A first pass that has scanned more than `patience` times as
-  // many rows is reported as stalled. Without this, the first pass isn't judged.
+  // About how many keys the range holds. A first pass that has scanned more than `patience` times
+  // as many rows is reported as stalled. Without this, the first pass isn't judged.
   expected_keys: Size? = none,
 }

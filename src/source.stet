@@ -83,6 +83,8 @@ pub type Source {
   internal readonly outbox: Outbox,
   internal readonly open: OpenWrites,
   history: History,
+  // How many rows the first pass has found.
+  scanned_rows: Int = 0,
   freeze: Freeze? = none,
   // No freeze begins before this.
   rest_until: MonotonicTime = MonotonicTime.distant_past(),
@@ -250,7 +252,15 @@ pub fn Source.set_budget(edit self, budget: Budget) {
 }
 
 // Whether the passes are converging. The source keeps copying whatever this says.
-pub fn Source.trend(self) -> Trend { @history.trend(@budget) }
+pub fn Source.trend(self) -> Trend {
+  if @is_first_pass_outrun() { :stalled } else { @history.trend(@budget) }
+}
+
+// A new row looks like any other, so only the number of them shows that the range is growing.
+fn Source.is_first_pass_outrun(self) -> Bool {
+  expected = @settings.expected_keys else return false
+  @tracker.unscanned is not none and @scanned_rows > i128(expected) * @settings.patience
+}
 
 pub fn Source.next(edit self, now: MonotonicTime) -> Step {
   claim if @is_frozen() and @freeze != old @freeze {
@@ -432,6 +442,7 @@ pub fn Source.scanned(edit self, take rows: List<Row>, has_more: Bool) fails Pro
 
   // The destination erases the span first, since an earlier attempt may have left keys in it.
   span = @tracker.end_scan(if has_more { rows.last()?.key } else { none })
+  @scanned_rows += rows.size
   @job = :idle
   @add_batch(Batch { erase: span, changes: changes_from(rows) })
 }

@@ -586,6 +586,20 @@ test "a first pass that has scanned far more rows than expected is stalled, unti
   expect source.trend() == :unknown
 }
 
+test "the count of rows starts over after a crash" {
+  var source = saved_source(Settings { expected_keys: 100 })
+  source.outrun()
+  source = source.restarted()
+  source.outrun()
+}
+
+test "the first pass isn't judged without an expected number of keys, or with a vast one" {
+  vast = Settings { expected_keys: 1 << 56, patience: Int.max_value() }
+  var source = saved_source(each(Settings {}, vast))
+  for _ in 0..1000 { source.scan_rows(100) }
+  expect source.trend() == :unknown
+}
+
 type Few = Int where 0 <= it <= 12
 type Patience = Int where 1 <= it <= 4
 type Event = scan(Few) | last_scan(Few) | refused_scan | write | crash | abort
