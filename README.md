@@ -104,6 +104,7 @@ These are proved of the real Source and Destination, for every key and every ord
 
 These are proved of each call:
 - A freeze begins only when every batch has been acknowledged. The remainder is the total of the changed keys and the writes in progress. A write counts for its key and the size that you reported. When it ends, its key waits at that size or a larger one that it already had, unless a scan has yet to reach it. A refused write leaves nothing to copy.
+- After a read is reported, a freeze only goes on if all that it has read is within the bytes of the budget that it began under.
 - Requests are answered as the table above says, and get `:outside` exactly when their key isn't in the range. A freeze holds a write only within the budget's time.
 - Abort is refused exactly when ownership has passed, and otherwise ends any freeze.
 - The destination is never told to change a key outside the range.
@@ -112,4 +113,4 @@ These are proved of each call:
 
 The proofs stop at the package's edge, and are about calls that return. They believe the sizes that you report.
 
-The rest is only tested: that a move finishes once the trouble stops, or under writes that are slower than the copying, that no call panics, that the remainder counts nothing extra, the times in `:wait`, the limit on what a freeze reads, the rest between freezes, the trend, resending, batch sizes, the encoding of messages and records, and the demo. tests/simulation.tests runs whole moves with racing and failing writes, crashes and a hostile network, and moves a range again after an abort. tests/steady.tests runs them under writes that never stop, tests/slow_link.tests over slow links, and test/large.stet moves a million keys.
+The rest is only tested: that a move finishes once the trouble stops, or under writes that are slower than the copying, that no call panics, that the remainder counts nothing extra, the times in `:wait`, that a freeze isn't given up while its reads still fit, the rest between freezes, the trend, resending, batch sizes, the encoding of messages and records, and the demo. tests/simulation.tests runs whole moves with racing and failing writes, crashes and a hostile network, and moves a range again after an abort. tests/steady.tests runs them under writes that never stop, tests/slow_link.tests over slow links, and tests/freeze.tests with freezes that read too much. test/large.stet moves a million keys.

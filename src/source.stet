@@ -63,8 +63,16 @@ internal type Job = idle | save(SourceRecord) | scan | read(List<Key>)
 // read too much, which can happen because a write that fails leaves a value of any size to copy.
 data Freeze { until: MonotonicTime, budget: Budget, read: Backlog = Backlog.empty() }
 
+spec fn Freeze.size_read(self, key: Key) -> Int { @read.sizes.get(key) else 0 }
+
 // Counts each key once, at the largest size that has been read for it.
 fn Freeze.note_read(edit self, changes: [Change]) {
+  claim @until == old @until and @budget == old @budget
+  claim every key: Key { @size_read(key) >= (old self).size_read(key) }
+  claim every change in changes {
+    @size_read(change.key) >= change.key.size + (change.value?.size else 0)
+  }
+
   for change in changes {
     @read.put(change.key, change.key.size + (change.value?.size else 0))
   }
@@ -103,10 +111,11 @@ pub type Source {
   claim every pub method {
     if fails { identical(self, old self) }
   }
-  // Only `next` begins a freeze, and nothing extends one.
-  claim every pub method except [next] { @freeze is none or @freeze == old @freeze }
+  // Only `next` begins a freeze, and nothing extends one. `copied` adds to what a freeze has read,
+  // so it has claims of its own in place of this and the next.
+  claim every pub method except [next, copied] { @freeze is none or @freeze == old @freeze }
   // A freeze begins only when everything else has been acknowledged, and the remainder fits.
-  claim every pub method {
+  claim every pub method except [copied] {
     if @is_frozen() and @freeze != old @freeze {
       (old self).is_between_passes()
         and (old @outbox).messages.is_empty()
@@ -473,6 +482,21 @@ fn is_ascending(rows: [Row]) -> Bool {
 // If they take a freeze over its budget, it ends, so ask again about any writes that are held.
 pub fn Source.copied(edit self, take values: List<Value?>) fails Problem {
   claim succeeds == (old @job is :read(asked) and asked.size == (old values).size)
+
+  // It neither begins nor extends a freeze, and forgets nothing that one has read.
+  claim if @freeze is some(after) {
+    old @freeze is some(before)
+      and after.until == before.until
+      and after.budget == before.budget
+      and every key: Key { after.size_read(key) >= before.size_read(key) }
+  }
+
+  // A freeze only goes on if all that it has read, with these values, is within its budget.
+  claim if succeeds and @freeze is some(freeze) and old @job is :read(asked) {
+    freeze.read.sizes.values().sum() <= freeze.budget.bytes and every i, key in asked {
+      freeze.size_read(key) >= key.size + ((old values)[i]?.size else 0)
+    }
+  }
 
   :read(keys) = @job else fail :not_asked
   if values.size != keys.size { fail :wrong_count }
