@@ -2,6 +2,7 @@
 
 ## Open questions about the spec
 - **When have acknowledgments "been coming within `resend_after`" again, after a silence?** Taken as once a batch that was first sent after it is acknowledged within `resend_after`, or two in a row if the link had been slow. While more batches are on their way, it's enough that such a batch's acknowledgment follows the one before that soon. Quick answers to the batches that were sent again don't count, since a slow link gives those too. So a second loss right after the first waits twice as long.
+- **What if a link keeps changing between quick and slow?** After quick acknowledgments, a slow batch can't be told from a lost one, so it's sent again after `resend_after`. Each such change wastes a few windows. That can't stop a move by itself, but writers that nearly fill the link could then outrun it, which the trend reports.
 
 ## Rules that must always hold
 1. The two sides never accept writes for the same key at once.
@@ -31,5 +32,5 @@
 - Whatever the destination already had in the range is erased, by the copy or by an abort.
 - A source that crashes before its abort is saved goes back to copying, and one that crashes before its handover is saved still owns the range.
 - The destination drops a message that comes early, or while it's storing another, and its next acknowledgment has the source send the rest again at once. The source only has to wait to send again if a packet is lost, or if its first message after an abort or a crash finds the destination busy.
-- On a link whose acknowledgments take longer than `resend_after`, the wait never shrinks, so losses can bring it up to the full 64 times. A crash of the source starts it over.
+- On a link whose acknowledgments come more than `resend_after` apart, the wait never shrinks, so losses can bring it up to the full 64 times. A crash of the source starts it over.
 - A report that wasn't asked for or has the wrong shape fails, and changes nothing. So does an acknowledgment that's ahead of the source's newest message. One from an earlier attempt or another move is ignored.

@@ -78,7 +78,7 @@ Ask `source.begin_write(key, value_size, now)`, `source.route_read(key)` or `des
 - **A first pass that's being outrun.** If rows are added ahead of the scan faster than it copies them, it never ends, whatever the budget. To be told, set `expected_keys` to about how many keys the range holds. The trend is then `stalled` while the first pass is unfinished and has scanned more than `patience` times that many rows. The count starts over when the copy does, and changes nothing but the trend. A pass that's called stalled may still end.
 - **`abort()`** makes the source serve again at once, and has the destination erase its copy. From `handing_over` on, it fails with `:ownership_passed`. So if the destination dies just then, requests are held until it's back.
 - **`Settings`**, the last argument of `Source.start`, has the size of a batch, how many may be unacknowledged, when to resend, how many passes make a stall, and `expected_keys`. They aren't saved, so give them to `Source.recover` too.
-- **Slow links.** While acknowledgments come within `resend_after`, a lost batch is sent again after that long. Each silence doubles the wait, up to 64 times `resend_after`, but the handover and the abort are always repeated every `resend_after`. On a link that loses nothing, sending again doesn't keep a move from ending, so long as a full window gets across and is stored within 30 times `resend_after`. That's about 4 MB in 30 s by default. For a slower link, raise `resend_after` or shrink the window or the batches. A freeze still needs a `time` in which the remainder can cross.
+- **Slow links.** While acknowledgments come within `resend_after`, a lost batch is sent again after that long. Each silence doubles the wait, up to 64 times `resend_after`, but the handover and the abort are always repeated every `resend_after`. On a link that loses nothing, sending again doesn't keep a move from ending, so long as a full window gets across and is stored within 30 times `resend_after`. That's about 4 MB in 30 s by default. For a slower link, raise `resend_after` or shrink the window or the batches. Each time that a quick link turns slow, a few windows are sent for nothing, which leaves less room for your writers. A freeze still needs a `time` in which the remainder can cross.
 
 ## Crashes
 Each side has one small record, which `bytes.encode` writes, as it does a `Message` and an `Ack`. After a crash, pass the last record that's durable to `Source.recover` or `Destination.recover`, or call `start` again if there's none. Do that before you serve the range. The destination carries on where it was. A source that was still copying starts the copy over, since nothing is saved for each write.
