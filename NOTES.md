@@ -1,8 +1,7 @@
 # Notes
 
 ## Open questions about the spec
-- **When have acknowledgments "been coming within `resend_after`" again, after a silence?** Taken as once a batch that was first sent after it is acknowledged within `resend_after`, or two in a row if the link had been slow. While more batches are on their way, it's enough that such a batch's acknowledgment follows the one before that soon. Quick answers to the batches that were sent again don't count, since a slow link gives those too. So a second loss right after the first waits twice as long.
-- **What if a link keeps changing between quick and slow?** After quick acknowledgments, a slow batch can't be told from a lost one, so it's sent again after `resend_after`. Each such change wastes a few windows. That can't stop a move by itself, but writers that nearly fill the link could then outrun it, which the trend reports.
+None.
 
 ## Rules that must always hold
 1. The two sides never accept writes for the same key at once.
@@ -16,12 +15,15 @@
 9. Sending again never keeps a move from ending on a link that loses nothing, if a full window gets across and is stored within 30 times `resend_after`.
 10. A freeze holds no write once it has read more than its budget allows.
 11. A freeze that's given up loses nothing.
+12. Whatever the destination does, a throttle holds writes no longer than the last write that it served takes at the floor.
+13. Over any stretch of time, a throttle's charges, less what it gives back, are at most what the limit allowed, plus a full allowance and one write.
+14. With a floor that's low enough, a throttled move ends however fast clients try to write, and loses no write that was served.
 
 ## Other rules
 - Ownership passes when the source asks for its handover record to be saved, since that save may land even if it's never confirmed. If the destination dies then, requests are held until it's back.
 - The budget is keys and bytes, which the remainder has to fit, and a time after which a freeze is given up.
 - A key counts for its own length plus the largest size given for its value since it was last read, which can put a freeze off by a pass. A key that's both changed and being written counts twice.
-- A stall is reported, and the copying goes on. Whether to slow the writers, raise the budget or abort is left to the user.
+- A stall is reported, and the copying goes on. Unless the user has given a throttle, whether to slow the writers, raise the budget or abort is left to them.
 - A pass begins only when the one before has been acknowledged.
 - After a freeze runs out of time, no other begins for the `time` that it had. A new budget doesn't affect a freeze that has begun, or the rest that follows it.
 - No rest follows a freeze that read too much, and the next may begin once that pass is acknowledged. `copied` isn't told the time, so that holds even if the freeze's time was up, unless an earlier call had ended it.
@@ -32,5 +34,14 @@
 - Whatever the destination already had in the range is erased, by the copy or by an abort.
 - A source that crashes before its abort is saved goes back to copying, and one that crashes before its handover is saved still owns the range.
 - The destination drops a message that comes early, or while it's storing another, and its next acknowledgment has the source send the rest again at once. The source only has to wait to send again if a packet is lost, or if its first message after an abort or a crash finds the destination busy.
+- After a silence, the wait is `resend_after` again once a batch that was first sent after it is acknowledged within `resend_after`, or two in a row if the link had been slow. While more batches are on their way, it's enough that such a batch's acknowledgment follows the one before that soon. Quick answers to the batches that were sent again don't count, so a second loss right after the first waits twice as long.
+- After quick acknowledgments, a slow batch is taken for a lost one, and sent again after `resend_after`. So each time that a quick link turns slow, a few windows are wasted. Writers that nearly fill the link could then outrun the move, which the trend reports.
 - On a link whose acknowledgments come more than `resend_after` apart, the wait never shrinks, so losses can bring it up to the full 64 times. A crash of the source starts it over.
 - A report that wasn't asked for or has the wrong shape fails, and changes nothing. So does an acknowledgment that's ahead of the source's newest message. One from an earlier attempt or another move is ignored.
+- The speed is the bytes of keys and values in this pass's acknowledged batches, over the time since its first scan or read was handed out, rounded down to whole bytes a second. A deleted key counts for its length. It's worked out whenever a batch is first acknowledged, even an empty one, unless no time has passed. It outlasts the copying, but not a crash.
+- A later pass that began with a remainder within the budget leaves the speed alone. So does every pass that begins during a freeze, whatever budget has been given since.
+- A throttle that waits for a stall starts when `next` returns any step, even a wait, and leaves the trend `stalled`. It stays on until the stage is no longer `copying`. Giving the same one again changes nothing, and a different one, or the same one after its removal, starts afresh.
+- While a throttle is on and there's a speed, the limit is its share of the speed, rounded down, or its floor if that's more.
+- Writes under a limit share an allowance, which starts full, grows at the limit of the moment and never exceeds a tenth of a second's worth. So a lower limit cuts it at once, and a higher one doesn't fill it. A time that's earlier than one it has been given adds nothing to it.
+- While the allowance is below zero, every write to the range is held, and a wait ends no later than the first microsecond when it's back at zero. Otherwise a write of any size is served, outside a freeze, and costs its key's length plus its value's size.
+- A write that this throttle charged gets back the size at which its key was already waiting when it ended, up to its cost, or nothing if the first pass has yet to cover that key. A refused one gets back all of its cost.
