@@ -4,7 +4,7 @@
 // A silence may only mean that the link is slow, and then the copies hold up all that follows them.
 // So each silence doubles the wait, and it's only short again once the link has proved to be quick.
 
-import ./protocol { Ack, Content, Message, Plan, Position, Problem }
+import ./protocol { Ack, Content, Count, Message, Plan, Position, Problem }
 import ./settings { Interval }
 
 // The longest wait, as a multiple of `resend_after`. A link that takes up to 30 of those for a
@@ -84,6 +84,14 @@ pub fn Outbox.wake_at(self) -> MonotonicTime? {
 // Only batches back off. The handover and the abort are small, and someone is waiting on them.
 fn Outbox.wait_factor(self) -> Int {
   if @messages.first()?.content is some(:batch(_)) and not @is_flowing { @backoff } else { 1 }
+}
+
+// The bytes of keys and values in the messages that `ack` would be the first to cover, or none if
+// there are no such messages.
+pub fn Outbox.size_covered_by(self, ack: Ack) -> Count? {
+  count = ack.position.number - @acknowledged()
+  if ack.position.attempt != @last.attempt or not (1 <= count <= @messages.size) { return none }
+  @messages[..count].sum(message => message.content.data_size())
 }
 
 pub fn Outbox.acknowledge(edit self, ack: Ack, now: MonotonicTime) fails Problem {

@@ -59,6 +59,12 @@ pub spec fn Batch.sets(self, key: Key, value: Value?) -> Bool {
 
 pub type Content = batch(Batch) | hand_over | abort
 
+// The bytes of its keys and values.
+pub fn Content.data_size(self) -> Count {
+  :batch(batch) = self else return 0
+  batch.changes.sum(change => change.key.size + (change.value?.size else 0))
+}
+
 // From the source to the destination.
 pub data Message { plan: Plan, position: Position, content: Content }
 pub Message is Bytes

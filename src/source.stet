@@ -2,6 +2,7 @@
 
 import bytes { Bytes }
 import ./backlog { Amount, Backlog }
+import ./gauge { Gauge }
 import ./history { History, Trend }
 import ./keys { Key, Range, Value }
 import ./outbox { Outbox }
@@ -91,6 +92,7 @@ pub type Source {
   internal readonly outbox: Outbox,
   internal readonly open: OpenWrites,
   history: History,
+  gauge: Gauge = Gauge(),
   // How many rows the first pass has found.
   scanned_rows: Int = 0,
   freeze: Freeze? = none,
@@ -271,6 +273,10 @@ fn Source.is_first_pass_outrun(self) -> Bool {
   @tracker.unscanned is not none and @scanned_rows > i128(expected) * @settings.patience
 }
 
+// How fast the copy is going, in bytes of keys and values a second. There's none until a batch has
+// been acknowledged.
+pub fn Source.speed(self) -> Int? { @gauge.speed }
+
 pub fn Source.next(edit self, now: MonotonicTime) -> Step {
   claim if @is_frozen() and @freeze != old @freeze {
     @freeze == Freeze { until: now + @budget.time, budget: @budget }
@@ -297,7 +303,7 @@ pub fn Source.next(edit self, now: MonotonicTime) -> Step {
   if @outbox.next(now) is some(message) { return :send(message) }
 
   match @record.stage {
-    :copying => @next_copy() else :wait(@wake_at(now))
+    :copying => @next_copy(now) else :wait(@wake_at(now))
     :handing_over | :aborting => :wait(@outbox.wake_at())
     :moved | :aborted => :done
   }
@@ -335,11 +341,16 @@ fn Source.plan_pass(edit self, now: MonotonicTime) {
   proved require @is_between_passes()
 
   if @is_frozen() {
+    // No write has begun since the remainder fit the budget that this freeze began under.
+    @gauge.begin_pass(is_too_small: true)
+
     // Ownership passes here, since the record may reach the disk even if that's never reported.
     if not @tracker.has_changes() and @open.is_empty() { @enter(:handing_over, @outbox.last) }
   } else {
     remainder = @remainder()
-    freezes = now >= @rest_until and @budget.fits(remainder)
+    fits = @budget.fits(remainder)
+    freezes = fits and now >= @rest_until
+    @gauge.begin_pass(is_too_small: fits)
 
     // Otherwise the source is only waiting, and would count the same pass on every call.
     if freezes or @tracker.has_changes() { @history.note_pass(remainder) }
@@ -393,7 +404,7 @@ fn Source.is_between_passes(self) -> Bool {
 }
 
 // Hands out a scan or a read, if there's one to do and room for its batch.
-fn Source.next_copy(edit self) -> Step? {
+fn Source.next_copy(edit self, now: MonotonicTime) -> Step? {
   proved require @record.stage is :copying
 
   if @job is not :idle or @outbox.messages.size >= @settings.window { return none }
@@ -401,12 +412,14 @@ fn Source.next_copy(edit self) -> Step? {
   if @tracker.unscanned is some(range) {
     scan = Scan { range, max_keys: @settings.batch_keys, max_bytes: @settings.batch_bytes }
     @tracker.begin_scan()
+    @gauge.note_job(now)
     @job = :scan
     return :scan(scan)
   }
 
   keys = @tracker.take_keys(@settings.batch_keys, @settings.batch_bytes)
   if keys.is_empty() { return none }
+  @gauge.note_job(now)
   @job = :read(keys)
   :read(keys)
 }
@@ -541,7 +554,9 @@ pub fn Source.receive(edit self, ack: Ack, now: MonotonicTime) fails Problem {
   claim if ack.move_id == @record.plan.id { fails == ack.position.is_after((old @outbox).last) }
 
   if ack.move_id != @record.plan.id { return }
+  covered = @outbox.size_covered_by(ack)
   @outbox.acknowledge(ack, now)
+  if @record.stage is :copying and covered is some(bytes) { @gauge.note_acknowledged(bytes, now) }
   if not @outbox.messages.is_empty() { return }
 
   match @record.stage {

@@ -1,0 +1,64 @@
+// Helpers that take a source through a move call by call, with the destination left out.
+
+import shardmove { Ack, Budget, Message, Plan, Range, Row, Settings, Source, Ticket }
+
+pub const plan = Plan { id: 1, range: Range { start: "a".bytes } }
+pub const budget = Budget { keys: 1, bytes: 10, time: 1h }
+
+// The time that long after the first scan was handed out.
+pub fn at(time: Duration) -> MonotonicTime { MonotonicTime.distant_past() + 1h + time }
+
+// A row of 1,000 bytes, if its key has two.
+pub fn row(key: Str) -> Row { Row { key: key.bytes, value: List.filled(998, u8(7)) } }
+
+// Hands out the first scan at 0 s, which finds k0 to k9. Sends that batch, and hands out the second
+// scan. Returns the batch.
+pub fn begin_copy(edit source: Source) -> Message {
+  expect source.next(at(-5s)) is :save(_)
+  source.saved()
+  expect source.next(at(0s)) is :scan(_)
+  source.scanned(List.filled_by(10, i => row("k{i}")), has_more: true)
+  batch = sent(edit source, 0s)
+  expect source.next(at(0s)) is :scan(_)
+  batch
+}
+
+// Has the scan that's out find nothing and reach the end, and acknowledges its batch at 2 s.
+pub fn end_first_pass(edit source: Source) {
+  source.scanned([], has_more: false)
+  batch = sent(edit source, 1s)
+  acknowledge(edit source, batch, 2s)
+}
+
+// Does a read at this time, which finds values of 998 bytes, and returns its batch.
+pub fn copy_keys(edit source: Source, time: Duration) -> Message {
+  :read(keys) = source.next(at(time)) else panic("nothing was read")
+  source.copied(keys.map(_ => some(row("").value)))
+  sent(edit source, time)
+}
+
+pub fn sent(edit source: Source, time: Duration) -> Message {
+  :send(message) = source.next(at(time)) else panic("nothing was sent")
+  message
+}
+
+pub fn acknowledge(edit source: Source, message: Message, time: Duration) {
+  source.receive(Ack { move_id: plan.id, position: message.position }, at(time))
+}
+
+pub fn begin_write(edit source: Source, key: Str, size: Size, time: Duration) -> Ticket {
+  :serve(ticket) = source.begin_write(key, size, at(time)) else panic("the write wasn't served")
+  ticket
+}
+
+pub fn write(edit source: Source, key: Str, size: Size, time: Duration) {
+  ticket = begin_write(edit source, key, size, time)
+  source.end_write(ticket)
+}
+
+// The source that a crash during the first attempt's copying leaves.
+pub fn recovered() -> Source {
+  var first = Source.start(plan, budget)
+  :save(record) = first.next(at(0s)) else panic("nothing was saved")
+  Source.recover(record, budget)
+}
