@@ -18,6 +18,8 @@ pub type Positive = settings.Positive
 
 pub type Interval = settings.Interval
 
+pub type Percent = settings.Percent
+
 pub type Count = protocol.Count
 
 // What's being moved.
@@ -42,6 +44,8 @@ pub type SourceRecord = source.SourceRecord
 pub type SourceStage = source.SourceStage
 pub type Budget = settings.Budget
 pub type Settings = settings.Settings
+pub type Throttle = settings.Throttle
+pub type ThrottleStart = settings.ThrottleStart
 pub type Step = source.Step
 pub type Scan = source.Scan
 pub type Row = source.Row

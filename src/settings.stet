@@ -9,6 +9,18 @@ pub data Budget { keys: Size, bytes: Size, time: Interval }
 
 pub fn Budget.fits(self, amount: Amount) -> Bool { amount.keys <= @keys and amount.bytes <= @bytes }
 
+pub type Percent = Int where 1 <= it <= 99
+
+// `on_stall` is the first time that a step is handed out with the trend `stalled`.
+pub type ThrottleStart = at_once | on_stall
+
+// Limits the writers to a share of the copy's speed, but never to less than `floor` bytes a second.
+pub data Throttle { share: Percent, floor: Positive, starts: ThrottleStart }
+
+pub fn Throttle.limit_at(self, speed: Int) -> Positive {
+  max(Int(i128(speed) * @share / 100), @floor)
+}
+
 pub data Settings {
   // A batch has at most this many keys, and about this many bytes.
   batch_keys: Positive = 1000,

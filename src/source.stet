@@ -5,9 +5,10 @@ import ./backlog { Amount, Backlog }
 import ./gauge { Gauge }
 import ./history { History, Trend }
 import ./keys { Key, Range, Value }
+import ./limiter { Limiter }
 import ./outbox { Outbox }
 import ./protocol { Ack, Batch, Change, Content, Message, Plan, Position, Problem, Route }
-import ./settings { Budget, Settings }
+import ./settings { Budget, Settings, Throttle }
 import ./tracker { Tracker }
 import ./writes { OpenWrites, Ticket, Write }
 
@@ -93,6 +94,7 @@ pub type Source {
   internal readonly open: OpenWrites,
   history: History,
   gauge: Gauge = Gauge(),
+  limiter: Limiter? = none,
   // How many rows the first pass has found.
   scanned_rows: Int = 0,
   freeze: Freeze? = none,
@@ -100,6 +102,7 @@ pub type Source {
   rest_until: MonotonicTime = MonotonicTime.distant_past(),
 }
   claim if @freeze is not none { @record.stage is :copying }
+  claim if @limiter is not none { @record.stage is :copying }
   claim if @record.stage.has_ownership_passed() { @open.is_empty() }
   claim if @job is :save(_) { not @is_saved }
   claim if @record.stage is :copying { (@job is :scan) == (@tracker.raced is not none) }
@@ -277,6 +280,16 @@ fn Source.is_first_pass_outrun(self) -> Bool {
 // been acknowledged.
 pub fn Source.speed(self) -> Int? { @gauge.speed }
 
+// Gives, changes or removes the throttle. Giving the same one again changes nothing, and a
+// different one starts afresh. It isn't saved, and does nothing once the copying is over.
+pub fn Source.set_throttle(edit self, throttle: Throttle?) {
+  if @record.stage is not :copying or throttle == @limiter?.throttle { return }
+  @limiter = throttle.map(given => Limiter(given))
+}
+
+// How many bytes a second the writers may write, if a throttle is on and there's a speed.
+pub fn Source.limit(self) -> Int? { (try @limiter).limit(@gauge.speed) }
+
 pub fn Source.next(edit self, now: MonotonicTime) -> Step {
   claim if @is_frozen() and @freeze != old @freeze {
     @freeze == Freeze { until: now + @budget.time, budget: @budget }
@@ -299,6 +312,7 @@ pub fn Source.next(edit self, now: MonotonicTime) -> Step {
 
   @thaw_if_late(now)
   if @is_between_passes() { @plan_pass(now) }
+  @throttle_if_stalled()
   if not @is_saved { return @next_save() }
   if @outbox.next(now) is some(message) { return :send(message) }
 
@@ -334,6 +348,11 @@ fn Source.thaw_if_late(edit self, now: MonotonicTime) {
 
 fn Source.give_up_freeze(edit self) {
   if @freeze.take()?.budget == @budget { @history.note_expired_freeze() }
+}
+
+fn Source.throttle_if_stalled(edit self) {
+  if @limiter?.is_on != false or @trend() is not :stalled { return }
+  if edit @limiter is some(limiter) { limiter.turn_on() }
 }
 
 // Decides what follows a pass that has been acknowledged.
@@ -391,6 +410,7 @@ fn Source.enter(edit self, stage: SourceStage, position: Position) {
   @record = SourceRecord { ..@record, stage, position }
   @is_saved = false
   @freeze = none
+  @limiter = none
   @tracker = Tracker.empty()
   @outbox = outbox_under(@record, @settings)
 }
