@@ -42,6 +42,6 @@ None.
 - A later pass that began with a remainder within the budget leaves the speed alone. So does every pass that begins during a freeze, whatever budget has been given since.
 - A throttle that waits for a stall starts when `next` returns any step, even a wait, and leaves the trend `stalled`. It stays on until the stage is no longer `copying`. Giving the same one again changes nothing, and a different one, or the same one after its removal, starts afresh.
 - While a throttle is on and there's a speed, the limit is its share of the speed, rounded down, or its floor if that's more.
-- Writes under a limit share an allowance, which starts full, grows at the limit of the moment and never exceeds a tenth of a second's worth. So a lower limit cuts it at once, and a higher one doesn't fill it. A time that's earlier than one it has been given adds nothing to it.
+- Writes under a limit share an allowance, which starts full, grows at the limit of the moment and never exceeds a tenth of a second's worth. So a lower limit cuts it at once, and a higher one doesn't fill it. If times are reported out of order, an earlier one adds nothing to it.
 - While the allowance is below zero, every write to the range is held, and a wait ends no later than the first microsecond when it's back at zero. Otherwise a write of any size is served, outside a freeze, and costs its key's length plus its value's size.
 - A write that this throttle charged gets back the size at which its key was already waiting when it ended, up to its cost, or nothing if the first pass has yet to cover that key. A refused one gets back all of its cost.

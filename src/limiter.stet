@@ -1,16 +1,35 @@
 // A throttle that the source has been given, and what it has done so far.
 
+import ./allowance { Allowance }
 import ./protocol { Count }
-import ./settings { Positive, Throttle }
+import ./settings { Throttle }
 
-pub type Limiter { pub readonly throttle: Throttle, pub readonly is_on: Bool }
-
-pub fn Limiter.new(throttle: Throttle) -> Limiter {
-  Limiter { throttle, is_on: throttle.starts is :at_once }
+pub type Limiter {
+  pub readonly throttle: Throttle,
+  pub readonly is_on: Bool = false,
+  // There's one from when the throttle is on and there's a speed.
+  pub readonly allowance: Allowance? = none,
 }
 
-pub fn Limiter.turn_on(edit self) { @is_on = true }
+pub fn Limiter.new(throttle: Throttle, speed: Count?) -> Limiter {
+  var limiter = Limiter { throttle }
+  if throttle.starts is :at_once { limiter.turn_on(speed) }
+  limiter
+}
 
-pub fn Limiter.limit(self, speed: Count?) -> Positive? {
-  if @is_on { @throttle.limit_at(try speed) } else { none }
+pub fn Limiter.turn_on(edit self, speed: Count?) {
+  @is_on = true
+  if speed is some(known) { @allowance = Allowance(@throttle.limit_at(known)) }
+}
+
+pub fn Limiter.follow_speed(edit self, speed: Count, now: MonotonicTime) {
+  if edit @allowance is some(allowance) {
+    allowance.set_limit(@throttle.limit_at(speed), now)
+  } else if @is_on {
+    @allowance = Allowance(@throttle.limit_at(speed))
+  }
+}
+
+pub fn Limiter.charge(edit self, cost: Count, now: MonotonicTime) {
+  if edit @allowance is some(allowance) { allowance.charge(cost, now) }
 }

@@ -7,7 +7,7 @@ import ./history { History, Trend }
 import ./keys { Key, Range, Value }
 import ./limiter { Limiter }
 import ./outbox { Outbox }
-import ./protocol { Ack, Batch, Change, Content, Message, Plan, Position, Problem, Route }
+import ./protocol { Ack, Batch, Change, Content, Count, Message, Plan, Position, Problem, Route }
 import ./settings { Budget, Settings, Throttle }
 import ./tracker { Tracker }
 import ./writes { OpenWrites, Ticket, Write }
@@ -195,11 +195,13 @@ pub fn Source.route_read(self, key: [u8]) -> Route {
 // Asks whether a write may go ahead. `value_size` is the size of the new value, or 0 for a
 // deletion.
 pub fn Source.begin_write(edit self, key: [u8], value_size: Size, now: MonotonicTime) -> Admission {
-  // A write to the range is served unless ownership has passed, or a freeze still has time left.
+  // A write to the range is served unless ownership has passed, a freeze still has time left, or
+  // the allowance is below zero.
   claim (result is :serve(_))
     == (@record.plan.range.has(key)
       and @stage() is :copying | :aborting | :aborted
-      and not (old @freeze is some(freeze) and now < freeze.until))
+      and not (old @freeze is some(freeze) and now < freeze.until)
+      and (old self).throttled_until(now) is none)
 
   // Any other is held until the move is confirmed. One that got `outside` would go untracked.
   claim (result is :redirect) == (@record.plan.range.has(key) and @stage() is :moved)
@@ -214,8 +216,12 @@ pub fn Source.begin_write(edit self, key: [u8], value_size: Size, now: Monotonic
 
   @thaw_if_late(now)
   match @route_read(key) {
-    :serve if @is_frozen() => :hold
-    :serve => :serve(@open.begin(Write { key, bytes: key.size + value_size }))
+    :serve if @is_frozen() or @throttled_until(now) is not none => :hold
+    :serve => {
+      bytes = key.size + value_size
+      if edit @limiter is some(limiter) { limiter.charge(bytes, now) }
+      :serve(@open.begin(Write { key, bytes }))
+    }
     :hold => :hold
     :redirect => :redirect
     :outside => :outside
@@ -284,11 +290,16 @@ pub fn Source.speed(self) -> Int? { @gauge.speed }
 // different one starts afresh. It isn't saved, and does nothing once the copying is over.
 pub fn Source.set_throttle(edit self, throttle: Throttle?) {
   if @record.stage is not :copying or throttle == @limiter?.throttle { return }
-  @limiter = throttle.map(given => Limiter(given))
+  @limiter = throttle.map(given => Limiter(given, @gauge.speed))
 }
 
 // How many bytes a second the writers may write, if a throttle is on and there's a speed.
-pub fn Source.limit(self) -> Int? { (try @limiter).limit(@gauge.speed) }
+pub fn Source.limit(self) -> Int? { @limiter?.allowance?.limit }
+
+// If the throttle is holding writes now, when it will stop.
+internal fn Source.throttled_until(self, now: MonotonicTime) -> MonotonicTime? {
+  (try @limiter?.allowance).overdrawn_until(now)
+}
 
 pub fn Source.next(edit self, now: MonotonicTime) -> Step {
   claim if @is_frozen() and @freeze != old @freeze {
@@ -334,7 +345,9 @@ fn Source.next_save(edit self) -> Step {
 // The next time at which something is due to happen by itself.
 fn Source.wake_at(self, now: MonotonicTime) -> MonotonicTime? {
   rest_ends = if @rest_until > now { some(@rest_until) } else { none }
-  [@outbox.wake_at(), @freeze?.until, rest_ends].filter_map(time => time).min()
+  [@outbox.wake_at(), @freeze?.until, rest_ends, @throttled_until(now)]
+    .filter_map(time => time)
+    .min()
 }
 
 fn Source.thaw_if_late(edit self, now: MonotonicTime) {
@@ -352,7 +365,7 @@ fn Source.give_up_freeze(edit self) {
 
 fn Source.throttle_if_stalled(edit self) {
   if @limiter?.is_on != false or @trend() is not :stalled { return }
-  if edit @limiter is some(limiter) { limiter.turn_on() }
+  if edit @limiter is some(limiter) { limiter.turn_on(@gauge.speed) }
 }
 
 // Decides what follows a pass that has been acknowledged.
@@ -576,7 +589,7 @@ pub fn Source.receive(edit self, ack: Ack, now: MonotonicTime) fails Problem {
   if ack.move_id != @record.plan.id { return }
   covered = @outbox.size_covered_by(ack)
   @outbox.acknowledge(ack, now)
-  if @record.stage is :copying and covered is some(bytes) { @gauge.note_acknowledged(bytes, now) }
+  if @record.stage is :copying and covered is some(bytes) { @update_speed(bytes, now) }
   if not @outbox.messages.is_empty() { return }
 
   match @record.stage {
@@ -584,4 +597,10 @@ pub fn Source.receive(edit self, ack: Ack, now: MonotonicTime) fails Problem {
     :aborting => @enter(:aborted, @outbox.last)
     :copying | :moved | :aborted => {}
   }
+}
+
+fn Source.update_speed(edit self, bytes: Count, now: MonotonicTime) {
+  @gauge.note_acknowledged(bytes, now)
+  speed = @gauge.speed else return
+  if edit @limiter is some(limiter) { limiter.follow_speed(speed, now) }
 }

@@ -2,7 +2,8 @@
 
 import shardmove { Budget, Settings, Source, Throttle }
 import ./by_hand {
-  acknowledge, at, begin_copy, budget, copy_keys, end_first_pass, plan, recovered, sent, write,
+  acknowledge, at, begin_copy, begin_write, budget, copy_keys, end_first_pass, plan, recovered, row,
+  sent, write,
 }
 
 const half = Throttle { share: 50, floor: 100, starts: :at_once }
@@ -89,4 +90,139 @@ test "there's no limit once the copying is over, whatever is given then" {
   expect source.limit() is none
   source.set_throttle(Throttle { ..half, share: 60 })
   expect source.limit() is none
+}
+
+// Expects that a write is held until exactly this time, and that a wait ends then.
+fn expect_held_until(source: Source, time: Duration) {
+  var probe = copy source
+  expect probe.next(at(time - 1us)) == :wait(at(time))
+  expect probe.begin_write("k1", 0, at(time - 1us)) == :hold
+  expect probe.begin_write("k1", 0, at(time)) is :serve(_)
+}
+
+// Returns a source whose allowance of 500 bytes has been charged 1,500 at 1 s.
+fn overdrawn() -> Source {
+  var source = throttled()
+  write(edit source, "k0", 1498, 1s)
+  source
+}
+
+test "writes to the range are held while the allowance is below zero, and nothing else is" {
+  var source = overdrawn()
+  expect source.begin_write("k1", 1, at(1s)) == :hold
+  expect source.route_read("k1") == :serve and source.begin_write("A", 1, at(1s)) == :outside
+  expect source.next(at(1s)) == :wait(at(1.2s))
+  expect source.begin_write("k1", 1, at(1.199s)) == :hold
+  expect source.begin_write("k1", 1, at(1.2s)) is :serve(_)
+}
+
+test "writes go on at the floor while the destination is silent, and idle time isn't saved up" {
+  var source = throttled(Throttle { ..half, floor: 8000 })
+  var served = List<Duration>()
+  for ms in 1000..=11_000 {
+    while source.begin_write("n{served.size.zero_pad(3)}", 996, at(1ms * ms)) is :serve(ticket) {
+      source.end_write(ticket)
+      served.push(1ms * ms)
+    }
+  }
+
+  expect served == [1s] + List.filled_by(80, i => 1.025s + 125ms * i)
+  for i in 0..9 { write(edit source, "p{i}", 98, 71s) }
+  expect source.begin_write("p9", 98, at(71s)) == :hold
+}
+
+test "giving the same throttle again keeps the allowance as it is" {
+  var source = overdrawn()
+  source.set_throttle(half)
+  expect_held_until(source, 1.2s)
+}
+
+test "a different throttle starts with a full allowance" {
+  var source = overdrawn()
+  source.set_throttle(Throttle { ..half, share: 60 })
+  expect source.limit() == 6000
+  write(edit source, "k1", 1198, 1s)
+  expect_held_until(source, 1.1s)
+}
+
+test "removing the throttle or aborting serves a held write at once" {
+  var source = overdrawn()
+  if each(true, false) { source.set_throttle(none) } else { source.abort() }
+  expect source.limit() is none
+  for _ in 0..2 { write(edit source, "k1", 1_000_000, 1s) }
+}
+
+test "after a crash, the throttle holds nothing until a batch is acknowledged" {
+  var source = recovered()
+  source.set_throttle(half)
+  for _ in 0..2 { write(edit source, "z", 1_000_000, -5s) }
+  begin_throttled_copy(edit source, half)
+  write(edit source, "k0", 1498, 1s)
+  expect_held_until(source, 1.2s)
+}
+
+test "a freeze holds a write though the allowance is full, and charges nothing for it" {
+  var source = throttled()
+  end_first_pass(edit source)
+  probe = sent(edit source, 2s)
+  expect source.is_frozen() and source.begin_write("k1", 1 << 50, at(2s)) == :hold
+  acknowledge(edit source, probe, 2.5s)
+  expect source.speed() == 5000
+  expect source.begin_write("k1", 1, at(2h)) is :serve(_)
+}
+
+// Has the second scan find this many rows, and acknowledges its batch at 2 s.
+fn scan_more(edit source: Source, rows: Size) {
+  source.scanned(List.filled_by(rows, i => row("m{i.zero_pad(2)}")), has_more: true)
+  batch = sent(edit source, 1s)
+  expect source.next(at(1s)) is :scan(_)
+  acknowledge(edit source, batch, 2s)
+}
+
+test "the allowance grows at the limit of the moment" {
+  var source = throttled()
+  write(edit source, "k0", 8248, 1s)
+  scan_more(edit source, 1)
+  expect source.limit() == 2750
+  expect_held_until(source, 3s)
+}
+
+test "a lower limit cuts a full allowance, and a higher one doesn't fill it" {
+  (rows, left) = each((Size(1), 275), (40, 500))
+  var source = throttled()
+  scan_more(edit source, rows)
+  limit = source.limit() else panic("the throttle is on")
+  write(edit source, "z", left + limit - 1, 2s)
+  expect_held_until(source, 3s)
+}
+
+test "parts of a byte add up, and a wait is rounded up to the microsecond" {
+  var source = throttled(Throttle { ..half, floor: 7001 })
+  write(edit source, "z", 700, 1s)
+  for byte in 1..=1000 {
+    // The allowance started at 700.1 bytes.
+    time = 1s + 1us * (byte * 1_000_000 - 100_000).ceil_div(7001)
+    expect_held_until(source, time)
+    write(edit source, "y", 0, time)
+  }
+}
+
+test "a time that's reported out of order adds nothing, and takes nothing away" {
+  var source = throttled()
+  write(edit source, "x", 499, 5s)
+  write(edit source, "y", 499, 4s)
+  expect_held_until(source, 5.1s)
+}
+
+test "the largest write overflows nothing, under the lowest limit or the highest" {
+  var source = Source.start(plan, budget)
+  floor = each(1, Int.max_value())
+  source.set_throttle(Throttle { ..half, floor })
+  batch = begin_copy(edit source)
+  acknowledge(edit source, batch, 3h)
+  write(edit source, "z", 1 << 56, 3h)
+  expect source.limit() == floor
+  expect source.next(at(3h))
+    == :wait(if floor == 1 { MonotonicTime.distant_future() } else { none })
+  expect (source.begin_write("z", 0, MonotonicTime.distant_future()) == :hold) == (floor == 1)
 }

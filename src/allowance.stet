@@ -1,0 +1,55 @@
+// The bytes that writes may still use under a limit. They're counted in millionths, so that each
+// microsecond adds a whole number of them, and nothing is lost to rounding.
+
+import ./protocol { Count }
+import ./settings { Positive }
+
+const parts_per_byte = 1_000_000
+
+pub type Allowance {
+  // In bytes a second, which is also millionths a microsecond.
+  pub readonly limit: Positive,
+  balance: i128,
+  // The time up to which the balance has grown.
+  as_of: MonotonicTime = MonotonicTime.distant_past(),
+}
+
+// A tenth of a second's worth.
+fn full_at(limit: Positive) -> i128 { i128(limit) * 100ms.micros() }
+
+// It starts full.
+pub fn Allowance.new(limit: Positive) -> Allowance { Allowance { limit, balance: full_at(limit) } }
+
+// Tasks that share a source may report their times out of order, and an earlier one adds nothing.
+fn Allowance.balance_at(self, now: MonotonicTime) -> i128 {
+  min(@balance + i128(@limit) * max(now - @as_of, 0s).micros(), full_at(@limit))
+}
+
+fn Allowance.grow_until(edit self, now: MonotonicTime) {
+  @balance = @balance_at(now)
+  @as_of = max(@as_of, now)
+}
+
+pub fn Allowance.set_limit(edit self, limit: Positive, now: MonotonicTime) {
+  @grow_until(now)
+  @limit = limit
+  @balance = min(@balance, full_at(limit))
+}
+
+pub fn Allowance.charge(edit self, bytes: Count, now: MonotonicTime) {
+  @grow_until(now)
+  @balance -= i128(bytes) * parts_per_byte
+}
+
+// If it's below zero now, the first moment when it's back at zero.
+pub fn Allowance.overdrawn_until(self, now: MonotonicTime) -> MonotonicTime? {
+  if @balance_at(now) >= 0 { return none }
+
+  micros = (@limit - 1 - @balance) / @limit
+  distance = MonotonicTime.distant_future() - @as_of
+  if micros > distance.micros() {
+    MonotonicTime.distant_future()
+  } else {
+    @as_of + 1us * Int(micros)
+  }
+}
