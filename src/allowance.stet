@@ -41,6 +41,11 @@ pub fn Allowance.charge(edit self, bytes: Count, now: MonotonicTime) {
   @balance -= i128(bytes) * parts_per_byte
 }
 
+// This needs no time, since the balance comes to the same whether it grows before or after.
+pub fn Allowance.give_back(edit self, bytes: Count) {
+  @balance = min(@balance + i128(bytes) * parts_per_byte, full_at(@limit))
+}
+
 // If it's below zero now, the first moment when it's back at zero.
 pub fn Allowance.overdrawn_until(self, now: MonotonicTime) -> MonotonicTime? {
   if @balance_at(now) >= 0 { return none }

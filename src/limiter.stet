@@ -3,12 +3,15 @@
 import ./allowance { Allowance }
 import ./protocol { Count }
 import ./settings { Throttle }
+import ./writes { Ticket }
 
 pub type Limiter {
   pub readonly throttle: Throttle,
   pub readonly is_on: Bool = false,
   // There's one from when the throttle is on and there's a speed.
   pub readonly allowance: Allowance? = none,
+  // The writes in progress that this throttle has charged.
+  pub readonly charged: Set<Ticket> = Set(),
 }
 
 pub fn Limiter.new(throttle: Throttle, speed: Count?) -> Limiter {
@@ -30,6 +33,14 @@ pub fn Limiter.follow_speed(edit self, speed: Count, now: MonotonicTime) {
   }
 }
 
-pub fn Limiter.charge(edit self, cost: Count, now: MonotonicTime) {
-  if edit @allowance is some(allowance) { allowance.charge(cost, now) }
+pub fn Limiter.charge(edit self, ticket: Ticket, cost: Count, now: MonotonicTime) {
+  edit allowance = @allowance else return
+  allowance.charge(cost, now)
+  @charged.add(ticket)
+}
+
+// Notes that a write has ended, and gives back these bytes if it was charged.
+pub fn Limiter.settle(edit self, ticket: Ticket, bytes: Count) {
+  edit allowance = @allowance else return
+  if @charged.swap_remove(ticket) { allowance.give_back(bytes) }
 }

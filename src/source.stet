@@ -219,8 +219,9 @@ pub fn Source.begin_write(edit self, key: [u8], value_size: Size, now: Monotonic
     :serve if @is_frozen() or @throttled_until(now) is not none => :hold
     :serve => {
       bytes = key.size + value_size
-      if edit @limiter is some(limiter) { limiter.charge(bytes, now) }
-      :serve(@open.begin(Write { key, bytes }))
+      ticket = @open.begin(Write { key, bytes })
+      if edit @limiter is some(limiter) { limiter.charge(ticket, bytes, now) }
+      :serve(ticket)
     }
     :hold => :hold
     :redirect => :redirect
@@ -240,6 +241,12 @@ pub fn Source.end_write(edit self, ticket: Ticket) fails Problem {
   }
 
   write = @open.end(ticket) else fail :unknown_ticket
+
+  // Rewriting a key that's already waiting adds nothing to copy.
+  if edit @limiter is some(limiter) {
+    limiter.settle(ticket, min(@tracker.waiting_size(write.key), write.bytes))
+  }
+
   if @record.stage is :copying { @tracker.note_write(write.key, write.bytes) }
 }
 
@@ -249,9 +256,11 @@ pub fn Source.end_refused_write(edit self, ticket: Ticket) fails Problem {
   claim fails == not (old @open).writes.has(ticket)
 
   // It no longer counts, and leaves nothing to copy.
-  claim not @open.writes.has(ticket) and identical(self, Source { ..old self, open: @open })
+  claim not @open.writes.has(ticket)
+    and identical(self, Source { ..old self, open: @open, limiter: @limiter })
 
-  if @open.end(ticket) is none { fail :unknown_ticket }
+  write = @open.end(ticket) else fail :unknown_ticket
+  if edit @limiter is some(limiter) { limiter.settle(ticket, write.bytes) }
 }
 
 // The keys that changed since they were copied, and the writes in progress. It leaves out what the

@@ -6,6 +6,7 @@
 
 import ./backlog { Amount, Backlog }
 import ./keys { Key, Range }
+import ./protocol { Count }
 
 pub type Tracker {
   // The part of the range that the first pass hasn't reached, or none once that pass is over.
@@ -49,6 +50,12 @@ pub spec fn Tracker.is_due(self, key: Key) -> Bool {
 }
 
 pub fn Tracker.is_unscanned(self, key: Key) -> Bool { @unscanned is some(rest) and rest.has(key) }
+
+// The size at which a key is already waiting to be copied again. It's 0 if the key isn't waiting,
+// or if the first pass has yet to cover it.
+pub fn Tracker.waiting_size(self, key: Key) -> Count {
+  @this_pass.sizes.get(key) else @next_pass.sizes.get(key) else 0
+}
 
 pub fn Tracker.note_write(edit self, take key: Key, bytes: Int) {
   claim @is_due(old key)

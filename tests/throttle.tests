@@ -226,3 +226,71 @@ test "the largest write overflows nothing, under the lowest limit or the highest
     == :wait(if floor == 1 { MonotonicTime.distant_future() } else { none })
   expect (source.begin_write("z", 0, MonotonicTime.distant_future()) == :hold) == (floor == 1)
 }
+
+test "a rewrite gets back the size at which its key was waiting, and a refused write gets all" {
+  var source = throttled()
+  for _ in 0..100 { write(edit source, "k0", 398, 1s) }
+  for _ in 0..100 {
+    ticket = begin_write(edit source, "k1", 398, 1s)
+    source.end_refused_write(ticket)
+  }
+
+  write(edit source, "k0", 598, 1s)
+  expect_held_until(source, 1.02s)
+
+  // The first pass has yet to cover this key, though it has raced with the scan.
+  write(edit source, "z", 599, 1.02s)
+  expect_held_until(source, 1.14s)
+  write(edit source, "z", 599, 1.14s)
+  expect_held_until(source, 1.26s)
+}
+
+test "a rewrite gets back no more than it cost" {
+  var source = overdrawn()
+  write(edit source, "k0", 0, 1.2s)
+  write(edit source, "z", 4, 1.2s)
+  expect_held_until(source, 1.201s)
+}
+
+test "a key waits until its read is handed out, in this pass or the next" {
+  var source = throttled(Throttle { ..half, floor: 5000 }, Settings { batch_keys: 1 })
+  for key in ["k0", "k1"] { write(edit source, key, 98, 1s) }
+  end_first_pass(edit source)
+  expect source.next(at(2s)) == :read(["k1".bytes])
+  for key in ["k0", "k1", "k0", "k1"] { write(edit source, key, 98, 2s) }
+  write(edit source, "z", 499, 2s)
+  expect_held_until(source, 2.02s)
+}
+
+test "what's given back doesn't take the allowance past full" {
+  var source = throttled()
+  ticket = begin_write(edit source, "k0", 998, 1s)
+  write(edit source, "k1", 0, 5s)
+  source.end_refused_write(ticket)
+  write(edit source, "z", 999, 5s)
+  expect_held_until(source, 5.1s)
+}
+
+test "a write gets nothing back from a throttle that didn't charge it" {
+  var source = throttled()
+  write(edit source, "k0", 398, 1s)
+  was_charged = each(true, false)
+  if not was_charged { source.set_throttle(none) }
+  ticket = begin_write(edit source, "k0", 398, 1s)
+  source.set_throttle(each(none, some(Throttle { ..half, share: 60 })))
+  source.set_throttle(half)
+
+  write(edit source, "z", 999, 1s)
+  if each(true, false) { source.end_write(ticket) } else { source.end_refused_write(ticket) }
+  expect_held_until(source, 1.1s)
+}
+
+test "nor does one that began before there was a speed" {
+  var source = Source.start(plan, budget)
+  source.set_throttle(half)
+  ticket = begin_write(edit source, "k0", 398, -5s)
+  begin_throttled_copy(edit source, half)
+  write(edit source, "z", 999, 1s)
+  source.end_refused_write(ticket)
+  expect_held_until(source, 1.1s)
+}
