@@ -1,0 +1,107 @@
+// Helpers that run a move over a link that loses nothing and queues without limit.
+
+import bytes
+import shardmove { Ack, Destination, Key, Message, Plan, Range, Source }
+import /demo/store { Store }
+
+pub const plan = Plan { id: 1, range: Range { start: [] } }
+pub const start = MonotonicTime.distant_past()
+
+// The way to the destination's disk. Acknowledgments only meet the delay.
+pub data Link { bytes_per_second: Int, delay: Duration, store_time: Duration }
+
+pub data Move {
+  link: Link,
+  source: Source,
+  source_data: Store,
+  destination: Destination = Destination.start(plan),
+  destination_data: Store = Store(),
+  now: MonotonicTime = start,
+  sent_bytes: Int = 0,
+  // The number of the newest message that has been sent, and how many batches were sent again.
+  newest: Int = 0,
+  copies: Int = 0,
+  // When the link will have taken all that's queued.
+  free_at: MonotonicTime = start,
+  // What's on its way, and when it arrives.
+  messages: Deque<(MonotonicTime, Message)> = Deque(),
+  acks: Deque<(MonotonicTime, Ack)> = Deque(),
+  // When the update that's being stored will be durable, and whether messages wait until then.
+  stored_at: MonotonicTime? = none,
+  queues_messages: Bool = true,
+}
+
+pub fn key_of(number: Int) -> Key { number.zero_pad(8).bytes }
+
+pub fn rows_of(count: Int, size: Size) -> Store {
+  var store = Store()
+  for number in 0..count { store.set(key_of(number), List.filled(size, u8(7))) }
+  store
+}
+
+// Takes one step at the source, and returns whether the move is done. A wait is cut short if the
+// clients have something to do at `clients_due`.
+pub fn Move.step(edit self, clients_due: MonotonicTime?) -> Bool {
+  match @source.next(@now) {
+    :save(_) => @source.saved()
+    :scan(scan) => {
+      (rows, has_more) = @source_data.scan(scan)
+      @source.scanned(rows, has_more)
+    }
+    :read(keys) => @source.copied(keys.map(key => @source_data.get(key)))
+    :send(message) => @send(message)
+    :wait(until) => @sleep(until, clients_due)
+    :done => return true
+  }
+
+  false
+}
+
+fn Move.send(edit self, take message: Message) {
+  if message.content is :batch(_) and message.position.number <= @newest { @copies += 1 }
+  @newest = max(@newest, message.position.number)
+
+  size = bytes.encode(message).size
+  @sent_bytes += size
+  @free_at = max(@free_at, @now) + 1s * size / @link.bytes_per_second
+  @messages.push_back((@free_at + @link.delay, message))
+}
+
+// Moves the clock on to the next thing that happens.
+fn Move.sleep(edit self, until: MonotonicTime?, clients_due: MonotonicTime?) {
+  arrival = if @takes_messages() { @messages.first()?.0 } else { none }
+  times = [until, @stored_at, arrival, @acks.first()?.0, clients_due]
+  @now = max(@now, times.filter_map(time => time).min() else panic("the move is stuck"))
+}
+
+fn Move.takes_messages(self) -> Bool { @stored_at is none or not @queues_messages }
+
+// Takes one step at the destination, and hands the source an acknowledgment, if either is due.
+pub fn Move.deliver(edit self) {
+  if @stored_at is some(time) and time <= @now {
+    @stored_at = none
+    @acks.push_back((@now + @link.delay, @destination.stored()))
+  } else if @takes_messages() and take_due(edit @messages, @now) is some(message) {
+    match @destination.receive(message) {
+      :store(update) => {
+        @destination_data.apply(update.batch)
+        @stored_at = @now + @link.store_time
+      }
+      :send(ack) => @acks.push_back((@now + @link.delay, ack))
+      :drop(reason) => expect not @queues_messages and reason is :busy | :too_early
+    }
+  }
+
+  if take_due(edit @acks, @now) is some(ack) { @source.receive(ack, @now) }
+}
+
+fn take_due<T: Owned>(edit queue: Deque<(MonotonicTime, T)>, now: MonotonicTime) -> T? {
+  if (try queue.first()).0 > now { return none }
+  (_, packet) = try queue.pop_front()
+  packet
+}
+
+pub fn Move.expect_moved(self) {
+  expect @source.stage() == :moved
+  expect @destination_data.rows_in(plan.range) == @source_data.rows_in(plan.range)
+}
