@@ -1,7 +1,9 @@
 # Notes
 
 ## Open questions about the spec
-None.
+- **Should a throttle do more where no floor is low enough?** Rule 14 says that a low floor ends any move, but the rules for the speed and the limit leave two kinds that it doesn't. Those rules are kept as given, so rule 14 also needs a low enough share. Both kinds are reported as `stalled`, and tests/outrun.tests has one of each.
+  - *Slow writes.* A write in progress counts toward the remainder, but the time between passes doesn't count toward the speed. If a write takes several round trips, the allowance refills meanwhile. With 400 clients whose writes take 30 ms, a round trip of 5 ms and a budget of 300 keys, a share of 50 never gets there, and one of 10 does. Timing a pass from the end of the one before might mend this.
+  - *A share near 100.* A pass's first batch can set a speed that the whole pass doesn't keep up, so at a share of 90 the writers may refill every pass.
 
 ## Rules that must always hold
 1. The two sides never accept writes for the same key at once.

@@ -1,0 +1,191 @@
+// Whole moves whose clients would outrun them without a throttle. A row has 208 bytes.
+
+import random { Rng }
+import shardmove { Budget, Key, Percent, Settings, Source, Throttle, ThrottleStart, Ticket }
+import ./link { Link, Move, key_of, plan, rows_of, start }
+
+const value_size = 200
+
+// Where the writes land. With `own`, each client keeps to one key, and with `hot` they all share
+// one.
+type Target = scattered | appended | own | hot
+
+data OpenWrite { client: Int, key: Key, ticket: Ticket, ends_at: MonotonicTime }
+
+type Clients {
+  target: Target,
+  rows: Int,
+  // Clients that come this often, and give up on a write that's held.
+  per_second: Int = 0,
+  arrivals: Int = 0,
+  // Clients that begin again as soon as they may, and aren't writing now.
+  ready: Deque<Int> = Deque(),
+  write_time: Duration = 0s,
+  open: Deque<OpenWrite> = Deque(),
+  served: Int = 0,
+  rng: Rng = random.new(1),
+}
+
+fn Clients.arriving(per_second: Int, target: Target, rows: Int) -> Clients {
+  Clients { target, rows, per_second }
+}
+
+fn Clients.tireless(count: Int, write_time: Duration, target: Target, rows: Int) -> Clients {
+  var clients = Clients { target, rows, write_time }
+  for client in 0..count { clients.ready.push_back(client) }
+  clients
+}
+
+fn Clients.next_arrival(self) -> MonotonicTime? {
+  if @per_second == 0 { none } else { start + 1s * @arrivals / @per_second }
+}
+
+fn Clients.due_at(self) -> MonotonicTime? {
+  [@next_arrival(), @open.first()?.ends_at].filter_map(time => time).min()
+}
+
+// Returns whether the write was served.
+fn Clients.try_write(edit self, edit move: Move, client: Int) -> Bool {
+  key = key_of(match @target {
+    :scattered => @rng.below(@rows)
+    :appended => @rows + @served
+    :own => client
+    :hot => 0
+  })
+
+  :serve(ticket) = move.source.begin_write(key, value_size, move.now) else return false
+  @served += 1
+  @open.push_back(OpenWrite { client, key, ticket, ends_at: move.now + @write_time })
+  true
+}
+
+fn Clients.act(edit self, edit move: Move) {
+  while @next_arrival() is some(time) and time <= move.now {
+    @arrivals += 1
+    _ = @try_write(edit move, 0)
+  }
+
+  while @open.first() is some(write) and write.ends_at <= move.now {
+    move.source_data.set(write.key, (move.now - start).micros().zero_pad(value_size).bytes)
+    move.source.end_write(write.ticket)
+    if @per_second == 0 { @ready.push_back(write.client) }
+    _ = @open.pop_front()
+  }
+
+  while @ready.first() is some(client) and @try_write(edit move, client) { _ = @ready.pop_front() }
+}
+
+// Runs until the move is done, and returns whether that took no longer than `limit`. If so, it
+// expects that no write was lost.
+fn Clients.let_end(edit self, edit move: Move, limit: Duration) -> Bool {
+  while move.now <= start + limit {
+    move.deliver()
+    @act(edit move)
+    if move.step(@due_at()) {
+      expect @open.is_empty()
+      move.expect_moved()
+      return true
+    }
+  }
+
+  expect move.source.stage() == :copying
+  false
+}
+
+const on_stall = Throttle { share: 50, floor: 10_000, starts: :on_stall }
+
+fn megabyte_move(rows: Int, throttle: Throttle?, settings: Settings = Settings {}) -> Move {
+  var source = Source.start(plan, Budget { keys: 300, bytes: 1_000_000, time: 200ms }, settings)
+  source.set_throttle(throttle)
+  link = Link { bytes_per_second: 1_000_000, delay: 1ms, store_time: 3ms }
+  Move { link, source, source_data: rows_of(rows, value_size) }
+}
+
+test "a throttled move ends within 30 s, under writes half again as fast as its link" {
+  set_time_limit(120s)
+  var move = megabyte_move(20_000, on_stall)
+  var clients = Clients.arriving(7200, :scattered, 20_000)
+  expect clients.let_end(edit move, 30s)
+}
+
+test "without the throttle, it's still copying after 60 s" {
+  set_time_limit(120s)
+  var move = megabyte_move(20_000, none)
+  var clients = Clients.arriving(7200, :scattered, 20_000)
+  expect not clients.let_end(edit move, 60s)
+}
+
+test "it also ends within 30 s if every write appends a row" {
+  set_time_limit(120s)
+  var move = megabyte_move(10_000, on_stall, Settings { expected_keys: 10_000 })
+  var clients = Clients.arriving(7200, :appended, 10_000)
+  expect clients.let_end(edit move, 30s)
+}
+
+test "500 clients that each keep rewriting a key let a move end within 10 s, if it's throttled" {
+  set_time_limit(120s)
+  throttle = each(some(on_stall), none)
+  var move = megabyte_move(500, throttle)
+  var clients = Clients.tireless(500, 5ms, :own, 500)
+  expect clients.let_end(edit move, 10s) == (throttle is not none)
+}
+
+type Rows = Int where 1 <= it <= 300
+type ClientCount = Int where 1 <= it <= 30
+type Milliseconds = Int where 1 <= it <= 20
+type BudgetKeys = Int where 0 <= it <= 30
+
+data Trial {
+  target: Target,
+  rows: Rows,
+  clients: ClientCount,
+  write_ms: Milliseconds,
+  delay_ms: Milliseconds,
+  budget_keys: BudgetKeys,
+  share: Percent,
+  starts: ThrottleStart,
+}
+
+// If the speed of a pass is no guide to the next, no floor is low enough. The two tests after this
+// one show how. Even then, a lower share ends the move.
+test "at the lowest floor, a move ends however fast its clients try to write" (trial: Trial) {
+  set_time_limit(120s)
+  budget = Budget { keys: trial.budget_keys, bytes: 1_000_000, time: 1s }
+
+  // With more patience, the backlog that builds up before the stall takes long to simulate.
+  settings = Settings { batch_keys: 20, patience: 1, expected_keys: trial.rows }
+  link = Link { bytes_per_second: 1_000_000, delay: 1ms * trial.delay_ms, store_time: 1ms }
+  source = Source.start(plan, budget, settings)
+  var move = Move { link, source, source_data: rows_of(trial.rows, value_size) }
+  var clients = Clients.tireless(trial.clients, 1ms * trial.write_ms, trial.target, trial.rows)
+
+  throttle = Throttle { share: trial.share, floor: 1, starts: trial.starts }
+  move.source.set_throttle(throttle)
+  if clients.let_end(edit move, 60s) { return }
+
+  expect trial.share > 50 or clients.write_time > link.delay * 2
+  move.source.set_throttle(Throttle { share: 5, floor: 1, starts: :at_once })
+  expect clients.let_end(edit move, 120s)
+}
+
+// Expects that these clients outrun a move under this share, on a link with a round trip of 5 ms,
+// and that it ends under a share of 10.
+fn expect_lower_share_needed(take clients: Clients, share: Percent) {
+  var move = megabyte_move(500, Throttle { share, floor: 1, starts: :at_once })
+  move.link.bytes_per_second = 100_000_000
+  expect not clients.let_end(edit move, 2s) and move.source.trend() == :stalled
+  move.source.set_throttle(Throttle { share: 10, floor: 1, starts: :at_once })
+  expect clients.let_end(edit move, 3s)
+}
+
+// The source is idle while they write, so the allowance fills, and they can all begin again.
+test "writes that each take several round trips need a low share, whatever the floor" {
+  set_time_limit(120s)
+  expect_lower_share_needed(Clients.tireless(400, 30ms, :own, 500), share: 50)
+}
+
+// The first batch sets a speed that the pass as a whole doesn't keep up.
+test "a share near 100 can keep each pass at just over one batch, whatever the floor" {
+  set_time_limit(120s)
+  expect_lower_share_needed(Clients.tireless(400, 1ms, :appended, 500), share: 90)
+}
