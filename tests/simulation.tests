@@ -5,8 +5,9 @@ import bytes
 import random { Rng }
 import shardmove {
   Ack, Amount, Budget, Destination, DestinationRecord, Key, Message, Plan, Range, Row, Settings,
-  Source, SourceRecord, Step, Ticket, Update, Value,
+  Source, SourceRecord, Step, Throttle, Ticket, Update, Value,
 }
+import ./throttle_model { ThrottleModel }
 
 type Data = Map<Key, Value>
 
@@ -53,7 +54,13 @@ type Cluster {
   changed: Map<Key, Int> = Map(),
   // The keys that the latest freeze has read, each at its largest size.
   read_in_freeze: Map<Key, Int> = Map(),
+  // The keys that this pass has yet to ask for.
+  left_in_pass: Set<Key> = Set(),
+  // The last key that the first pass has found.
+  scanned_through: Key? = none,
   is_scanned: Bool = false,
+  uses_throttles: Bool = false,
+  model: ThrottleModel = ThrottleModel {},
   is_done: Bool = false,
   destination: Destination = Destination.start(first_plan),
   destination_data: Data,
@@ -108,8 +115,12 @@ fn Cluster.request(edit self) {
   if @source.route_read(key) is :serve { expect @source_data.get(key) == @expected.get(key) }
   value = @random_value()
   match @source.begin_write(key, value?.size else 0, @now) {
-    :serve(ticket) => @writers.push(Writer { ticket, key, value })
-    :hold => expect @source.is_frozen() or @source.stage() is :handing_over
+    :serve(ticket) => {
+      expect not @model.holds_writes()
+      @model.serve(ticket, weight(key, value))
+      @writers.push(Writer { ticket, key, value })
+    }
+    :hold => expect @source.is_frozen() or @source.stage() is :handing_over or @model.holds_writes()
     :redirect => expect @destination.route(key) == :serve
     :outside => panic("the key is in the range")
   }
@@ -138,7 +149,13 @@ fn Cluster.advance_writer(edit self) {
 }
 
 fn Cluster.end_write(edit self, writer: Writer) {
-  if writer.outcome is some(:refused) { return @source.end_refused_write(writer.ticket) }
+  if writer.outcome is some(:refused) {
+    @model.end_write(writer.ticket, Int.max_value())
+    return @source.end_refused_write(writer.ticket)
+  }
+
+  is_covered = @is_scanned or (@scanned_through is some(last) and writer.key <= last)
+  @model.end_write(writer.ticket, if is_covered { @changed.get(writer.key) else 0 } else { 0 })
   @source.end_write(writer.ticket)
   @changed[writer.key] = max(weight(writer.key, writer.value), @changed.get(writer.key) else 0)
 }
@@ -163,6 +180,44 @@ fn Cluster.check_wait(self, until: MonotonicTime?) {
 
   var source = copy @source
   expect source.next(wakes_at - 1us) is :wait(_) and source.is_frozen() == @source.is_frozen()
+
+  // Writes that are held now are still held just before the wait ends.
+  var model = copy @model
+  model.pass(wakes_at - 1us - @now)
+  expect model.holds_writes() == @model.holds_writes()
+}
+
+// Tells the model of a step. `remainder` is from before it.
+fn Cluster.note_step(edit self, step: Step, remainder: Amount) {
+  match step {
+    :scan(_) => if @model.pass_time is none { @model.begin_pass(is_small: false) }
+    :read(keys) => {
+      if @left_in_pass.is_empty() {
+        @model.begin_pass(remainder.keys <= @budget.keys and remainder.bytes <= @budget.bytes)
+        @left_in_pass = Set.of(@changed.keys())
+      }
+
+      for key in keys { expect @left_in_pass.swap_remove(key) }
+    }
+    :send(message) => @model.send(message)
+    :save(_) | :wait(_) | :done => {}
+  }
+
+  if @source.trend() is :stalled { @model.stall() }
+  if @source.stage() is not :copying { @model.end_copying() }
+}
+
+// There are few to choose from, so the same one often comes again.
+fn Cluster.change_throttle(edit self) {
+  throttle: Throttle? = match @rng.below(6) {
+    0 => none
+    1 => Throttle { share: 33, floor: 7 * @unit, starts: :on_stall }
+    2 => Throttle { share: 1, floor: 61 * @unit, starts: :at_once }
+    else => Throttle { share: 77, floor: 1, starts: :at_once }
+  }
+
+  @source.set_throttle(throttle)
+  if @source.stage() is :copying { @model.set_throttle(throttle) }
 }
 
 // Notes the keys that a step is about to copy.
@@ -179,12 +234,15 @@ fn Cluster.note_copy(edit self, step: Step) {
 
 fn Cluster.ask_source(edit self) {
   was_frozen = @source.is_frozen()
+  remainder = @source.remainder()
   step = @source.next(@now)
   if @source.is_frozen() and not was_frozen {
     @check_new_freeze()
     @read_in_freeze.clear()
+    @model.begin_pass(is_small: true)
   }
 
+  @note_step(step, remainder)
   @note_copy(step)
   @check_remainder()
 
@@ -212,6 +270,7 @@ fn Cluster.advance_job(edit self) {
     :scan(scan) => {
       if job.rows is some(rows) {
         @is_scanned = not job.has_more
+        @scanned_through = rows.last()?.key
         return @source.scanned(rows, job.has_more)
       }
 
@@ -295,7 +354,9 @@ fn Cluster.deliver_message(edit self, network: Network) {
 
 fn Cluster.deliver_ack(edit self, network: Network) {
   packet = next_packet(edit @acks, edit @rng, network) else return
-  @source.receive(bytes.try_decode<Ack>(packet) else panic("a bad acknowledgment"), @now)
+  ack = bytes.try_decode<Ack>(packet) else panic("a bad acknowledgment")
+  @source.receive(ack, @now)
+  if ack.move_id == @plan.id { @model.acknowledge(ack.position) }
 }
 
 fn Cluster.bring_back_packets(edit self) {
@@ -306,7 +367,10 @@ fn Cluster.bring_back_packets(edit self) {
 fn Cluster.crash_source(edit self) {
   @job = none
   @writers.clear()
+  @left_in_pass.clear()
+  @scanned_through = none
   @is_scanned = false
+  @model = ThrottleModel {}
   @is_done = false
   @source = if @source_disk is some(saved) {
     record = bytes.try_decode<SourceRecord>(saved) else panic("a bad record")
@@ -331,6 +395,7 @@ fn Cluster.try_abort(edit self) {
     expect @source.abort() fails :ownership_passed
   } else {
     @source.abort()
+    @model.end_copying()
     :serve(ticket) = @source.begin_write(inside[0], 0, @now) else panic("still frozen")
     @writers.push(Writer { ticket, key: inside[0], value: none })
   }
@@ -346,6 +411,7 @@ fn Cluster.check_rules(self) {
   }
 
   if @source.route_read(key) is :redirect { expect @destination.route(key) == :serve }
+  expect @source.speed() == @model.speed and @source.limit() == @model.limit()
   expect outside.all(other => @destination_data.get(other) == "there".bytes)
 }
 
@@ -358,7 +424,11 @@ fn Cluster.work(edit self, network: Network) {
     3 => @advance_update()
     4 => @deliver_message(network)
     5 => @deliver_ack(network)
-    else => @now += if network is :hostile { @rng.below(4) * 1ms } else { 100us }
+    else => {
+      time = if network is :hostile { @rng.below(4) * 1ms } else { 100us }
+      @now += time
+      @model.pass(time)
+    }
   }
 
   @check_rules()
@@ -370,6 +440,7 @@ fn Cluster.suffer(edit self, steps: Int, may_abort: Bool) {
   for _ in 0..steps {
     if @rng.chance(request_rate) { @request() }
     if @rng.chance(0.01) { @bring_back_packets() }
+    if @uses_throttles and @rng.chance(0.005) { @change_throttle() }
 
     // Trouble is made likelier around the handover, which would otherwise seldom meet any.
     risk = if @source.is_frozen() or @source.stage() is not :copying { 0.01 } else { 0.001 }
@@ -428,10 +499,23 @@ test "a move that may be aborted ends with exactly one owner" (seed: Int) {
   _ = run(seed, may_abort: true)
 }
 
+test "throttles that come and go follow the model, and lose no write, whatever goes wrong" (
+  seed: Int,
+) {
+  var cluster = Cluster(seed)
+  cluster.uses_throttles = true
+  cluster.settings = Settings { ..cluster.settings, patience: 1, expected_keys: 4 }
+  cluster.source = Source.start(first_plan, cluster.budget, cluster.settings)
+  may_abort = cluster.rng.chance(0.2)
+  cluster.suffer(cluster.rng.below(3000), may_abort)
+  expect cluster.settle() or may_abort
+}
+
 test "a range can be moved again after an abort, amid that move's late packets" (seed: Int) {
   var cluster = Cluster(seed)
   cluster.suffer(cluster.rng.below(500), may_abort: false)
   cluster.source.abort() catch :ownership_passed { return }
+  cluster.model.end_copying()
   expect not cluster.settle()
 
   cluster.start_over(first_plan.id + each(-1, 1))
