@@ -11,7 +11,14 @@ pub type Allowance {
   pub readonly limit: Positive,
   balance: i128,
   // The time up to which the balance has grown.
-  as_of: MonotonicTime = MonotonicTime.distant_past(),
+  pub readonly as_of: MonotonicTime = MonotonicTime.distant_past(),
+}
+  claim @balance <= @limit * 100_000
+
+// What it comes to at this time, if nothing else happens.
+pub spec fn Allowance.level(self, now: MonotonicTime) -> Int {
+  if now <= @as_of { return @balance }
+  min(@balance + @limit * (now - @as_of).micros(), @limit * 100_000)
 }
 
 // A tenth of a second's worth.
@@ -48,6 +55,11 @@ pub fn Allowance.give_back(edit self, bytes: Count) {
 
 // If it's below zero now, the first moment when it's back at zero.
 pub fn Allowance.overdrawn_until(self, now: MonotonicTime) -> MonotonicTime? {
+  claim (result is none) == (@level(now) >= 0)
+  claim every time: MonotonicTime {
+    if result is some(until) and time < until { @level(time) < 0 }
+  }
+
   if @balance_at(now) >= 0 { return none }
 
   micros = (@limit - 1 - @balance) / @limit

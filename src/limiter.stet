@@ -14,6 +14,15 @@ pub type Limiter {
   pub readonly charged: Set<Ticket> = Set(),
 }
 
+pub spec fn Limiter.is_set_for(self, speed: Count?) -> Bool {
+  if @is_on and speed is some(known) {
+    @allowance is some(allowance)
+      and allowance.limit == max(known * @throttle.share / 100, @throttle.floor)
+  } else {
+    @allowance is none
+  }
+}
+
 pub fn Limiter.new(throttle: Throttle, speed: Count?) -> Limiter {
   var limiter = Limiter { throttle }
   if throttle.starts is :at_once { limiter.turn_on(speed) }

@@ -94,7 +94,7 @@ pub type Source {
   internal readonly open: OpenWrites,
   history: History,
   gauge: Gauge = Gauge(),
-  limiter: Limiter? = none,
+  internal readonly limiter: Limiter? = none,
   // How many rows the first pass has found.
   scanned_rows: Int = 0,
   freeze: Freeze? = none,
@@ -102,9 +102,16 @@ pub type Source {
   rest_until: MonotonicTime = MonotonicTime.distant_past(),
 }
   claim if @freeze is not none { @record.stage is :copying }
-  claim if @limiter is not none { @record.stage is :copying }
+  claim if @limiter is some(limiter) { @record.stage is :copying and limiter.is_set_for(@speed()) }
   claim if @record.stage.has_ownership_passed() { @open.is_empty() }
   claim if @job is :save(_) { not @is_saved }
+  // Nothing is copied before the first save, so no write is throttled while that's awaited.
+  claim if @record.stage is :copying and not @is_saved {
+    @speed() is none
+      and @outbox.messages.is_empty()
+      and @job is :idle | :save(_)
+      and not @tracker.is_pass_over()
+  }
   claim if @record.stage is :copying { (@job is :scan) == (@tracker.raced is not none) }
   claim @outbox.last.attempt == @record.position.attempt
   claim every message in @outbox.messages { @record.stage.sends(message.content) }
@@ -201,7 +208,7 @@ pub fn Source.begin_write(edit self, key: [u8], value_size: Size, now: Monotonic
     == (@record.plan.range.has(key)
       and @stage() is :copying | :aborting | :aborted
       and not (old @freeze is some(freeze) and now < freeze.until)
-      and (old self).throttled_until(now) is none)
+      and not (old self).is_overdrawn(now))
 
   // Any other is held until the move is confirmed. One that got `outside` would go untracked.
   claim (result is :redirect) == (@record.plan.range.has(key) and @stage() is :moved)
@@ -212,6 +219,13 @@ pub fn Source.begin_write(edit self, key: [u8], value_size: Size, now: Monotonic
     @open.writes.get(ticket) is some(write)
       and write.key == key
       and write.bytes == key.size + value_size
+  }
+
+  // Under a limit, that's also what it costs. One that isn't served costs nothing.
+  claim if result is :serve(ticket) and (old self).allowance_at(now) is some(before) {
+    @allowance_at(now) == before - (key.size + value_size) * 1_000_000 and @has_charged(ticket)
+  } else {
+    identical(@limiter, old @limiter)
   }
 
   @thaw_if_late(now)
@@ -240,6 +254,17 @@ pub fn Source.end_write(edit self, ticket: Ticket) fails Problem {
       or @tracker.size_of(write.key) == max(write.bytes, (old @tracker).size_of(write.key) else 0)
   }
 
+  // It gets back the size that its key already had, up to its cost, unless it may be a new row.
+  claim if (old @open).writes.get(ticket) is some(write) {
+    waiting = if @tracker.is_unscanned(write.key) {
+      0
+    } else {
+      (old @tracker).size_of(write.key) else 0
+    }
+
+    @has_given_back(old self, ticket, min(waiting, write.bytes))
+  }
+
   write = @open.end(ticket) else fail :unknown_ticket
 
   // Rewriting a key that's already waiting adds nothing to copy.
@@ -258,6 +283,10 @@ pub fn Source.end_refused_write(edit self, ticket: Ticket) fails Problem {
   // It no longer counts, and leaves nothing to copy.
   claim not @open.writes.has(ticket)
     and identical(self, Source { ..old self, open: @open, limiter: @limiter })
+
+  claim if (old @open).writes.get(ticket) is some(write) {
+    @has_given_back(old self, ticket, write.bytes)
+  }
 
   write = @open.end(ticket) else fail :unknown_ticket
   if edit @limiter is some(limiter) { limiter.settle(ticket, write.bytes) }
@@ -298,15 +327,55 @@ pub fn Source.speed(self) -> Int? { @gauge.speed }
 // Gives, changes or removes the throttle. Giving the same one again changes nothing, and a
 // different one starts afresh. It isn't saved, and does nothing once the copying is over.
 pub fn Source.set_throttle(edit self, throttle: Throttle?) {
+  claim if @stage() is not :copying or throttle == (old @limiter)?.throttle {
+    identical(self, old self)
+  } else {
+    @limiter?.throttle == throttle
+      and @limiter?.is_on == throttle.map(given => given.starts is :at_once)
+  }
+
   if @record.stage is not :copying or throttle == @limiter?.throttle { return }
   @limiter = throttle.map(given => Limiter(given, @gauge.speed))
 }
 
 // How many bytes a second the writers may write, if a throttle is on and there's a speed.
-pub fn Source.limit(self) -> Int? { @limiter?.allowance?.limit }
+pub fn Source.limit(self) -> Int? {
+  claim if @limiter is some(limiter) and limiter.is_on and @speed() is some(speed) {
+    @stage() is :copying
+      and result == max(speed * limiter.throttle.share / 100, limiter.throttle.floor)
+  } else {
+    result is none
+  }
+
+  @limiter?.allowance?.limit
+}
+
+// In millionths of a byte, if there's a limit.
+internal spec fn Source.allowance_at(self, now: MonotonicTime) -> Int? {
+  if @limiter?.allowance is some(allowance) { allowance.level(now) } else { none }
+}
+
+spec fn Source.is_overdrawn(self, now: MonotonicTime) -> Bool {
+  @allowance_at(now) is some(level) and level < 0
+}
+
+// Whether the throttle that's in force charged this write.
+internal fn Source.has_charged(self, ticket: Ticket) -> Bool {
+  @limiter is some(limiter) and limiter.charged.has(ticket)
+}
+
+// Whether the allowance has gained these bytes, as far as they fit, if that write was charged.
+spec fn Source.has_given_back(self, before: Source, ticket: Ticket, bytes: Int) -> Bool {
+  gain = if before.has_charged(ticket) { bytes * 1_000_000 } else { 0 }
+  every time: MonotonicTime {
+    if before.allowance_at(time) is some(level) and before.limiter?.allowance is some(allowance) {
+      @allowance_at(time) == min(level + gain, allowance.limit * 100_000)
+    }
+  }
+}
 
 // If the throttle is holding writes now, when it will stop.
-internal fn Source.throttled_until(self, now: MonotonicTime) -> MonotonicTime? {
+fn Source.throttled_until(self, now: MonotonicTime) -> MonotonicTime? {
   (try @limiter?.allowance).overdrawn_until(now)
 }
 
@@ -328,6 +397,11 @@ pub fn Source.next(edit self, now: MonotonicTime) -> Step {
     if (old @tracker).awaits_scan(key) {
       @tracker.awaits_scan(key) or (result is :scan(scan) and scan.range.has(key))
     }
+  }
+
+  // A writer that the throttle holds isn't left waiting once it could be served.
+  claim if result is :wait(until) and @is_overdrawn(now) {
+    until is some(end) and every time: MonotonicTime { time >= end or @is_overdrawn(time) }
   }
 
   @thaw_if_late(now)
@@ -447,7 +521,7 @@ fn Source.is_between_passes(self) -> Bool {
 
 // Hands out a scan or a read, if there's one to do and room for its batch.
 fn Source.next_copy(edit self, now: MonotonicTime) -> Step? {
-  proved require @record.stage is :copying
+  proved require @record.stage is :copying and @is_saved
 
   if @job is not :idle or @outbox.messages.size >= @settings.window { return none }
 
@@ -585,7 +659,7 @@ fn Source.drop_job(edit self) {
 }
 
 fn Source.add_batch(edit self, take batch: Batch) {
-  proved require @record.stage is :copying
+  proved require @record.stage is :copying and @is_saved
 
   @outbox.push(@record.plan, :batch(batch))
 }
@@ -609,6 +683,8 @@ pub fn Source.receive(edit self, ack: Ack, now: MonotonicTime) fails Problem {
 }
 
 fn Source.update_speed(edit self, bytes: Count, now: MonotonicTime) {
+  proved require @is_saved
+
   @gauge.note_acknowledged(bytes, now)
   speed = @gauge.speed else return
   if edit @limiter is some(limiter) { limiter.follow_speed(speed, now) }

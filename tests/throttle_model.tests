@@ -53,8 +53,8 @@ pub fn ThrottleModel.send(edit self, message: Message) {
 
 pub fn ThrottleModel.acknowledge(edit self, through: Position) {
   while @batches.first() is some((position, bytes))
-    and position.attempt == through.attempt
-    and position.number <= through.number {
+      and position.attempt == through.attempt
+      and position.number <= through.number {
     @pass_bytes += bytes
     _ = @batches.remove(0)
     if not @is_pass_small and @pass_time is some(time) and time > 0s and position == through {
