@@ -7,7 +7,7 @@
 import ./destination { Destination, DestinationRecord, DestinationStage, Update }
 import ./keys { Key, Value }
 import ./protocol { Ack, Batch, Content, Message, Plan, Position }
-import ./settings { Budget, Settings }
+import ./settings { Budget, Settings, Throttle }
 import ./source { Admission, Row, Source, SourceRecord, Step }
 import ./writes { Ticket }
 
@@ -422,6 +422,8 @@ pub fn World.set_budget(edit self, budget: Budget) {
   @budget = budget
   @source.set_budget(budget)
 }
+
+pub fn World.set_throttle(edit self, throttle: Throttle?) { @source.set_throttle(throttle) }
 
 pub fn World.abort(edit self) {
   @source.abort() catch _ {}
