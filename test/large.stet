@@ -1,7 +1,10 @@
 // Moves a million keys while a tenth as many writes as copies keep arriving, and checks the result.
+// It does that without a throttle, and then with one.
 
 import random
-import shardmove { Budget, Change, Destination, Key, Plan, Range, Row, Scan, Source, Value }
+import shardmove {
+  Budget, Change, Destination, Key, Plan, Range, Row, Scan, Source, Throttle, Value,
+}
 
 const key_count = 1_000_000
 
@@ -28,7 +31,8 @@ fn apply(edit store: Store, take changes: List<Change>) {
   for change in take changes { store[number_of(change.key)] = change.value }
 }
 
-fn main() -> u8 {
+// Returns whether everything arrived.
+fn move(throttle: Throttle?) -> Bool {
   var rng = random.new(1), writes = 0
   var from: Store = List.filled_by(key_count, _ => some(rng.bytes(100)))
   var to: Store = List.filled_by(key_count, _ => none)
@@ -36,6 +40,7 @@ fn main() -> u8 {
   plan = Plan { id: 1, range: Range { start: [] } }
   var source = Source.start(plan, Budget { keys: 200, bytes: 100_000, time: 1m })
   var destination = Destination.start(plan)
+  source.set_throttle(throttle)
 
   start = Clock.monotonic()
   loop {
@@ -66,5 +71,9 @@ fn main() -> u8 {
   }
 
   Console.print("moved {key_count} keys under {writes} writes in {Clock.monotonic() - start}")
-  if source.stage() is :moved and to == from { 0 } else { 1 }
+  source.stage() is :moved and to == from
+}
+
+fn main() -> u8 {
+  if move(none) and move(Throttle { share: 5, floor: 1000, starts: :at_once }) { 0 } else { 1 }
 }
