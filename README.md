@@ -65,7 +65,7 @@ Ask `source.begin_write(key, value_size, now)`, `source.route_read(key)` or `des
 
 | While the move is | Reads at the source | Writes at the source | At the destination |
 |-|-|-|-|
-| `copying` | serve | serve | redirect |
+| `copying` | serve | serve, unless a throttle holds them | redirect |
 | `copying`, and `is_frozen()` | serve | hold | redirect |
 | `handing_over` | hold | hold | redirect, then hold, then serve |
 | `moved` | redirect | redirect | serve |
@@ -74,11 +74,30 @@ Ask `source.begin_write(key, value_size, now)`, `source.route_read(key)` or `des
 ## Steering
 - **The budget.** After each pass, the freeze begins if `remainder()` is within the budget's `keys` and `bytes`. A changed key counts at the largest size that you reported since it was last read. If the rest isn't copied within its `time`, writes resume and the source tries again later. `set_budget` changes it.
 - **A freeze that reads too much.** If a write timed out or was overwritten, its key's value is copied again, and may be far larger than the size that you reported. So a freeze adds up what it really reads, with each key once, at its length plus the largest value read. When `copied` takes that over the budget's `bytes`, writes resume at once. Those values are still copied, and then another freeze may begin. Such a freeze can still begin, and holds writes until that read is reported, and its batch can exceed `batch_bytes`.
-- **`trend()`** is `unknown`, `converging`, `stalled` or `freezes_expire`. For the last two, slow the writers down, change the budget or abort.
+- **`trend()`** is `unknown`, `converging`, `stalled` or `freezes_expire`. For a stall, throttle the writers. For either of the last two, you can change the budget or abort.
 - **A first pass that's being outrun.** If rows are added ahead of the scan faster than it copies them, it never ends, whatever the budget. To be told, set `expected_keys` to about how many keys the range holds. The trend is then `stalled` while the first pass is unfinished and has scanned more than `patience` times that many rows. The count starts over when the copy does, and changes nothing but the trend. A pass that's called stalled may still end.
 - **`abort()`** makes the source serve again at once, and has the destination erase its copy. From `handing_over` on, it fails with `:ownership_passed`. So if the destination dies just then, requests are held until it's back.
 - **`Settings`**, the last argument of `Source.start`, has the size of a batch, how many may be unacknowledged, when to resend, how many passes make a stall, and `expected_keys`. They aren't saved, so give them to `Source.recover` too.
 - **Slow links.** While acknowledgments come within `resend_after`, a lost batch is sent again after that long. Each silence doubles the wait, up to 64 times `resend_after`, but the handover and the abort are always repeated every `resend_after`. On a link that loses nothing, sending again doesn't keep a move from ending, so long as a full window gets across and is stored within 30 times `resend_after`. That's about 4 MB in 30 s by default. For a slower link, raise `resend_after` or shrink the window or the batches. Each time that a quick link turns slow, a few windows are sent for nothing, which leaves less room for your writers. A freeze still needs a `time` in which the remainder can cross.
+
+## Throttling the writers
+If clients write faster than the link carries, the passes never shrink. A throttle holds them to a share of the copy's speed:
+```stet
+// Once the move stalls, writers get half of the copy's speed, but at least 10,000 bytes a second.
+source.set_throttle(Throttle { share: 50, floor: 10_000, starts: :on_stall })
+```
+A throttled write gets `:hold`, as in a freeze, and a `:wait` ends by the time that it can be served. Reads are never throttled.
+- **`speed()`** is the bytes of keys and values in this pass's acknowledged batches, for each second since its first scan or read was handed out. It's there with or without a throttle, once a batch has been acknowledged. A later pass that begins within the budget is too small to judge by, and leaves it alone.
+- **`limit()`** is that share of the speed, or the floor if that's more. There's none unless a throttle is on and there's a speed.
+- **Starting and stopping.** A throttle starts `:at_once`, or `:on_stall`, which is the first time that a step is handed out with the trend `stalled`. A first pass only stalls if you've set `expected_keys`. The throttle then stays on while the stage is `copying`. Giving the same one again changes nothing, a different one starts afresh, and `none` removes it. It isn't saved, so give it again after `Source.recover`.
+- **What a write costs.** Writes share an allowance, which starts full, grows at the limit and holds a tenth of a second's worth. While it's below zero, they're all held. Otherwise a write of any size is served, and costs its key's length plus its value's size.
+- **What it gets back.** Rewriting a hot key adds nothing to copy, so when a write ends, it gets back the size at which its key was already waiting, up to its cost. A key that the first pass has yet to cover gets nothing back. A refused write gets all of its cost back.
+
+A throttle has its limits:
+- A floor that's too high for the link or the budget can keep a move from ending.
+- So can a share that's too high, whatever the floor. That happens if the share is near 100, or if writes take longer than a round trip to the destination, since those in progress count toward the remainder. If the trend stays `stalled`, lower the share.
+- One large write holds up the others until it's paid for, which takes at most its cost divided by the floor.
+- An outage lowers the speed, and so the limit, for the rest of its pass.
 
 ## Crashes
 Each side has one small record, which `bytes.encode` writes, as it does a `Message` and an `Ack`. After a crash, pass the last record that's durable to `Source.recover` or `Destination.recover`, or call `start` again if there's none. Do that before you serve the range. The destination carries on where it was. A source that was still copying starts the copy over, since nothing is saved for each write.
@@ -94,7 +113,7 @@ Each side has one small record, which `bytes.encode` writes, as it does a `Messa
 - The package never deletes the source's data. You can once the move is `:done` and `moved`, and the reads that it was serving have ended. Keep both records for as long as you route by them.
 
 ## What's proved, and what's tested
-These are proved of the real Source and Destination, for every key and every order of writes, jobs, aborts, crashes, and lost, late or repeated messages, with any traffic from other moves mixed in. They assume that you do your part, as src/world.stet spells it out.
+These are proved of the real Source and Destination, for every key and every order of writes, jobs, throttles, aborts, crashes, and lost, late or repeated messages, with any traffic from other moves mixed in. They assume that you do your part, as src/world.stet spells it out.
 - When the destination serves, the source serves nothing and has no write in progress.
 - At handover the destination holds exactly the source's data, including deletions, whatever it held before. Whichever side serves a key has its latest value.
 - When a freeze begins, the remainder fits the budget that you last gave. It counts every key whose value the destination lacks, at no less than the size that you reported for that value.
@@ -102,10 +121,15 @@ These are proved of the real Source and Destination, for every key and every ord
 - Once the stage is `aborted`, the destination's copy is erased. From `aborted` or `moved` on, no late message makes it store anything.
 - A move is only `:done` once its outcome is confirmed and saved.
 
+These are proved of a throttle, for every order of calls and any acknowledgments or none, on a clock that never goes back. src/ledger.stet spells them out.
+- It holds writes no longer than the last write that it served takes at the floor.
+- Over any stretch of time, its charges, less what it gives back, are at most what the limit allowed, plus a full allowance and one write.
+
 These are proved of each call:
 - A freeze begins only when every batch has been acknowledged. The remainder is the total of the changed keys and the writes in progress. A write counts for its key and the size that you reported. When it ends, its key waits at that size or a larger one that it already had, unless a scan has yet to reach it. A refused write leaves nothing to copy.
 - After a read is reported, a freeze only goes on if all that it has read is within the bytes of the budget that it began under.
 - Requests are answered as the table above says, and get `:outside` exactly when their key isn't in the range. A freeze holds a write only within the budget's time.
+- The limit is the share of the reported speed, or the floor if that's more, and there's none once the copying is over. A throttle holds a write exactly when the allowance is below zero, and no wait then lasts past the moment when it's back at zero. A write is charged and given back what's said above.
 - Abort is refused exactly when ownership has passed, and otherwise ends any freeze.
 - The destination is never told to change a key outside the range.
 - A report that was asked for and has the right shape is accepted. A call that fails changes nothing.
@@ -113,4 +137,4 @@ These are proved of each call:
 
 The proofs stop at the package's edge, and are about calls that return. They believe the sizes that you report.
 
-The rest is only tested: that a move finishes once the trouble stops, or under writes that are slower than the copying, that no call panics, that the remainder counts nothing extra, the times in `:wait`, that a freeze isn't given up while its reads still fit, the rest between freezes, the trend, resending, batch sizes, the encoding of messages and records, and the demo. tests/simulation.tests runs whole moves with racing and failing writes, crashes and a hostile network, and moves a range again after an abort. tests/steady.tests runs them under writes that never stop, tests/slow_link.tests over slow links, and tests/freeze.tests with freezes that read too much. test/large.stet moves a million keys.
+The rest is only tested: that a move finishes once the trouble stops, under writes that are slower than the copying, or under a throttle, that no call panics, that the remainder counts nothing extra, the other times in `:wait`, the speed, when a throttle that waits for a stall starts, that the allowance starts full and keeps its bytes when the limit changes, that a freeze isn't given up while its reads still fit, the rest between freezes, the trend, resending, batch sizes, the encoding of messages and records, and the demo. tests/simulation.tests runs whole moves with racing and failing writes, crashes and a hostile network, moves a range again after an abort, and compares the speed and the throttle with a plain model. tests/steady.tests runs them under writes that never stop, tests/outrun.tests under writes that need a throttle, tests/slow_link.tests over slow links, and tests/freeze.tests with freezes that read too much. test/large.stet moves a million keys, with and without a throttle.
