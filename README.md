@@ -129,7 +129,7 @@ These are proved of each call:
 - A freeze begins only when every batch has been acknowledged. The remainder is the total of the changed keys and the writes in progress. A write counts for its key and the size that you reported. When it ends, its key waits at that size or a larger one that it already had, unless a scan has yet to reach it. A refused write leaves nothing to copy.
 - After a read is reported, a freeze only goes on if all that it has read is within the bytes of the budget that it began under.
 - Requests are answered as the table above says, and get `:outside` exactly when their key isn't in the range. A freeze holds a write only within the budget's time.
-- The limit is the share of the reported speed, or the floor if that's more, and there's none once the copying is over. A throttle holds a write exactly when the allowance is below zero, and no wait then lasts past the moment when it's back at zero. A write is charged and given back what's said above.
+- A throttle that has started stays on until it's changed or the copying is over. Its limit is its share of the reported speed, or its floor if that's more. A throttle holds a write exactly when the allowance is below zero, and no wait then lasts past the moment when it's back at zero. A write is charged what's said above, and gets back what's said there if the throttle remembers charging it. That memory is only tested.
 - Abort is refused exactly when ownership has passed, and otherwise ends any freeze.
 - The destination is never told to change a key outside the range.
 - A report that was asked for and has the right shape is accepted. A call that fails changes nothing.

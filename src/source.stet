@@ -123,6 +123,13 @@ pub type Source {
   claim every pub method {
     if fails { identical(self, old self) }
   }
+  // Until the copying is over, a throttle stays as it was given, and stays on once it has started.
+  claim every pub method except [set_throttle] {
+    if @stage() is :copying {
+      @limiter?.throttle == (old @limiter)?.throttle
+        and ((old @limiter)?.is_on != true or @limiter?.is_on == true)
+    }
+  }
   // Only `next` begins a freeze, and nothing extends one. `copied` adds to what a freeze has read,
   // so it has claims of its own in place of this and the next.
   claim every pub method except [next, copied] { @freeze is none or @freeze == old @freeze }
