@@ -1,9 +1,7 @@
 # Notes
 
 ## Open questions about the spec
-- **Should a throttle do more where no floor is low enough?** Rule 14 says that a low floor ends any move, but the rules for the speed and the limit leave two kinds that it doesn't. Those rules are kept as given, so rule 14 also needs a low enough share. Both kinds are reported as `stalled`, and tests/outrun.tests has one of each.
-  - *Slow writes.* A write in progress counts toward the remainder, but the time between passes doesn't count toward the speed. If a write takes several round trips, the allowance refills meanwhile. With 400 clients whose writes take 30 ms, a round trip of 5 ms and a budget of 300 keys, a share of 50 never gets there, and one of 10 does. Timing a pass from the end of the one before might mend this.
-  - *A share near 100.* A pass's first batch can set a speed that the whole pass doesn't keep up, so at a share of 90 the writers may refill every pass.
+None.
 
 ## Rules that must always hold
 1. The two sides never accept writes for the same key at once.
@@ -19,7 +17,9 @@
 11. A freeze that's given up loses nothing.
 12. Whatever the destination does, a throttle holds writes no longer than the last write that it served takes at the floor.
 13. Over any stretch of time, a throttle's charges, less what it gives back, are at most what the limit allowed, plus a full allowance and one write.
-14. With a floor that's low enough, a throttled move ends however fast clients try to write, and loses no write that was served.
+14. With a floor and a share that are low enough, a throttled move ends however fast clients try to write, and loses no write that was served.
+15. If each message's acknowledgment is reported less than `max_silence` after it was first sent, the source never calls the move off, however long the user's scans, reads and writes take.
+16. A move that's called off loses no write that was served.
 
 ## Other rules
 - Ownership passes when the source asks for its handover record to be saved, since that save may land even if it's never confirmed. If the destination dies then, requests are held until it's back.
@@ -47,3 +47,6 @@
 - Writes under a limit share an allowance, which starts full, grows at the limit of the moment and never exceeds a tenth of a second's worth. So a lower limit cuts it at once, and a higher one doesn't fill it. If times are reported out of order, an earlier one adds nothing to it.
 - While the allowance is below zero, every write to the range is held, and a wait ends no later than the first microsecond when it's back at zero. Otherwise a write of any size is served, outside a freeze, and costs its key's length plus its value's size.
 - A write that this throttle charged gets back the size at which its key was already waiting when it ended, up to its cost, or nothing if the first pass has yet to cover that key. A refused one gets back all of its cost.
+- A silence begins when a message is handed out to be sent, unless one is under way. An acknowledgment of something new ends it, and begins another if a message that was sent is still unanswered. If times are reported out of order, that one doesn't begin before the oldest such message was first sent. An acknowledgment that's repeated, ignored or refused does neither.
+- Once a silence has lasted `max_silence`, the next call of `next` or `begin_write` aborts the move before it does anything else, even for a key outside the range. An acknowledgment that's reported before that call still counts. A wait ends no later than that moment.
+- Only a source that's `copying` calls a move off, so a silence during the handover or an abort changes nothing. If the user's abort comes before that call, the source doesn't report it as its own, however long the silence was. A crash forgets that report, and any silence.
