@@ -22,6 +22,9 @@ pub type Outbox {
   first_sent: List<MonotonicTime> = [],
   // When a message last went out or was acknowledged.
   quiet_since: MonotonicTime = MonotonicTime.distant_past(),
+  // Since when the destination has owed an answer, and acknowledged nothing new. Sending again
+  // doesn't move this.
+  pub readonly silent_since: MonotonicTime? = none,
   // How many times `resend_after` to wait for a batch, unless they're flowing.
   backoff: Int = 1,
   // Whether acknowledgments are following each other within `resend_after`. It ends when the outbox
@@ -67,6 +70,7 @@ pub fn Outbox.next(edit self, now: MonotonicTime) -> Message? {
   if @sent == @first_sent.size { @first_sent.push(now) }
   @sent += 1
   @quiet_since = now
+  @silent_since = @silent_since else now
   message
 }
 
@@ -112,6 +116,9 @@ pub fn Outbox.acknowledge(edit self, ack: Ack, now: MonotonicTime) fails Problem
 
   // The destination is keeping up, so the rest get a full wait from now.
   @quiet_since = now
+
+  // Tasks may report their times out of order, and no answer is owed before its message went out.
+  @silent_since = @first_sent.first().map(time => max(time, now))
 }
 
 // Learns what it can from the acknowledgment of a message. That may answer any copy of it, so the

@@ -119,3 +119,40 @@ test "an acknowledgment may cover messages that haven't gone out yet" {
   outbox.acknowledge(ack(2, 2), now)
   expect outbox.sit_out(edit now) == 1s
 }
+
+test "a silence begins when a message goes out, and neither a copy nor a later one restarts it" {
+  var outbox = outbox_of_three()
+  expect outbox.silent_since is none
+  _ = outbox.numbers_sent(start + 1s)
+  outbox.push_batch()
+  expect outbox.numbers_sent(start + 2s) == [4]
+  expect outbox.numbers_sent(start + 3s) == [1, 2, 3, 4]
+  expect outbox.silent_since == start + 1s
+}
+
+test "an acknowledgment ends a silence, and begins another if more that went out is unanswered" {
+  var outbox = outbox_of_three()
+  _ = outbox.numbers_sent(start)
+  outbox.push_batch()
+  outbox.acknowledge(Ack { ..ack(2, 2), wants_resend: each(false, true) }, start + 1s)
+  expect outbox.silent_since == start + 1s
+  outbox.acknowledge(ack(2, 3), start + 2s)
+  expect outbox.messages.size == 1 and outbox.silent_since is none
+}
+
+test "one that's repeated, or from an earlier attempt, leaves a silence as it is" {
+  var outbox = outbox_of_three()
+  _ = outbox.numbers_sent(start)
+  outbox.acknowledge(ack(2, 2), start + 1s)
+  outbox.acknowledge(each(ack(2, 2), ack(2, 1), ack(1, 3)), start + 2s)
+  expect outbox.silent_since == start + 1s
+}
+
+test "a silence doesn't begin before its message went out, even if times come out of order" {
+  var outbox = outbox_of_three()
+  _ = outbox.numbers_sent(start)
+  outbox.push_batch()
+  expect outbox.numbers_sent(start + 5s).has(4)
+  outbox.acknowledge(ack(2, 3), start + 1s)
+  expect outbox.silent_since == start + 5s
+}
