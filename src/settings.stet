@@ -35,4 +35,7 @@ pub data Settings {
   // About how many keys the range holds. A first pass that has scanned more than `patience` times
   // as many rows is reported as stalled. Without this, the first pass isn't judged.
   expected_keys: Size? = none,
+  // The source aborts the move by itself once it has waited this long for the destination to
+  // acknowledge anything new. Without this, it waits forever.
+  max_silence: Interval? = none,
 }

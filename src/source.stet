@@ -100,6 +100,7 @@ pub type Source {
   freeze: Freeze? = none,
   // No freeze begins before this.
   rest_until: MonotonicTime = MonotonicTime.distant_past(),
+  is_called_off: Bool = false,
 }
   claim if @freeze is not none { @record.stage is :copying }
   claim if @limiter is some(limiter) { @record.stage is :copying and limiter.is_set_for(@speed()) }
@@ -189,6 +190,10 @@ fn outbox_under(record: SourceRecord, settings: Settings) -> Outbox {
 
 pub fn Source.stage(self) -> SourceStage { @record.stage }
 
+// Whether the source aborted the move by itself, because a silence lasted `max_silence`. A crash
+// forgets this.
+pub fn Source.has_called_off(self) -> Bool { @is_called_off }
+
 // Says what to do with a read. Reads carry on during a freeze.
 pub fn Source.route_read(self, key: [u8]) -> Route {
   claim (result is :outside) == not @record.plan.range.has(key)
@@ -209,13 +214,16 @@ pub fn Source.route_read(self, key: [u8]) -> Route {
 // Asks whether a write may go ahead. `value_size` is the size of the new value, or 0 for a
 // deletion.
 pub fn Source.begin_write(edit self, key: [u8], value_size: Size, now: MonotonicTime) -> Admission {
+  spec calls_off = (old self).is_silent_too_long(now)
+
   // A write to the range is served unless ownership has passed, a freeze still has time left, or
-  // the allowance is below zero.
+  // the allowance is below zero. Calling the move off ends the last two.
   claim (result is :serve(_))
     == (@record.plan.range.has(key)
       and @stage() is :copying | :aborting | :aborted
-      and not (old @freeze is some(freeze) and now < freeze.until)
-      and not (old self).is_overdrawn(now))
+      and (calls_off
+        or (not (old @freeze is some(freeze) and now < freeze.until)
+          and not (old self).is_overdrawn(now))))
 
   // Any other is held until the move is confirmed. One that got `outside` would go untracked.
   claim (result is :redirect) == (@record.plan.range.has(key) and @stage() is :moved)
@@ -229,12 +237,15 @@ pub fn Source.begin_write(edit self, key: [u8], value_size: Size, now: Monotonic
   }
 
   // Under a limit, that's also what it costs. One that isn't served costs nothing.
-  claim if result is :serve(ticket) and (old self).allowance_at(now) is some(before) {
+  claim if calls_off {
+    @limiter is none
+  } else if result is :serve(ticket) and (old self).allowance_at(now) is some(before) {
     @allowance_at(now) == before - (key.size + value_size) * 1_000_000 and @has_charged(ticket)
   } else {
     identical(@limiter, old @limiter)
   }
 
+  @call_off_if_silent(now)
   @thaw_if_late(now)
   match @route_read(key) {
     :serve if @is_frozen() or @throttled_until(now) is not none => :hold
@@ -391,9 +402,12 @@ pub fn Source.next(edit self, now: MonotonicTime) -> Step {
     @freeze == Freeze { until: now + @budget.time, budget: @budget }
   }
 
-  // A key keeps its place and its size until it's handed out to be read or scanned.
+  spec calls_off = (old self).is_silent_too_long(now)
+
+  // Unless the move is called off, a key keeps its place and its size until it's handed out to be
+  // read or scanned.
   claim every key: Key {
-    if result is :read(keys) and keys.has(key) {
+    if calls_off or (result is :read(keys) and keys.has(key)) {
       @tracker.size_of(key) is none
     } else {
       @tracker.size_of(key) == (old @tracker).size_of(key)
@@ -401,7 +415,7 @@ pub fn Source.next(edit self, now: MonotonicTime) -> Step {
   }
 
   claim every key: Key {
-    if (old @tracker).awaits_scan(key) {
+    if not calls_off and (old @tracker).awaits_scan(key) {
       @tracker.awaits_scan(key) or (result is :scan(scan) and scan.range.has(key))
     }
   }
@@ -411,6 +425,7 @@ pub fn Source.next(edit self, now: MonotonicTime) -> Step {
     until is some(end) and every time: MonotonicTime { time >= end or @is_overdrawn(time) }
   }
 
+  @call_off_if_silent(now)
   @thaw_if_late(now)
   if @is_between_passes() { @plan_pass(now) }
   @throttle_if_stalled()
@@ -435,9 +450,25 @@ fn Source.next_save(edit self) -> Step {
 // The next time at which something is due to happen by itself.
 fn Source.wake_at(self, now: MonotonicTime) -> MonotonicTime? {
   rest_ends = if @rest_until > now { some(@rest_until) } else { none }
-  [@outbox.wake_at(), @freeze?.until, rest_ends, @throttled_until(now)]
+  [@outbox.wake_at(), @freeze?.until, rest_ends, @throttled_until(now), @call_off_at()]
     .filter_map(time => time)
     .min()
+}
+
+fn Source.call_off_at(self) -> MonotonicTime? {
+  (try @outbox.silent_since) + (try @settings.max_silence)
+}
+
+// After the copying, it's either too late to abort or there's no need.
+fn Source.is_silent_too_long(self, now: MonotonicTime) -> Bool {
+  max_silence = @settings.max_silence else return false
+  @record.stage is :copying and @outbox.silent_since is some(since) and now - since >= max_silence
+}
+
+fn Source.call_off_if_silent(edit self, now: MonotonicTime) {
+  if not @is_silent_too_long(now) { return }
+  @begin_abort()
+  @is_called_off = true
 }
 
 fn Source.thaw_if_late(edit self, now: MonotonicTime) {
@@ -499,11 +530,11 @@ pub fn Source.abort(edit self) fails Problem {
   claim if succeeds { @stage() is :aborting | :aborted and not @is_frozen() }
 
   if @record.stage.has_ownership_passed() { fail :ownership_passed }
-  if @record.stage is not :copying { return }
-
-  // As a new attempt, the abort needn't wait for the batches that are on their way.
-  @enter(:aborting, @record.position.next_attempt())
+  if @record.stage is :copying { @begin_abort() }
 }
+
+// As a new attempt, the abort needn't wait for the batches that are on their way.
+fn Source.begin_abort(edit self) { @enter(:aborting, @record.position.next_attempt()) }
 
 // Moves on to a stage that comes after the copying.
 fn Source.enter(edit self, stage: SourceStage, position: Position) {
