@@ -7,6 +7,7 @@ import shardmove {
   Ack, Amount, Budget, Destination, DestinationRecord, Key, Message, Plan, Range, Row, Settings,
   Source, SourceRecord, Step, Throttle, Ticket, Update, Value,
 }
+import ./silence_model { SilenceModel }
 import ./throttle_model { ThrottleModel }
 
 type Data = Map<Key, Value>
@@ -61,6 +62,7 @@ type Cluster {
   is_scanned: Bool = false,
   uses_throttles: Bool = false,
   model: ThrottleModel = ThrottleModel {},
+  silence: SilenceModel = SilenceModel {},
   is_done: Bool = false,
   destination: Destination = Destination.start(first_plan),
   destination_data: Data,
@@ -109,11 +111,19 @@ fn Cluster.random_value(edit self) -> Value? {
   if @rng.chance(0.3) { none } else { @rng.bytes(@rng.below(4) * @unit) }
 }
 
+// Tells the models that a step or a write is about to be asked for.
+fn Cluster.note_request(edit self) {
+  if @source.stage() is not :copying { return }
+  @silence.request(@settings.max_silence)
+  if @silence.has_called_off { @model.end_copying() }
+}
+
 // A client asks both sides about a key.
 fn Cluster.request(edit self) {
   key = inside[@rng.below(inside.size)]
   if @source.route_read(key) is :serve { expect @source_data.get(key) == @expected.get(key) }
   value = @random_value()
+  @note_request()
   match @source.begin_write(key, value?.size else 0, @now) {
     :serve(ticket) => {
       expect not @model.holds_writes()
@@ -180,6 +190,7 @@ fn Cluster.check_wait(self, until: MonotonicTime?) {
 
   var source = copy @source
   expect source.next(wakes_at - 1us) is :wait(_) and source.is_frozen() == @source.is_frozen()
+  expect source.stage() == @source.stage()
 
   // Writes that are held now are still held just before the wait ends.
   var model = copy @model
@@ -199,7 +210,10 @@ fn Cluster.note_step(edit self, step: Step, remainder: Amount) {
 
       for key in keys { expect @left_in_pass.swap_remove(key) }
     }
-    :send(message) => @model.send(message)
+    :send(message) => {
+      @model.send(message)
+      @silence.send(message.position)
+    }
     :save(_) | :wait(_) | :done => {}
   }
 
@@ -235,6 +249,7 @@ fn Cluster.note_copy(edit self, step: Step) {
 fn Cluster.ask_source(edit self) {
   was_frozen = @source.is_frozen()
   remainder = @source.remainder()
+  @note_request()
   step = @source.next(@now)
   if @source.is_frozen() and not was_frozen {
     @check_new_freeze()
@@ -356,7 +371,9 @@ fn Cluster.deliver_ack(edit self, network: Network) {
   packet = next_packet(edit @acks, edit @rng, network) else return
   ack = bytes.try_decode<Ack>(packet) else panic("a bad acknowledgment")
   @source.receive(ack, @now)
-  if ack.move_id == @plan.id { @model.acknowledge(ack.position) }
+  if ack.move_id != @plan.id { return }
+  @model.acknowledge(ack.position)
+  @silence.acknowledge(ack.position)
 }
 
 fn Cluster.bring_back_packets(edit self) {
@@ -371,6 +388,7 @@ fn Cluster.crash_source(edit self) {
   @scanned_through = none
   @is_scanned = false
   @model = ThrottleModel {}
+  @silence = SilenceModel {}
   @is_done = false
   @source = if @source_disk is some(saved) {
     record = bytes.try_decode<SourceRecord>(saved) else panic("a bad record")
@@ -412,6 +430,8 @@ fn Cluster.check_rules(self) {
 
   if @source.route_read(key) is :redirect { expect @destination.route(key) == :serve }
   expect @source.speed() == @model.speed and @source.limit() == @model.limit()
+  expect @source.has_called_off() == @silence.has_called_off
+  if @silence.has_called_off { expect @source.stage() is :aborting | :aborted }
   expect outside.all(other => @destination_data.get(other) == "there".bytes)
 }
 
@@ -428,6 +448,7 @@ fn Cluster.work(edit self, network: Network) {
       time = if network is :hostile { @rng.below(4) * 1ms } else { 100us }
       @now += time
       @model.pass(time)
+      @silence.pass(time)
     }
   }
 
@@ -509,6 +530,32 @@ test "throttles that come and go follow the model, and lose no write, whatever g
   may_abort = cluster.rng.chance(0.2)
   cluster.suffer(cluster.rng.below(3000), may_abort)
   expect cluster.settle() or may_abort
+}
+
+// Runs one whole move that only the source may abort.
+fn run_with_max_silence(seed: Int) -> Bool {
+  var cluster = Cluster(seed)
+  cluster.uses_throttles = cluster.rng.chance(0.5)
+  cluster.settings.max_silence = 1ms * (1 + cluster.rng.below(150))
+  cluster.source = Source.start(first_plan, cluster.budget, cluster.settings)
+  cluster.suffer(cluster.rng.below(3000), may_abort: false)
+  cluster.settle()
+}
+
+test "a move is called off just when the model says, and loses no write, whatever goes wrong" (
+  seed: Int,
+) {
+  _ = run_with_max_silence(seed)
+}
+
+test "some of those moves are called off, and some get there" {
+  set_time_limit(120s)
+  var moved = 0
+  for seed in 0..200 {
+    if run_with_max_silence(seed) { moved += 1 }
+  }
+
+  expect 20 <= moved <= 180
 }
 
 test "a range can be moved again after an abort, amid that move's late packets" (seed: Int) {
