@@ -19,7 +19,7 @@ pub type Outbox {
   // How many of the messages have gone out in this round.
   sent: Size = 0,
   // When each message first went out, for those that have.
-  first_sent: List<MonotonicTime> = [],
+  pub readonly first_sent: List<MonotonicTime> = [],
   // When a message last went out or was acknowledged.
   quiet_since: MonotonicTime = MonotonicTime.distant_past(),
   // Since when the destination has owed an answer, and acknowledged nothing new. Sending again
@@ -37,6 +37,9 @@ pub type Outbox {
   was_slow: Bool = false,
 }
   claim @sent <= @messages.size <= @last.number
+  claim @sent <= @first_sent.size <= @messages.size
+  claim (@silent_since is none) == @first_sent.is_empty()
+  claim if @silent_since is some(since) and @first_sent.first() is some(time) { time <= since }
   claim 1 <= @backoff <= max_backoff
   claim every i, message in @messages {
     message.position.attempt == @last.attempt and message.position.number == @acknowledged() + 1 + i
@@ -111,14 +114,15 @@ pub fn Outbox.acknowledge(edit self, ack: Ack, now: MonotonicTime) fails Problem
   // Only an acknowledgment that's news gets this far, so repeats can't set off a flood.
   @sent = if ack.wants_resend { 0 } else { max(@sent - count, 0) }
 
-  @judge_link(position.number, @first_sent.get(count - 1), now)
+  went_out_at = @first_sent.get(count - 1)
   @first_sent.remove_range(0, min(count, @first_sent.size))
-
-  // The destination is keeping up, so the rest get a full wait from now.
-  @quiet_since = now
 
   // Tasks may report their times out of order, and no answer is owed before its message went out.
   @silent_since = @first_sent.first().map(time => max(time, now))
+  @judge_link(position.number, went_out_at, now)
+
+  // The destination is keeping up, so the rest get a full wait from now.
+  @quiet_since = now
 }
 
 // Learns what it can from the acknowledgment of a message. That may answer any copy of it, so the

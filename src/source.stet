@@ -84,7 +84,7 @@ fn Freeze.has_read_too_much(self) -> Bool { @read.amount().bytes > @budget.bytes
 
 pub type Source {
   pub readonly budget: Budget,
-  settings: Settings,
+  internal readonly settings: Settings,
   internal readonly record: SourceRecord,
   // Nothing is sent under a record until it's durable.
   internal readonly is_saved: Bool = false,
@@ -105,6 +105,7 @@ pub type Source {
   claim if @freeze is not none { @record.stage is :copying }
   claim if @limiter is some(limiter) { @record.stage is :copying and limiter.is_set_for(@speed()) }
   claim if @record.stage.has_ownership_passed() { @open.is_empty() }
+  claim if @is_called_off { @record.stage is :aborting | :aborted }
   claim if @job is :save(_) { not @is_saved }
   // Nothing is copied before the first save, so no write is throttled while that's awaited.
   claim if @record.stage is :copying and not @is_saved {
@@ -131,6 +132,8 @@ pub type Source {
         and ((old @limiter)?.is_on != true or @limiter?.is_on == true)
     }
   }
+  // Only a request calls the move off. src/watch.stet says when.
+  claim every pub method except [next, begin_write] { @is_called_off == old @is_called_off }
   // Only `next` begins a freeze, and nothing extends one. `copied` adds to what a freeze has read,
   // so it has claims of its own in place of this and the next.
   claim every pub method except [next, copied] { @freeze is none or @freeze == old @freeze }
@@ -539,7 +542,7 @@ fn Source.begin_abort(edit self) { @enter(:aborting, @record.position.next_attem
 // Moves on to a stage that comes after the copying.
 fn Source.enter(edit self, stage: SourceStage, position: Position) {
   proved require stage is not :copying
-  proved require if stage.has_ownership_passed() { @open.is_empty() }
+  proved require if stage.has_ownership_passed() { @open.is_empty() and not @is_called_off }
 
   @record = SourceRecord { ..@record, stage, position }
   @is_saved = false
