@@ -1,9 +1,9 @@
 // Moves a million keys while a tenth as many writes as copies keep arriving, and checks the result.
-// It does that without a throttle, and then with one.
+// It does that without a throttle, and then with one and a `max_silence`.
 
 import random
 import shardmove {
-  Budget, Change, Destination, Key, Plan, Range, Row, Scan, Source, Throttle, Value,
+  Budget, Change, Destination, Key, Plan, Range, Row, Scan, Settings, Source, Throttle, Value,
 }
 
 const key_count = 1_000_000
@@ -32,13 +32,13 @@ fn apply(edit store: Store, take changes: List<Change>) {
 }
 
 // Returns whether everything arrived.
-fn move(throttle: Throttle?) -> Bool {
+fn move(throttle: Throttle?, settings: Settings) -> Bool {
   var rng = random.new(1), writes = 0
   var from: Store = List.filled_by(key_count, _ => some(rng.bytes(100)))
   var to: Store = List.filled_by(key_count, _ => none)
 
   plan = Plan { id: 1, range: Range { start: [] } }
-  var source = Source.start(plan, Budget { keys: 200, bytes: 100_000, time: 1m })
+  var source = Source.start(plan, Budget { keys: 200, bytes: 100_000, time: 1m }, settings)
   var destination = Destination.start(plan)
   source.set_throttle(throttle)
 
@@ -75,5 +75,8 @@ fn move(throttle: Throttle?) -> Bool {
 }
 
 fn main() -> u8 {
-  if move(none) and move(Throttle { share: 5, floor: 1000, starts: :at_once }) { 0 } else { 1 }
+  throttle = Throttle { share: 5, floor: 1000, starts: :at_once }
+
+  // Each message is answered at the time that it was sent, so even the shortest setting is enough.
+  if move(none, Settings {}) and move(throttle, Settings { max_silence: 1us }) { 0 } else { 1 }
 }

@@ -183,6 +183,38 @@ test "a late acknowledgment counts if it's reported before the next request" {
   expect source.stage() == :moved and not source.has_called_off()
 }
 
+test "after an outage has slowed the resending, one lost batch can be enough" {
+  var source = Source.start(plan, budget, Settings { max_silence: 16s })
+  first = begin_copy(edit source)
+
+  // The destination is back at 7.5 s, but nothing is sent to it until 15 s.
+  expect sit_out(edit source, 0s, 15s) == [1s, 3s, 7s]
+  _ = sent(edit source, 15s)
+  acknowledge(edit source, first, 15s)
+
+  source.scanned([row("m")], has_more: false)
+  expect sit_out(edit source, 15s, 31s) == [15s]
+  expect_called_off_at(edit source, 31s)
+}
+
+test "a call that calls the move off does just what it would after an abort" {
+  settings = Settings { ..ten_seconds, patience: 1 }
+  var source = Source.start(plan, Budget { ..budget, time: 10s }, settings)
+  batch = send_only_batch(edit source)
+  acknowledge(edit source, batch, 1s)
+  _ = sent(edit source, 1s)
+
+  // The freeze's time is up at the same moment, but the abort comes first.
+  var aborted = copy source
+  aborted.abort()
+  if each(false, true) {
+    expect source.begin_write("k0", 5, at(11s)) == aborted.begin_write("k0", 5, at(11s))
+  }
+
+  expect source.next(at(11s)) == aborted.next(at(11s))
+  expect source.trend() == aborted.trend() and source.remainder() == aborted.remainder()
+}
+
 test "the user's own abort isn't reported as the source's, and goes on being sent" {
   var source = Source.start(plan, budget, ten_seconds)
   _ = send_only_batch(edit source)

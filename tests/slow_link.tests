@@ -1,7 +1,7 @@
 // Moves over a link that loses nothing and queues without limit, so that whatever is sent twice
 // holds up all that comes after it.
 
-import shardmove { Budget, Settings, Source }
+import shardmove { Budget, Settings, Source, SourceStage }
 import ./link { Link, Move, key_of, plan, rows_of, start }
 
 // The drawn moves have batches of three rows, and a message with one of those fits `message_size`.
@@ -47,6 +47,26 @@ test "10 MB cross a link of 500 or 900 kB/s within 90 s, for at most 40 MB sent"
   expect ends_within(edit move, 90s)
   expect move.sent_bytes <= 40_000_000
   move.expect_moved()
+}
+
+// Runs a move whose batches each take 2 s to cross, and returns how it ended.
+fn outcome_under(settings: Settings) -> SourceStage {
+  var move = Move {
+    link: Link { bytes_per_second: 500_000, delay: 1ms, store_time: 3ms },
+    source: Source.start(plan, Budget { keys: 1000, bytes: 1_000_000, time: 200ms }, settings),
+    source_data: rows_of(5000, 2000),
+  }
+
+  expect ends_within(edit move, 90s)
+  move.source.stage()
+}
+
+// The copies only bring repeated acknowledgments, and the new batches wait behind them.
+test "sending again can make a silence on a slow link, unless either setting is raised" {
+  set_time_limit(120s)
+  expect outcome_under(Settings { max_silence: 10s }) == :aborted
+  expect outcome_under(Settings { max_silence: 15s }) == :moved
+  expect outcome_under(Settings { max_silence: 10s, resend_after: 3s }) == :moved
 }
 
 type Window = Int where 1 <= it <= 12
