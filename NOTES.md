@@ -1,7 +1,7 @@
 # Notes
 
 ## Open questions about the spec
-None.
+- **Should a silence that the source's own resending causes call a move off?** On a slow link that loses nothing, new batches queue behind the copies, which only bring repeated acknowledgments, and those don't end a silence. At 500 kB/s with the default batches, a `max_silence` of 10 s calls off a move that gets there with 15 s, or with a `resend_after` of 3 s. The rule for repeats is kept as given, and rule 9 is read as met, since the move does end, though as `aborted`. If it should end as `moved`, a repeat would have to count as a sign of life. tests/slow_link.tests has the case.
 
 ## Rules that must always hold
 1. The two sides never accept writes for the same key at once.

@@ -77,7 +77,7 @@ Ask `source.begin_write(key, value_size, now)`, `source.route_read(key)` or `des
 - **`trend()`** is `unknown`, `converging`, `stalled` or `freezes_expire`. For a stall, throttle the writers. For either of the last two, you can change the budget or abort.
 - **A first pass that's being outrun.** If rows are added ahead of the scan faster than it copies them, it never ends, whatever the budget. To be told, set `expected_keys` to about how many keys the range holds. The trend is then `stalled` while the first pass is unfinished and has scanned more than `patience` times that many rows. The count starts over when the copy does, and changes nothing but the trend. A pass that's called stalled may still end.
 - **`abort()`** makes the source serve again at once, and has the destination erase its copy. From `handing_over` on, it fails with `:ownership_passed`. So if the destination dies just then, requests are held until it's back.
-- **`Settings`**, the last argument of `Source.start`, has the size of a batch, how many may be unacknowledged, when to resend, how many passes make a stall, and `expected_keys`. They aren't saved, so give them to `Source.recover` too.
+- **`Settings`**, the last argument of `Source.start`, has the size of a batch, how many may be unacknowledged, when to resend, how many passes make a stall, `expected_keys` and `max_silence`. They aren't saved, so give them to `Source.recover` too.
 - **Slow links.** While acknowledgments come within `resend_after`, a lost batch is sent again after that long. Each silence doubles the wait, up to 64 times `resend_after`, but the handover and the abort are always repeated every `resend_after`. On a link that loses nothing, sending again doesn't keep a move from ending, so long as a full window gets across and is stored within 30 times `resend_after`. That's about 4 MB in 30 s by default. For a slower link, raise `resend_after` or shrink the window or the batches. Each time that a quick link turns slow, a few windows are sent for nothing, which leaves less room for your writers. A freeze still needs a `time` in which the remainder can cross.
 
 ## Throttling the writers
@@ -93,11 +93,29 @@ A throttled write gets `:hold`, as in a freeze, and a `:wait` ends by the time t
 - **What a write costs.** Writes share an allowance, which starts full, grows at the limit and holds a tenth of a second's worth. While it's below zero, they're all held. Otherwise a write of any size is served, and costs its key's length plus its value's size.
 - **What it gets back.** Rewriting a hot key adds nothing to copy, so when a write ends, it gets back the size at which its key was already waiting, up to its cost. A key that the first pass has yet to cover gets nothing back. A refused write gets all of its cost back.
 
-A throttle has its limits:
+With a low enough floor and a low enough share, a throttled move ends however fast clients try to write. A throttle has its limits:
 - A floor that's too high for the link or the budget can keep a move from ending.
 - So can a share that's too high, whatever the floor. That happens if the share is near 100, or if writes take longer than a round trip to the destination, since those in progress count toward the remainder. If the trend stays `stalled`, lower the share.
 - One large write holds up the others until it's paid for, which takes at most its cost divided by the floor.
 - An outage lowers the speed, and so the limit, for the rest of its pass.
+
+## Calling off a move whose destination is silent
+By default the source waits for its destination forever. Set `max_silence`, to any time above zero, and it aborts the move by itself:
+```stet
+var source = Source.start(plan, budget, Settings { max_silence: 2m })
+
+// After a call of `next` or `begin_write`:
+if source.has_called_off() { Log.line("the destination went silent, so the move was called off") }
+```
+- **A silence** begins when a message is handed out to be sent, unless one is under way, so sending again doesn't restart it. An acknowledgment of something new ends it, and begins another if other messages that were sent are still unanswered. A repeated acknowledgment does neither. Your own scans, reads and writes can take as long as they like.
+- **Once it has lasted `max_silence`,** the next call of `next` or `begin_write` calls the move off, just as if you had called `abort()` first. A `:wait` ends by then. An acknowledgment that you report before that call still counts, however late it is, so report any that have arrived first.
+- **Afterward,** keep calling `next`. As with any abort, the move is only `:done` once the destination is back and has erased its copy.
+- **`has_called_off()`** says whether the source aborted the move, and not you. A crash forgets that, and any silence.
+
+Leave it plenty of room:
+- **Resending slows down during a silence, so an outage that's shorter than the setting can be enough.** With a setting of 10 s, a batch is sent again after 1, 3 and 7 s, and a destination that's back after 8 s hears nothing in time. The wait can grow to 64 times `resend_after`, and stays long for a while after an outage, when one lost batch can be enough. So allow for the outage, that wait and a round trip.
+- On a slow link, new batches queue behind those that were sent again, which makes a silence too. At 500 kB/s a batch takes 2 s, yet a setting of 10 s calls the move off. Raise `max_silence` or `resend_after`.
+- From `handing_over` on, a move can't be called off. If the destination dies then, requests are still held until it's back.
 
 ## Crashes
 Each side has one small record, which `bytes.encode` writes, as it does a `Message` and an `Ack`. After a crash, pass the last record that's durable to `Source.recover` or `Destination.recover`, or call `start` again if there's none. Do that before you serve the range. The destination carries on where it was. A source that was still copying starts the copy over, since nothing is saved for each write.
@@ -113,7 +131,7 @@ Each side has one small record, which `bytes.encode` writes, as it does a `Messa
 - The package never deletes the source's data. You can once the move is `:done` and `moved`, and the reads that it was serving have ended. Keep both records for as long as you route by them.
 
 ## What's proved, and what's tested
-These are proved of the real Source and Destination, for every key and every order of writes, jobs, throttles, aborts, crashes, and lost, late or repeated messages, with any traffic from other moves mixed in. They assume that you do your part, as src/world.stet spells it out.
+These are proved of the real Source and Destination, for every key and every order of writes, jobs, throttles, aborts (yours or the source's own), crashes, and lost, late or repeated messages, with any traffic from other moves mixed in. They assume that you do your part, as src/world.stet spells it out.
 - When the destination serves, the source serves nothing and has no write in progress.
 - At handover the destination holds exactly the source's data, including deletions, whatever it held before. Whichever side serves a key has its latest value.
 - When a freeze begins, the remainder fits the budget that you last gave. It counts every key whose value the destination lacks, at no less than the size that you reported for that value.
@@ -124,6 +142,10 @@ These are proved of the real Source and Destination, for every key and every ord
 These are proved of a throttle, for every order of calls and any acknowledgments or none, on a clock that never goes back. src/ledger.stet spells them out.
 - It holds writes no longer than the last write that it served takes at the floor.
 - Over any stretch of time, its charges, less what it gives back, are at most what the limit allowed, plus a full allowance and one write.
+
+These are proved of `max_silence`, on the same terms. src/watch.stet spells them out.
+- If each message's acknowledgment is reported less than that time after it was first sent, the source never calls the move off, however long your scans, reads and writes take. Without the setting, it never does.
+- `next` and `begin_write` call a move off exactly when it's `copying` and a silence has lasted that long, and `has_called_off()` is true from just then on. No wait lasts past that moment.
 
 These are proved of each call:
 - A freeze begins only when every batch has been acknowledged. The remainder is the total of the changed keys and the writes in progress. A write counts for its key and the size that you reported. When it ends, its key waits at that size or a larger one that it already had, unless a scan has yet to reach it. A refused write leaves nothing to copy.
@@ -137,4 +159,4 @@ These are proved of each call:
 
 The proofs stop at the package's edge, and are about calls that return. They believe the sizes that you report.
 
-The rest is only tested: that a move finishes once the trouble stops, under writes that are slower than the copying, or under a throttle, that no call panics, that the remainder counts nothing extra, the other times in `:wait`, the speed, when a throttle that waits for a stall starts, that the allowance starts full and keeps its bytes when the limit changes, that a freeze isn't given up while its reads still fit, the rest between freezes, the trend, resending, batch sizes, the encoding of messages and records, and the demo. tests/simulation.tests runs whole moves with racing and failing writes, crashes and a hostile network, moves a range again after an abort, and compares the speed and the throttle with a plain model. tests/steady.tests runs them under writes that never stop, tests/outrun.tests under writes that need a throttle, tests/slow_link.tests over slow links, and tests/freeze.tests with freezes that read too much. test/large.stet moves a million keys, with and without a throttle.
+The rest is only tested: that a move finishes once the trouble stops, under writes that are slower than the copying, or under a throttle, that no call panics, that the remainder counts nothing extra, the other times in `:wait`, the speed, when a throttle that waits for a stall starts, that the allowance starts full and keeps its bytes when the limit changes, that a freeze isn't given up while its reads still fit, the rest between freezes, that calling a move off does just what `abort()` would have, silences whose times are reported out of order, the trend, resending, batch sizes, the encoding of messages and records, and the demo. tests/simulation.tests runs whole moves with racing and failing writes, crashes and a hostile network, moves a range again after an abort, and compares the speed, the throttle and calling off with plain models. tests/steady.tests runs them under writes that never stop, tests/outrun.tests under writes that need a throttle, tests/slow_link.tests over slow links, tests/freeze.tests with freezes that read too much, and tests/silence.tests with a silent destination. test/large.stet moves a million keys, with and without a throttle and `max_silence`.
