@@ -336,8 +336,9 @@ pub fn World.ask_source(edit self, now: MonotonicTime) -> Step {
     :wait(_) | :done => {}
   }
 
-  // Unless the move is called off, the key is still tracked: it stays due unless it's in a new job.
   spec was_due = (old @source).tracker.awaits_scan(@key) or (old self).is_counted()
+
+  // Unless the move is called off, the key is still tracked: it stays due unless it's in a new job.
   prove if @source.stage() is :copying and was_due {
     @source.tracker.awaits_scan(@key) or @is_counted() or (@is_key_in_job() and @reading is none)
   }
