@@ -131,7 +131,9 @@ Each side has one small record, which `bytes.encode` writes, as it does a `Messa
 - The package never deletes the source's data. You can once the move is `:done` and `moved`, and the reads that it was serving have ended. Keep both records for as long as you route by them.
 
 ## What's proved, and what's tested
-These are proved of the real Source and Destination, for every key and every order of writes, jobs, throttles, aborts (yours or the source's own), crashes, and lost, late or repeated messages, with any traffic from other moves mixed in. They assume that you do your part, as src/world.stet spells it out.
+The proofs say what can't go wrong, and not that a move ever ends. They assume that you do your part, that messages arrive undamaged if they arrive at all, and that neither side loses what it has made durable. They believe the sizes that you report, and say nothing of a call that panics.
+
+These are proved of the real Source and Destination, for every key and every order of writes, jobs, throttles, aborts (yours or the source's own), crashes, and lost, late or repeated messages, with any traffic from other moves mixed in. src/world.stet spells them out.
 - When the destination serves, the source serves nothing and has no write in progress.
 - At handover the destination holds exactly the source's data, including deletions, whatever it held before. Whichever side serves a key has its latest value.
 - When a freeze begins, the remainder fits the budget that you last gave. It counts every key whose value the destination lacks, at no less than the size that you reported for that value.
@@ -139,24 +141,35 @@ These are proved of the real Source and Destination, for every key and every ord
 - Once the stage is `aborted`, the destination's copy is erased. From `aborted` or `moved` on, no late message makes it store anything.
 - A move is only `:done` once its outcome is confirmed and saved.
 
-These are proved of a throttle, for every order of calls and any acknowledgments or none, on a clock that never goes back. src/ledger.stet spells them out.
-- It holds writes no longer than the last write that it served takes at the floor.
+These are proved of each throttle that you give, for every order of calls and whatever the destination does, on a clock that never goes back. src/ledger.stet spells them out.
+- After serving a write, it holds the others no longer than that write's cost divided by the floor. It keeps no queue, so one client can wait forever if others keep asking first. To avoid that, ask about writes in the order they came.
 - Over any stretch of time, its charges, less what it gives back, are at most what the limit allowed, plus a full allowance and one write.
 
 These are proved of `max_silence`, on the same terms. src/watch.stet spells them out.
 - If each message's acknowledgment is reported less than that time after it was first sent, the source never calls the move off, however long your scans, reads and writes take. Without the setting, it never does.
-- `next` and `begin_write` call a move off exactly when it's `copying` and a silence has lasted that long, and `has_called_off()` is true from just then on. No wait lasts past that moment.
+- `next` and `begin_write` call a move off exactly when it's `copying` and a silence has lasted that long, and `has_called_off()` is true from then until a crash. No wait lasts past the moment when the move would be called off.
 
 These are proved of each call:
-- A freeze begins only when every batch has been acknowledged. The remainder is the total of the changed keys and the writes in progress. A write counts for its key and the size that you reported. When it ends, its key waits at that size or a larger one that it already had, unless a scan has yet to reach it. A refused write leaves nothing to copy.
-- After a read is reported, a freeze only goes on if all that it has read is within the bytes of the budget that it began under.
-- Requests are answered as the table above says, and get `:outside` exactly when their key isn't in the range. A freeze holds a write only within the budget's time.
-- A throttle that has started stays on until it's changed or the copying is over. Its limit is its share of the reported speed, or its floor if that's more. A throttle holds a write exactly when the allowance is below zero, and no wait then lasts past the moment when it's back at zero. A write is charged what's said above, and gets back what's said there if the throttle remembers charging it. That memory is only tested.
-- Abort is refused exactly when ownership has passed, and otherwise ends any freeze.
+- A freeze begins only when every batch has been acknowledged.
+- The remainder is the total of the changed keys and the writes in progress. Rows that the first pass has yet to reach don't count as changed.
+- A write counts for its key's length plus the size that you reported. When it ends, its key waits to be copied at that size, or at a larger one that it already had, unless a scan has yet to reach it. A refused write leaves nothing to copy.
+- After a read is reported, a freeze only goes on if all that it has read, counting each key once, is within the bytes of the budget that it began under.
+- Requests are answered as the table above says, and get `:outside` exactly when their key isn't in the range.
+- A freeze holds a write only within the budget's time. The handover that follows holds both reads and writes until the destination confirms it, with no time limit.
+- A throttle that has started stays on until it's changed or the copying is over. Its limit is its share of the reported speed, or its floor if that's more.
+- A throttle holds a write exactly when the allowance is below zero, and no wait then lasts past the moment when it's back at zero.
+- A write's cost, and the size of any refund, are as "Throttling the writers" says. That refunds go to just the writes that were charged is only tested.
+- Abort is refused exactly when ownership has passed, and otherwise ends any freeze. An abort or a handover only outlasts a crash once its record is durable. Before that, the source recovers as `copying`, so a move that you aborted goes ahead unless you abort it again.
 - The destination is never told to change a key outside the range.
 - A report that was asked for and has the right shape is accepted. A call that fails changes nothing.
 - A message or an acknowledgment from another move changes nothing, and isn't answered.
 
-The proofs stop at the package's edge, and are about calls that return. They believe the sizes that you report.
+The rest is only tested:
+- That a move ends once losses and crashes stop, under writes that are slower than the copying, or under a throttle. REVIEWS.md has cases where it doesn't.
+- That no call panics.
+- That the remainder counts nothing extra, that a freeze isn't given up while its reads still fit, and the pause between freezes.
+- The speed, the trend, when a throttle that waits for a stall starts, and that the allowance starts full and keeps its bytes when the limit changes.
+- That calling a move off does just what `abort()` would have, and silences whose times are reported out of order.
+- Resending, the other times in `:wait`, batch sizes, the encoding of messages and records, and the demo.
 
-The rest is only tested: that a move finishes once the trouble stops, under writes that are slower than the copying, or under a throttle, that no call panics, that the remainder counts nothing extra, the other times in `:wait`, the speed, when a throttle that waits for a stall starts, that the allowance starts full and keeps its bytes when the limit changes, that a freeze isn't given up while its reads still fit, the rest between freezes, that calling a move off does just what `abort()` would have, silences whose times are reported out of order, the trend, resending, batch sizes, the encoding of messages and records, and the demo. tests/simulation.tests runs whole moves with racing and failing writes, crashes and a hostile network, moves a range again after an abort, and compares the speed, the throttle and calling off with plain models. tests/steady.tests runs them under writes that never stop, tests/outrun.tests under writes that need a throttle, tests/slow_link.tests over slow links, tests/freeze.tests with freezes that read too much, and tests/silence.tests with a silent destination. test/large.stet moves a million keys, with and without a throttle and `max_silence`.
+tests/simulation.tests runs whole moves with racing and failing writes, crashes and a hostile network, moves a range again after an abort, and compares the speed, the throttle and calling off with plain models. tests/steady.tests runs them under writes that never stop, tests/outrun.tests under writes that need a throttle, tests/slow_link.tests over slow links, tests/freeze.tests with freezes that read too much, and tests/silence.tests with a silent destination. test/large.stet moves a million keys, with and without a throttle and `max_silence`.
