@@ -1,6 +1,7 @@
 // Helpers that run a move over a link that loses nothing and queues without limit.
 
 import bytes
+import random { Rng }
 import shardmove { Ack, Destination, Key, Message, Plan, Range, Source }
 import /demo/store { Store }
 
@@ -9,6 +10,9 @@ pub const start = MonotonicTime.distant_past()
 
 // The way to the destination's disk. Acknowledgments only meet the delay.
 pub data Link { bytes_per_second: Int, delay: Duration, store_time: Duration }
+
+// Rewrites one of the first `rows` rows at random, and gives up on a write that's held.
+pub data Writer { rows: Int, value_size: Size, interval: Duration, due_at: MonotonicTime = start }
 
 pub data Move {
   link: Link,
@@ -29,6 +33,8 @@ pub data Move {
   // When the update that's being stored will be durable, and whether messages wait until then.
   stored_at: MonotonicTime? = none,
   queues_messages: Bool = true,
+  writers: List<Writer> = [],
+  rng: Rng = random.new(1),
 }
 
 pub fn key_of(number: Int) -> Key { number.zero_pad(8).bytes }
@@ -99,6 +105,35 @@ fn take_due<T: Owned>(edit queue: Deque<(MonotonicTime, T)>, now: MonotonicTime)
   if (try queue.first()).0 > now { return none }
   (_, packet) = try queue.pop_front()
   packet
+}
+
+fn Move.write(edit self) {
+  for edit writer in @writers {
+    if writer.due_at > @now { continue }
+    writer.due_at += writer.interval
+
+    key = key_of(@rng.below(writer.rows))
+    :serve(ticket) = @source.begin_write(key, writer.value_size, @now) else continue
+    @source_data.set(key, List.filled(writer.value_size, u8(@rng.below(256))))
+    @source.end_write(ticket)
+  }
+}
+
+// Runs the move and its writers until `limit` after the start, or until it's done.
+pub fn Move.is_done_by(edit self, limit: Duration) -> Bool {
+  end = start + limit
+  while @now < end {
+    @deliver()
+    @write()
+    if @step(min(@writers.map(writer => writer.due_at).min() else end, end)) { return true }
+  }
+
+  false
+}
+
+pub fn Move.expect_moved_by(edit self, limit: Duration) {
+  expect @is_done_by(limit)
+  @expect_moved()
 }
 
 pub fn Move.expect_moved(self) {

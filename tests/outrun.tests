@@ -1,8 +1,8 @@
-// Whole moves whose clients would outrun them without a throttle. A row has 208 bytes.
+// Whole moves whose clients would outrun them without a throttle. Most rows have 208 bytes.
 
 import random { Rng }
 import shardmove { Budget, Key, Percent, Settings, Source, Throttle, ThrottleStart, Ticket }
-import ./link { Link, Move, key_of, plan, rows_of, start }
+import ./link { Link, Move, Writer, key_of, plan, rows_of, start }
 
 const value_size = 200
 
@@ -128,6 +128,30 @@ test "500 clients that each keep rewriting a key let a move end within 10 s, if 
   var move = megabyte_move(500, throttle)
   var clients = Clients.tireless(500, 5ms, :own, 500)
   expect clients.let_end(edit move, 10s) == (throttle is not none)
+}
+
+test "a throttle starts at a stall that follows three freezes that ran out of time" {
+  set_time_limit(120s)
+  var move = Move {
+    link: Link { bytes_per_second: 1_000_000, delay: 5ms, store_time: 3ms },
+    source: Source.start(plan, Budget { keys: 100, bytes: 64_000, time: 200ms }),
+    source_data: rows_of(2000, 992),
+    writers: [Writer { rows: 2000, value_size: 992, interval: 500us, due_at: start + 9s }],
+  }
+
+  move.source.set_throttle(on_stall)
+  :serve(slow_write) = move.source.begin_write(key_of(0), 10, start) else panic("it wasn't served")
+  expect not move.is_done_by(8s)
+  expect move.source.trend() == :freezes_expire and move.source.limit() is none
+
+  while move.source.trend() is not :stalled {
+    expect move.now < start + 10s and not move.is_done_by(move.now - start + 1ms)
+  }
+
+  expect move.source.limit() is not none and not move.is_done_by(10s)
+  move.source_data.set(key_of(0), List.filled(10, u8(1)))
+  move.source.end_write(slow_write)
+  move.expect_moved_by(30s)
 }
 
 type Rows = Int where 1 <= it <= 300
