@@ -21,6 +21,12 @@ pub type History {
   remainders: List<Amount> = [],
   expired_freezes: Int = 0,
 }
+  // Only the passes decide whether there's a stall. A throttle may be waiting for one.
+  claim every pub method except [note_pass] {
+    every budget: Budget {
+      (@trend(budget) is :stalled) == ((old self).trend(budget) is :stalled)
+    }
+  }
 
 pub fn History.new(patience: Positive) -> History { History { patience } }
 

@@ -423,6 +423,9 @@ pub fn Source.next(edit self, now: MonotonicTime) -> Step {
     }
   }
 
+  // No step leaves a throttle waiting for a stall that has come.
+  claim if @trend() is :stalled { @limiter?.is_on != false }
+
   // A writer that the throttle holds isn't left waiting once it could be served.
   claim if result is :wait(until) and @is_overdrawn(now) {
     until is some(end) and every time: MonotonicTime { time >= end or @is_overdrawn(time) }
