@@ -20,6 +20,7 @@
 14. With a floor and a share that are low enough, a throttled move ends however fast clients try to write, and loses no write that was served.
 15. If each message's acknowledgment is reported less than `max_silence` after it was first sent, the source never calls the move off, however long the user's scans, reads and writes take.
 16. A move that's called off loses no write that was served.
+17. A throttle that waits for a stall starts once the passes stall, whatever became of earlier freezes.
 
 ## Other rules
 - Ownership passes when the source asks for its handover record to be saved, since that save may land even if it's never confirmed. If the destination dies then, requests are held until it's back.
@@ -30,7 +31,7 @@
 - After a freeze runs out of time, no other begins for the `time` that it had. A new budget doesn't affect a freeze that has begun, or the rest that follows it.
 - No rest follows a freeze that read too much, and the next may begin once that pass is acknowledged. `copied` isn't told the time, so that holds even if the freeze's time was up, unless an earlier call had ended it.
 - The destination has to acknowledge something during the freeze, even an empty batch, before it's given the range.
-- After the first pass, the trend is `stalled` when the best of the last `patience` passes isn't a tenth below the best of those before, in keys or bytes, whichever is over the budget. It's `freezes_expire` after `patience` freezes have run out of time or read too much under one budget. It only looks at finished passes and, given `expected_keys`, at the rows that the first has scanned, so a silent destination doesn't change it.
+- After the first pass, the trend is `stalled` when the best of the last `patience` passes isn't a tenth below the best of those before, in keys or bytes, whichever is over the budget. Otherwise it's `freezes_expire` after `patience` freezes have run out of time or read too much under one budget. It only looks at finished passes and, given `expected_keys`, at the rows that the first has scanned, so a silent destination doesn't change it.
 - A key that counts for more than `batch_bytes` is copied in a batch of its own after the first pass. In the first pass, the limits are advice to the user's scan.
 - A range includes its start and not its end. One whose end isn't after its start is empty, and moves like any other.
 - Whatever the destination already had in the range is erased, by the copy or by an abort.

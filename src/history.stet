@@ -11,8 +11,8 @@ pub type Trend =
   // Keys change or are added as fast as they're copied. Slow the writers down, raise the budget or
   // abort.
   | stalled
-  // The remainder fits, but the freezes run out of time, or read more than the budget's bytes.
-  // Change the budget or abort.
+  // The passes aren't stalled, but the freezes run out of time, or read more than the budget's
+  // bytes. Change the budget or abort.
   | freezes_expire
 
 pub type History {
@@ -39,10 +39,18 @@ pub fn History.note_expired_freeze(edit self) { @expired_freezes += 1 }
 
 pub fn History.forget_expired_freezes(edit self) { @expired_freezes = 0 }
 
+pub fn History.trend(self, budget: Budget) -> Trend {
+  of_passes = @trend_of_passes(budget)
+  if of_passes is not :stalled and @expired_freezes >= @patience {
+    :freezes_expire
+  } else {
+    of_passes
+  }
+}
+
 // Compares the best of the last `patience` passes with the best of as many before them, so that one
 // burst of writes doesn't look like a stall, nor a seesaw like progress.
-pub fn History.trend(self, budget: Budget) -> Trend {
-  if @expired_freezes >= @patience { return :freezes_expire }
+fn History.trend_of_passes(self, budget: Budget) -> Trend {
   latest = @remainders.last() else return :unknown
   if budget.fits(latest) { return :converging }
   if @remainders.size <= @patience { return :unknown }
