@@ -1,8 +1,8 @@
-// Helpers that run a move over a link that loses nothing and queues without limit.
+// Helpers that run a move over a link that queues without limit, and loses only what it's told to.
 
 import bytes
 import random { Rng }
-import shardmove { Ack, Destination, Key, Message, Plan, Range, Source }
+import shardmove { Ack, Budget, Destination, Key, Message, Plan, Range, Scan, Source }
 import /demo/store { Store }
 
 pub const plan = Plan { id: 1, range: Range { start: [] } }
@@ -22,8 +22,8 @@ pub data Move {
   destination_data: Store = Store(),
   now: MonotonicTime = start,
   sent_bytes: Int = 0,
-  // The number of the newest message that has been sent, and how many batches were sent again.
-  newest: Int = 0,
+  // The times when each batch was sent, by its number, and how many of them were repeats.
+  sent_at: Map<Int, List<Duration>> = Map(),
   copies: Int = 0,
   // When the link will have taken all that's queued.
   free_at: MonotonicTime = start,
@@ -33,9 +33,17 @@ pub data Move {
   // When the update that's being stored will be durable, and whether messages wait until then.
   stored_at: MonotonicTime? = none,
   queues_messages: Bool = true,
+  // How long a scan takes, and when the one that's out will be over.
+  scan_time: Duration = 0s,
+  scan: (MonotonicTime, Scan)? = none,
+  // The batches whose first copy is lost, by their numbers.
+  lost: Set<Int> = Set(),
   writers: List<Writer> = [],
   rng: Rng = random.new(1),
 }
+
+pub const usual_link = Link { bytes_per_second: 10_000_000, delay: 5ms, store_time: 3ms }
+pub const usual_budget = Budget { keys: 100, bytes: 64_000, time: 200ms }
 
 pub fn key_of(number: Int) -> Key { number.zero_pad(8).bytes }
 
@@ -51,8 +59,8 @@ pub fn Move.step(edit self, clients_due: MonotonicTime?) -> Bool {
   match @source.next(@now) {
     :save(_) => @source.saved()
     :scan(scan) => {
-      (rows, has_more) = @source_data.scan(scan)
-      @source.scanned(rows, has_more)
+      @scan = (@now + @scan_time, scan)
+      @report_scan()
     }
     :read(keys) => @source.copied(keys.map(key => @source_data.get(key)))
     :send(message) => @send(message)
@@ -63,27 +71,44 @@ pub fn Move.step(edit self, clients_due: MonotonicTime?) -> Bool {
   false
 }
 
-fn Move.send(edit self, take message: Message) {
-  if message.content is :batch(_) and message.position.number <= @newest { @copies += 1 }
-  @newest = max(@newest, message.position.number)
+fn Move.report_scan(edit self) {
+  (over_at, scan) = @scan else return
+  if over_at > @now { return }
+  (rows, has_more) = @source_data.scan(scan)
+  @source.scanned(rows, has_more)
+  @scan = none
+}
 
+// Returns the message's number if it's the first copy of a batch.
+fn Move.note_sent(edit self, message: Message) -> Int? {
+  if message.content is not :batch(_) { return none }
+  edit times = @sent_at.get_or_insert(message.position.number, [])
+  times.push(@now - start)
+  if times.size == 1 { return message.position.number }
+  @copies += 1
+  none
+}
+
+fn Move.send(edit self, take message: Message) {
   size = bytes.encode(message).size
   @sent_bytes += size
   @free_at = max(@free_at, @now) + 1s * size / @link.bytes_per_second
+  if @note_sent(message) is some(number) and @lost.has(number) { return }
   @messages.push_back((@free_at + @link.delay, message))
 }
 
 // Moves the clock on to the next thing that happens.
 fn Move.sleep(edit self, until: MonotonicTime?, clients_due: MonotonicTime?) {
   arrival = if @takes_messages() { @messages.first()?.0 } else { none }
-  times = [until, @stored_at, arrival, @acks.first()?.0, clients_due]
+  times = [until, @stored_at, arrival, @acks.first()?.0, @scan?.0, clients_due]
   @now = max(@now, times.filter_map(time => time).min() else panic("the move is stuck"))
 }
 
 fn Move.takes_messages(self) -> Bool { @stored_at is none or not @queues_messages }
 
-// Takes one step at the destination, and hands the source an acknowledgment, if either is due.
+// Takes one step at the destination, and reports a scan and an acknowledgment, if any is due.
 pub fn Move.deliver(edit self) {
+  @report_scan()
   if @stored_at is some(time) and time <= @now {
     @stored_at = none
     @acks.push_back((@now + @link.delay, @destination.stored()))
@@ -94,6 +119,7 @@ pub fn Move.deliver(edit self) {
         @stored_at = @now + @link.store_time
       }
       :send(ack) => @acks.push_back((@now + @link.delay, ack))
+      :drop(:too_early) if not @lost.is_empty() => {}
       :drop(reason) => expect not @queues_messages and reason is :busy | :too_early
     }
   }
