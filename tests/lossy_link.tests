@@ -16,3 +16,26 @@ test "a lost batch is sent again by 5 s, though scans of 700 ms keep bringing ne
   move.expect_moved_by(45s)
   expect move.sent_at[5] is [first, second] and first == 3.5s and second <= 5s
 }
+
+type Window = Int where 1 <= it <= 40
+type BatchNumber = Int where 1 <= it <= 60
+type ScanMilliseconds = Int where 0 <= it <= 2500
+
+// A move of 60 batches, each with one row.
+fn small_move(window: Window) -> Move {
+  source = Source.start(plan, usual_budget, Settings { batch_keys: 1, window })
+  Move { link: usual_link, source, source_data: rows_of(60, 992) }
+}
+
+test "a lost batch is sent again after one wait, whatever is sent meanwhile" (
+  window: Window,
+  scan_ms: ScanMilliseconds,
+  number: BatchNumber,
+) {
+  var move = Move { ..small_move(window), scan_time: 1ms * scan_ms, lost: Set.of([number]) }
+  move.expect_moved_by(1h)
+
+  // The wait begins once the batches before it are acknowledged, and takes 1 s.
+  times = move.sent_at[number]
+  expect times[1] - times[0] <= 1s + 5ms * window + 30ms
+}
