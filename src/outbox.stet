@@ -20,7 +20,7 @@ pub type Outbox {
   sent: Size = 0,
   // When each message first went out, for those that have.
   pub readonly first_sent: List<MonotonicTime> = [],
-  // When a message last went out or was acknowledged.
+  // When the oldest message last went out, or became the oldest. Newer ones don't move this.
   quiet_since: MonotonicTime = MonotonicTime.distant_past(),
   // Since when the destination has owed an answer, and acknowledged nothing new. Sending again
   // doesn't move this.
@@ -62,7 +62,7 @@ pub fn Outbox.push(edit self, take plan: Plan, take content: Content) {
 pub fn Outbox.next(edit self, now: MonotonicTime) -> Message? {
   claim if result is some(message) { @messages.has(message) }
 
-  if @sent == @messages.size and @wake_at() is some(time) and now >= time {
+  if @sent > 0 and @wake_at() is some(time) and now >= time {
     @sent = 0
     @backoff = min(@wait_factor() * 2, max_backoff)
     @is_flowing = false
@@ -71,8 +71,8 @@ pub fn Outbox.next(edit self, now: MonotonicTime) -> Message? {
 
   message = try @messages.get(@sent)
   if @sent == @first_sent.size { @first_sent.push(now) }
+  if @sent == 0 { @quiet_since = now }
   @sent += 1
-  @quiet_since = now
   @silent_since = @silent_since else now
   message
 }

@@ -125,8 +125,8 @@ test "a silence begins when a message goes out, and neither a copy nor a later o
   expect outbox.silent_since is none
   _ = outbox.numbers_sent(start + 1s)
   outbox.push_batch()
-  expect outbox.numbers_sent(start + 2s) == [4]
-  expect outbox.numbers_sent(start + 3s) == [1, 2, 3, 4]
+  expect outbox.numbers_sent(start + 1.5s) == [4]
+  expect outbox.numbers_sent(start + 2s) == [1, 2, 3, 4]
   expect outbox.silent_since == start + 1s
 }
 
