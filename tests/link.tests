@@ -1,4 +1,4 @@
-// Helpers that run a move over a link that queues without limit, and loses only what it's told to.
+// Helpers that run a move over a link that queues without limit, and has no faults unless told to.
 
 import bytes
 import random { Rng }
@@ -21,15 +21,17 @@ pub data Move {
   destination: Destination = Destination.start(plan),
   destination_data: Store = Store(),
   now: MonotonicTime = start,
+  // All that has been sent, and the keys and values in it.
   sent_bytes: Int = 0,
+  sent_data: Int = 0,
   // The times when each batch was sent, by its number, and how many of them were repeats.
   sent_at: Map<Int, List<Duration>> = Map(),
   copies: Int = 0,
   // When the link will have taken all that's queued.
   free_at: MonotonicTime = start,
   // What's on its way, and when it arrives.
-  messages: Deque<(MonotonicTime, Message)> = Deque(),
-  acks: Deque<(MonotonicTime, Ack)> = Deque(),
+  messages: List<(MonotonicTime, Message)> = [],
+  acks: List<(MonotonicTime, Ack)> = [],
   // When the update that's being stored will be durable, and whether messages wait until then.
   stored_at: MonotonicTime? = none,
   queues_messages: Bool = true,
@@ -38,6 +40,9 @@ pub data Move {
   scan: (MonotonicTime, Scan)? = none,
   // The batches whose first copy is lost, by their numbers.
   lost: Set<Int> = Set(),
+  // Those whose first copy arrives just after the next message, or else 1 s late.
+  swapped: Set<Int> = Set(),
+  late: Message? = none,
   writers: List<Writer> = [],
   rng: Rng = random.new(1),
 }
@@ -92,9 +97,26 @@ fn Move.note_sent(edit self, message: Message) -> Int? {
 fn Move.send(edit self, take message: Message) {
   size = bytes.encode(message).size
   @sent_bytes += size
+  @sent_data += message.content.data_size()
   @free_at = max(@free_at, @now) + 1s * size / @link.bytes_per_second
-  if @note_sent(message) is some(number) and @lost.has(number) { return }
-  @messages.push_back((@free_at + @link.delay, message))
+  arrival = @free_at + @link.delay
+
+  new_number = @note_sent(message)
+  if new_number is some(number) and @lost.has(number) { return }
+  if new_number is some(number) and @swapped.has(number) {
+    @late = message
+    return @arrive_at(arrival + 1s, message)
+  }
+
+  @arrive_at(arrival, message)
+  late = @late.take() else return
+  at = @messages.find_where(((time, other)) => time > arrival and other == late) else return
+  @messages.remove(at)
+  @arrive_at(arrival, late)
+}
+
+fn Move.arrive_at(edit self, time: MonotonicTime, take message: Message) {
+  @messages.insert(@messages.partition_point(((other, _)) => other <= time), (time, message))
 }
 
 // Moves the clock on to the next thing that happens.
@@ -111,15 +133,15 @@ pub fn Move.deliver(edit self) {
   @report_scan()
   if @stored_at is some(time) and time <= @now {
     @stored_at = none
-    @acks.push_back((@now + @link.delay, @destination.stored()))
+    @acks.push((@now + @link.delay, @destination.stored()))
   } else if @takes_messages() and take_due(edit @messages, @now) is some(message) {
     match @destination.receive(message) {
       :store(update) => {
         @destination_data.apply(update.batch)
         @stored_at = @now + @link.store_time
       }
-      :send(ack) => @acks.push_back((@now + @link.delay, ack))
-      :drop(:too_early) if not @lost.is_empty() => {}
+      :send(ack) => @acks.push((@now + @link.delay, ack))
+      :drop(:too_early) if not (@lost.is_empty() and @swapped.is_empty()) => {}
       :drop(reason) => expect not @queues_messages and reason is :busy | :too_early
     }
   }
@@ -127,9 +149,9 @@ pub fn Move.deliver(edit self) {
   if take_due(edit @acks, @now) is some(ack) { @source.receive(ack, @now) }
 }
 
-fn take_due<T: Owned>(edit queue: Deque<(MonotonicTime, T)>, now: MonotonicTime) -> T? {
+fn take_due<T: Owned>(edit queue: List<(MonotonicTime, T)>, now: MonotonicTime) -> T? {
   if (try queue.first()).0 > now { return none }
-  (_, packet) = try queue.pop_front()
+  (_, packet) = queue.remove(0)
   packet
 }
 

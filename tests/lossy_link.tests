@@ -1,7 +1,7 @@
 // What it costs when a link loses a message, or swaps two.
 
-import shardmove { Settings, Source }
-import ./link { Move, plan, rows_of, usual_budget, usual_link }
+import shardmove { Budget, Settings, Source }
+import ./link { Move, Writer, plan, rows_of, usual_budget, usual_link }
 
 test "a lost batch is sent again by 5 s, though scans of 700 ms keep bringing new ones" {
   set_time_limit(120s)
@@ -15,6 +15,34 @@ test "a lost batch is sent again by 5 s, though scans of 700 ms keep bringing ne
 
   move.expect_moved_by(45s)
   expect move.sent_at[5] is [first, second] and first == 3.5s and second <= 5s
+}
+
+fn move_of_200_megabytes(budget: Budget, window: Int) -> Move {
+  source = Source.start(plan, budget, Settings { window })
+  Move { link: usual_link, source, source_data: rows_of(200_000, 992) }
+}
+
+test "200 MB are moved within 21 s under a window of 64, and no batch is sent twice" {
+  set_time_limit(120s)
+  var move = move_of_200_megabytes(usual_budget, window: 64)
+  move.expect_moved_by(21s)
+  expect move.copies == 0
+}
+
+test "if the tenth batch is lost, that takes at most 45 s and 400 MB" {
+  set_time_limit(120s)
+  var move = move_of_200_megabytes(usual_budget, window: 64)
+  move.lost.add(10)
+  move.expect_moved_by(45s)
+  expect move.sent_data <= 400_000_000
+}
+
+test "with every 50th batch swapped and writers at 40% of the link, a move ends within 120 s" {
+  set_time_limit(120s)
+  var move = move_of_200_megabytes(Budget { keys: 500, bytes: 500_000, time: 200ms }, window: 16)
+  move.swapped = Set.of(List.filled_by(1000, i => 50 * (i + 1)))
+  move.writers = [Writer { rows: 200_000, value_size: 992, interval: 250us }]
+  move.expect_moved_by(120s)
 }
 
 type Window = Int where 1 <= it <= 40
