@@ -1,7 +1,7 @@
 // What it costs when a link loses a message, or swaps two.
 
 import shardmove { Budget, Settings, Source }
-import ./link { Move, Writer, plan, rows_of, usual_budget, usual_link }
+import ./link { Move, Writer, plan, rows_of, start, usual_budget, usual_link }
 
 test "a lost batch is sent again by 5 s, though scans of 700 ms keep bringing new ones" {
   set_time_limit(120s)
@@ -66,4 +66,31 @@ test "a lost batch is sent again after one wait, whatever is sent meanwhile" (
   // The wait begins once the batches before it are acknowledged, and takes 1 s.
   times = move.sent_at[number]
   expect times[1] - times[0] <= 1s + 5ms * window + 30ms
+}
+
+type Fault = lose(BatchNumber) | swap(BatchNumber)
+type Faults = List<Fault> where it.size <= 3
+type BatchMilliseconds = Int where 1 <= it <= 200
+
+test "each loss or swap costs at most a wait and a window of copies" (
+  window: Window,
+  batch_ms: BatchMilliseconds,
+  faults: Faults,
+) {
+  var move = small_move(window)
+  move.link.bytes_per_second = 1_100_000 / batch_ms
+  var without_faults = copy move
+  without_faults.expect_moved_by(1h)
+
+  for fault in faults {
+    match fault {
+      :lose(number) => move.lost.add(number)
+      :swap(number) => move.swapped.add(number)
+    }
+  }
+
+  // The third of three waits in a row may take 4 s.
+  cost = 4s + 1ms * batch_ms * window
+  move.expect_moved_by(without_faults.now - start + 1us + cost * faults.size)
+  expect move.copies <= window * faults.size
 }
