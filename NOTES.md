@@ -21,6 +21,7 @@
 15. If each message's acknowledgment is reported less than `max_silence` after it was first sent, the source never calls the move off, however long the user's scans, reads and writes take.
 16. A move that's called off loses no write that was served.
 17. A throttle that waits for a stall starts once the passes stall, whatever became of earlier freezes.
+18. A lost or swapped message costs at most a wait and a few windows.
 
 ## Other rules
 - Ownership passes when the source asks for its handover record to be saved, since that save may land even if it's never confirmed. If the destination dies then, requests are held until it's back.
@@ -36,7 +37,7 @@
 - A range includes its start and not its end. One whose end isn't after its start is empty, and moves like any other.
 - Whatever the destination already had in the range is erased, by the copy or by an abort.
 - A source that crashes before its abort is saved goes back to copying, and one that crashes before its handover is saved still owns the range.
-- The destination drops a message that comes early, or while it's storing another, and its next acknowledgment has the source send the rest again at once. The source only has to wait to send again if a packet is lost, or if its first message after an abort or a crash finds the destination busy.
+- The destination drops a message that comes early, or while it's storing another, and its next acknowledgment has the source send the rest again at once, unless they have gone out again since that drop. The source only has to wait to send again if a packet is lost, or if its first message after an abort or a crash finds the destination busy.
 - The wait for a batch runs from when it last went out, or from the acknowledgment of the one before if that's later. Newer batches don't put it off.
 - After a silence, the wait is `resend_after` again once a batch that was first sent after it is acknowledged within `resend_after`, or two in a row if the link had been slow. While more batches are on their way, it's enough that such a batch's acknowledgment follows the one before that soon. Quick answers to the batches that were sent again don't count, so a second loss right after the first waits twice as long.
 - After quick acknowledgments, a slow batch is taken for a lost one, and sent again after `resend_after`. So each time that a quick link turns slow, a few windows are wasted. Writers that nearly fill the link could then outrun the move, which the trend reports.

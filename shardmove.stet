@@ -34,6 +34,7 @@ pub type Content = protocol.Content
 pub type Batch = protocol.Batch
 pub type Change = protocol.Change
 pub type Position = protocol.Position
+pub type Stamp = protocol.Stamp
 pub type Ack = protocol.Ack
 pub type Route = protocol.Route
 pub type Problem = protocol.Problem

@@ -2,7 +2,7 @@
 
 import bytes { Bytes }
 import ./keys { Key }
-import ./protocol { Ack, Batch, Message, Plan, Position, Problem, Route }
+import ./protocol { Ack, Batch, Message, Plan, Position, Problem, Route, Stamp }
 
 pub type DestinationStage = receiving | owner | aborted
 
@@ -30,8 +30,10 @@ pub type Destination {
   pub readonly record: DestinationRecord,
   // The record of the update that's being stored.
   internal readonly storing: DestinationRecord? = none,
-  // The furthest message that was dropped only because its turn hadn't come.
+  // Of the messages that were dropped only because their turn hadn't come, the furthest and the
+  // last to be sent.
   missed: Position = Position { attempt: 0, number: 0 },
+  missed_stamp: Stamp? = none,
 }
 
 pub fn Destination.start(take plan: Plan) -> Destination {
@@ -66,7 +68,7 @@ pub fn Destination.receive(edit self, take message: Message) -> Response {
 
   // A message that isn't stored changes nothing, except that one that's still needed is noted.
   claim if result is :drop(:busy | :too_early) {
-    identical(self, Destination { ..old self, missed: @missed })
+    identical(self, Destination { ..old self, missed: @missed, missed_stamp: @missed_stamp })
   } else {
     result is :store(_) or identical(self, old self)
   }
@@ -74,10 +76,7 @@ pub fn Destination.receive(edit self, take message: Message) -> Response {
   if message.plan != @record.plan { return :drop(:other_move) }
   if not message.position.is_after(@record.position) { return :send(@ack()) }
   if @drop_reason(message) is some(reason) {
-    if reason is :busy | :too_early and message.position.is_after(@missed) {
-      @missed = message.position
-    }
-
+    if reason is :busy | :too_early { @note_missed(message) }
     return :drop(reason)
   }
 
@@ -90,6 +89,11 @@ pub fn Destination.receive(edit self, take message: Message) -> Response {
   record = DestinationRecord { ..@record, stage, position: message.position }
   @storing = record
   :store(Update { batch, record })
+}
+
+fn Destination.note_missed(edit self, message: Message) {
+  if message.position.is_after(@missed) { @missed = message.position }
+  if message.stamp is some(stamp) { @missed_stamp = max(stamp, @missed_stamp else stamp) }
 }
 
 // Why a message that's new to this side can't be stored now.
@@ -110,7 +114,7 @@ pub fn Destination.stored(edit self) -> Ack fails Problem {
   claim if fails { identical(self, old self) }
 
   @record = @storing.take() else fail :not_asked
-  @ack()
+  Ack { ..@ack(), heard: @missed_stamp }
 }
 
 fn Destination.ack(self) -> Ack {

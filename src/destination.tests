@@ -140,3 +140,15 @@ test "a recovered destination carries on where its record says" {
   expect owner.route("c") == :serve
   expect owner.receive(message(1, 2, :hand_over)) == :send(ack(1, 2))
 }
+
+fn stamped(number: Count, serial: Count) -> Message {
+  Message { ..message(1, number), stamp: Stamp { attempt: 1, serial } }
+}
+
+test "an update's acknowledgment names the last to be sent of the messages that were dropped" {
+  var destination = Destination.start(plan)
+  expect destination.receive(stamped(2, serial: 5)) == :drop(:too_early)
+  expect destination.receive(stamped(1, serial: 4)) is :store(_)
+  expect destination.receive(stamped(3, serial: 3)) == :drop(:busy)
+  expect destination.stored().heard == Stamp { attempt: 1, serial: 5 }
+}

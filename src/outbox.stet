@@ -1,10 +1,10 @@
 // The source's messages that haven't been acknowledged. If no acknowledgment comes for a while, or
-// one asks for it, all of them are sent again, oldest first.
+// one shows that the oldest was dropped, all of them are sent again, oldest first.
 //
 // A silence may only mean that the link is slow, and then the copies hold up all that follows them.
 // So each silence doubles the wait, and it's only short again once the link has proved to be quick.
 
-import ./protocol { Ack, Content, Count, Message, Plan, Position, Problem }
+import ./protocol { Ack, Content, Count, Message, Plan, Position, Problem, Stamp }
 import ./settings { Interval }
 
 // The longest wait, as a multiple of `resend_after`. A link that takes up to 30 of those for a
@@ -16,8 +16,9 @@ pub type Outbox {
   pub readonly last: Position,
   pub readonly messages: List<Message> = [],
   resend_after: Interval,
-  // How many of the messages have gone out in this round.
-  sent: Size = 0,
+  // The stamps of the messages that have gone out in this round, which are the oldest.
+  on_the_way: List<Stamp> = [],
+  serial: Count = 0,
   // When each message first went out, for those that have.
   pub readonly first_sent: List<MonotonicTime> = [],
   // When the oldest message last went out, or became the oldest. Newer ones don't move this.
@@ -36,8 +37,7 @@ pub type Outbox {
   // Whether the last acknowledgment that proved anything took longer than `resend_after`.
   was_slow: Bool = false,
 }
-  claim @sent <= @messages.size <= @last.number
-  claim @sent <= @first_sent.size <= @messages.size
+  claim @on_the_way.size <= @first_sent.size <= @messages.size <= @last.number
   claim (@silent_since is none) == @first_sent.is_empty()
   claim if @silent_since is some(since) and @first_sent.first() is some(time) { time <= since }
   claim 1 <= @backoff <= max_backoff
@@ -60,22 +60,35 @@ pub fn Outbox.push(edit self, take plan: Plan, take content: Content) {
 
 // Returns a message that should be sent now, if there is one.
 pub fn Outbox.next(edit self, now: MonotonicTime) -> Message? {
-  claim if result is some(message) { @messages.has(message) }
+  claim if result is some(message) {
+    any kept in @messages { message == Message { ..kept, stamp: message.stamp } }
+  }
 
-  if @sent > 0 and @wake_at() is some(time) and now >= time {
-    @sent = 0
+  if not @on_the_way.is_empty() and @wake_at() is some(time) and now >= time {
+    @on_the_way.clear()
     @backoff = min(@wait_factor() * 2, max_backoff)
     @is_flowing = false
     @delayed_through = @last.number
   }
 
-  message = try @messages.get(@sent)
-  if @sent == @first_sent.size { @first_sent.push(now) }
-  if @sent == 0 { @quiet_since = now }
-  @sent += 1
+  sent = @on_the_way.size
+  if sent == @messages.size { return none }
+  if sent == @first_sent.size { @first_sent.push(now) }
+  if sent == 0 { @quiet_since = now }
   @silent_since = @silent_since else now
-  message
+
+  stamp = @new_stamp()
+  @on_the_way.push(stamp)
+  Message { ..@messages[sent], stamp: if @has_batches() { stamp } else { none } }
 }
+
+fn Outbox.new_stamp(edit self) -> Stamp {
+  @serial += 1
+  Stamp { attempt: @last.attempt, serial: @serial }
+}
+
+// The handover or the abort has an outbox to itself.
+fn Outbox.has_batches(self) -> Bool { @messages.first()?.content is some(:batch(_)) }
 
 // When `next` will have something to send again.
 pub fn Outbox.wake_at(self) -> MonotonicTime? {
@@ -90,7 +103,7 @@ pub fn Outbox.wake_at(self) -> MonotonicTime? {
 
 // Only batches back off. The handover and the abort are small, and someone is waiting on them.
 fn Outbox.wait_factor(self) -> Int {
-  if @messages.first()?.content is some(:batch(_)) and not @is_flowing { @backoff } else { 1 }
+  if @has_batches() and not @is_flowing { @backoff } else { 1 }
 }
 
 // The bytes of keys and values in the messages that `ack` would be the first to cover, or none if
@@ -107,19 +120,31 @@ pub fn Outbox.acknowledge(edit self, ack: Ack, now: MonotonicTime) fails Problem
   // A destination can only be ahead if this source has lost its record, or the id was used twice.
   if position.is_after(@last) { fail :never_sent }
   if position.attempt != @last.attempt or position.number <= @acknowledged() { return }
+  @remove_through(position.number, now)
 
-  count = position.number - @acknowledged()
+  // The destination takes nothing out of turn, so the rest have to follow the oldest again. Their
+  // new stamps keep any other report about this round from setting off another.
+  if @is_oldest_missing(ack) { @on_the_way.clear() }
+}
+
+fn Outbox.is_oldest_missing(self, ack: Ack) -> Bool {
+  oldest = @on_the_way.first() else return false
+  @has_batches() and ack.heard is some(heard) and heard >= oldest
+}
+
+fn Outbox.remove_through(edit self, number: Int, now: MonotonicTime) {
+  proved require @acknowledged() < number <= @last.number
+
+  count = number - @acknowledged()
   @messages.remove_range(0, count)
-
-  // Only an acknowledgment that's news gets this far, so repeats can't set off a flood.
-  @sent = if ack.wants_resend { 0 } else { max(@sent - count, 0) }
+  @on_the_way.remove_range(0, min(count, @on_the_way.size))
 
   went_out_at = @first_sent.get(count - 1)
   @first_sent.remove_range(0, min(count, @first_sent.size))
 
   // Tasks may report their times out of order, and no answer is owed before its message went out.
   @silent_since = @first_sent.first().map(time => max(time, now))
-  @judge_link(position.number, went_out_at, now)
+  @judge_link(number, went_out_at, now)
 
   // The destination is keeping up, so the rest get a full wait from now.
   @quiet_since = now

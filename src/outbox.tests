@@ -41,13 +41,22 @@ test "an acknowledgment covers earlier messages, and puts off the resend" {
   expect outbox.wake_at() is none
 }
 
+// Acknowledges a message, and says that the one that went out with this serial number has arrived.
+fn having_heard(number: Count, serial: Count) -> Ack {
+  Ack { ..ack(2, number), wants_resend: true, heard: Stamp { attempt: 2, serial } }
+}
+
 test "an acknowledgment can ask for the rest at once, but a repeat of it can't" {
   var outbox = outbox_of_three()
   _ = outbox.numbers_sent(start)
-  asking = Ack { ..ack(2, 1), wants_resend: true }
+  asking = having_heard(1, serial: each(2, 3))
   outbox.acknowledge(asking, start)
   expect outbox.numbers_sent(start) == [2, 3]
   outbox.acknowledge(asking, start)
+  expect outbox.numbers_sent(start) == []
+
+  // Nor can a later one that only tells of the same drop.
+  outbox.acknowledge(having_heard(2, serial: 3), start)
   expect outbox.numbers_sent(start) == []
 }
 

@@ -65,13 +65,25 @@ pub fn Content.data_size(self) -> Count {
   batch.changes.sum(change => change.key.size + (change.value?.size else 0))
 }
 
-// From the source to the destination.
-pub data Message { plan: Plan, position: Position, content: Content }
+// Tells one sending of a batch from another. Whatever is sent later has a greater stamp.
+pub data Stamp { attempt: Count, serial: Count }
+pub Stamp is Ordered
+
+// From the source to the destination. Only a batch has a stamp.
+pub data Message { plan: Plan, position: Position, content: Content, stamp: Stamp? = none }
 pub Message is Bytes
 
-// From the destination to the source: everything up to this position is durably stored. If it has
-// had to drop a later message, it asks for the rest to be sent again.
-pub data Ack { move_id: Int, position: Position, wants_resend: Bool = false }
+// From the destination to the source: everything up to this position is durably stored.
+pub data Ack {
+  move_id: Int,
+  position: Position,
+  // Whether it has had to drop a later message.
+  wants_resend: Bool = false,
+  // A message with this stamp has arrived, and nothing is being stored. So any other batch that
+  // went out by then was dropped, lost or overtaken.
+  heard: Stamp? = none,
+}
+
 pub Ack is Bytes
 
 // What to do with a request. `hold` means ask again later, `redirect` that it belongs to the other

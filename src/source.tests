@@ -41,7 +41,8 @@ test "the settings give a scan's limits, and when to send again" {
   expect source.next(start) == :scan(Scan { range: plan.range, max_keys: 5, max_bytes: 60 })
   source.scanned([], has_more: false)
   message = source.sent(start)
-  expect source.next(start) == :wait(start + 7s) and source.sent(start + 7s) == message
+  expect source.next(start) == :wait(start + 7s)
+  expect Message { ..source.sent(start + 7s), stamp: message.stamp } == message
 }
 
 test "each scan's batch replaces the span that it covered" {
@@ -539,7 +540,8 @@ test "after an hour's silence, quick acknowledgments bring the wait back to `res
 
   // The last batch is lost.
   expect on_the_way.size == 1 and source.wakes_at(now) == now + 1s
-  expect source.run_first_pass(now + 1s) == on_the_way
+  expect source.run_first_pass(now + 1s) is [again]
+    and Message { ..again, stamp: on_the_way[0].stamp } == on_the_way[0]
 }
 
 test "the handover and the abort are repeated every `resend_after`, however slow the batches were" {
