@@ -27,6 +27,9 @@ pub data Move {
   // The times when each batch was sent, by its number, and how many of them were repeats.
   sent_at: Map<Int, List<Duration>> = Map(),
   copies: Int = 0,
+  // How long all the freezes have lasted, and the handover.
+  freeze_time: Duration = 0s,
+  handover_time: Duration = 0s,
   // When the link will have taken all that's queued.
   free_at: MonotonicTime = start,
   // What's on its way, and when it arrives.
@@ -123,7 +126,10 @@ fn Move.arrive_at(edit self, time: MonotonicTime, take message: Message) {
 fn Move.sleep(edit self, until: MonotonicTime?, clients_due: MonotonicTime?) {
   arrival = if @takes_messages() { @messages.first()?.0 } else { none }
   times = [until, @stored_at, arrival, @acks.first()?.0, @scan?.0, clients_due]
-  @now = max(@now, times.filter_map(time => time).min() else panic("the move is stuck"))
+  then = max(@now, times.filter_map(time => time).min() else panic("the move is stuck"))
+  if @source.is_frozen() { @freeze_time += then - @now }
+  if @source.stage() is :handing_over { @handover_time += then - @now }
+  @now = then
 }
 
 fn Move.takes_messages(self) -> Bool { @stored_at is none or not @queues_messages }
