@@ -1,6 +1,6 @@
 // Batches that take longer than `resend_after` to cross a link that loses nothing.
 
-import shardmove { Budget, Source }
+import shardmove { Budget, Settings, Source }
 import ./link { Link, Move, Writer, key_of, plan, rows_of, start, usual_link }
 
 const megabyte_link = Link { ..usual_link, bytes_per_second: 1_000_000 }
@@ -50,4 +50,53 @@ test "a large row that keeps being rewritten doesn't keep a move from ending" {
   set_time_limit(120s)
   var move = move_with_large_row()
   move.expect_moved_by(25s)
+}
+
+type Window = Int where 1 <= it <= 16
+type Milliseconds = Int where 0 <= it <= 5000
+type KilobytesPerSecond = Int where 1 <= it <= 100
+type ValueSize = Int where 0 <= it <= 30_000
+type ValueSizes = List<ValueSize> where it.size <= 30
+
+// Small rows, with others of any size among them, on a link of any speed.
+data Trial {
+  window: Window,
+  speed: KilobytesPerSecond,
+  delay_ms: Milliseconds,
+  store_ms: Milliseconds,
+  sizes: ValueSizes,
+  rewritten_size: ValueSize,
+}
+
+fn Trial.move(self, resend_after: Duration) -> Move {
+  var source_data = rows_of(90, 20)
+  for i, size in @sizes { source_data.set(key_of(3 * i), List.filled(size, u8(7))) }
+
+  budget = Budget { keys: 5, bytes: 100_000, time: 1h }
+  settings = Settings { batch_keys: 4, batch_bytes: 1000, window: @window, resend_after }
+  Move {
+    link: Link {
+      bytes_per_second: 1000 * @speed,
+      delay: 1ms * @delay_ms,
+      store_time: 1ms * @store_ms,
+    },
+    source: Source.start(plan, budget, settings),
+    source_data,
+    writers: [Writer { rows: 1, value_size: @rewritten_size, interval: 1s }],
+  }
+}
+
+test "if nothing is lost or dropped, no batch is sent twice, and no client waits any longer" (
+  trial: Trial,
+) {
+  set_time_limit(120s)
+  var move = trial.move(resend_after: 1s), patient = trial.move(resend_after: 24h)
+  move.expect_moved_by(1h)
+  patient.expect_moved_by(1h)
+  expect move.copies == 0
+
+  // A few small messages may be ahead of the freeze's batch, or of the handover.
+  leeway = 1s * 500 / move.link.bytes_per_second
+  expect move.freeze_time + move.handover_time
+    <= patient.freeze_time + patient.handover_time + leeway
 }
