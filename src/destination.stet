@@ -74,6 +74,10 @@ pub fn Destination.receive(edit self, take message: Message) -> Response {
   }
 
   if message.plan != @record.plan { return :drop(:other_move) }
+  if message.is_probe() and @storing is none {
+    return :send(Ack { ..@ack(), heard: message.stamp })
+  }
+
   if not message.position.is_after(@record.position) { return :send(@ack()) }
   if @drop_reason(message) is some(reason) {
     if reason is :busy | :too_early { @note_missed(message) }

@@ -152,3 +152,19 @@ test "an update's acknowledgment names the last to be sent of the messages that 
   expect destination.receive(stamped(3, serial: 3)) == :drop(:busy)
   expect destination.stored().heard == Stamp { attempt: 1, serial: 5 }
 }
+
+test "a probe is answered and never stored, even before anything of its attempt has been" {
+  var destination = Destination.start(plan)
+  if each(false, true) { _ = destination.store(message(1, 1)) }
+  before = copy destination
+  probe = stamped(0, serial: 9)
+  answer = Ack { move_id: 7, position: before.record.position, heard: probe.stamp }
+  expect destination.receive(probe) == :send(answer) and destination == before
+}
+
+test "a probe that comes during an update doesn't have that batch taken for missing" {
+  var destination = Destination.start(plan)
+  _ = destination.store(stamped(1, serial: 1))
+  expect destination.receive(stamped(2, serial: 2)) is :store(_)
+  expect destination.receive(stamped(0, serial: 3)) == :send(ack(1, 1))
+}

@@ -1,14 +1,17 @@
-// The source's messages that haven't been acknowledged. If no acknowledgment comes for a while, or
-// one shows that the oldest was dropped, all of them are sent again, oldest first.
+// The source's messages that haven't been acknowledged.
 //
-// A silence may only mean that the link is slow, and then the copies hold up all that follows them.
-// So each silence doubles the wait, and it's only short again once the link has proved to be quick.
+// A silence may only mean that a batch is large or the link is slow, and then copies would hold up
+// all that follows them. So after a wait the source sends a small probe, which queues behind the
+// batches. They're only sent again once an acknowledgment shows that the oldest is missing.
+//
+// Even probes can fill a link that's slow enough. So each one doubles the wait, and it's only short
+// again once the link has proved to be quick.
 
-import ./protocol { Ack, Content, Count, Message, Plan, Position, Problem, Stamp }
+import ./protocol { Ack, Batch, Content, Count, Message, Plan, Position, Problem, Stamp }
 import ./settings { Interval }
 
 // The longest wait, as a multiple of `resend_after`. A link that takes up to 30 of those for a
-// window then clears the copies over twice as fast as they come.
+// window then clears the probes over twice as fast as they come.
 const max_backoff = 64
 
 pub type Outbox {
@@ -21,7 +24,8 @@ pub type Outbox {
   serial: Count = 0,
   // When each message first went out, for those that have.
   pub readonly first_sent: List<MonotonicTime> = [],
-  // When the oldest message last went out, or became the oldest. Newer ones don't move this.
+  // When the oldest message last went out, was asked about or became the oldest. Newer ones don't
+  // move this.
   quiet_since: MonotonicTime = MonotonicTime.distant_past(),
   // Since when the destination has owed an answer, and acknowledged nothing new. Sending again
   // doesn't move this.
@@ -61,14 +65,18 @@ pub fn Outbox.push(edit self, take plan: Plan, take content: Content) {
 // Returns a message that should be sent now, if there is one.
 pub fn Outbox.next(edit self, now: MonotonicTime) -> Message? {
   claim if result is some(message) {
-    any kept in @messages { message == Message { ..kept, stamp: message.stamp } }
+    (message.is_probe() and message == @probe(message.stamp))
+      or any kept in @messages { message == Message { ..kept, stamp: message.stamp } }
   }
 
   if not @on_the_way.is_empty() and @wake_at() is some(time) and now >= time {
-    @on_the_way.clear()
+    @quiet_since = now
+    if not @has_batches() { return @messages[0] }
+
     @backoff = min(@wait_factor() * 2, max_backoff)
     @is_flowing = false
     @delayed_through = @last.number
+    return @probe(@new_stamp())
   }
 
   sent = @on_the_way.size
@@ -82,6 +90,13 @@ pub fn Outbox.next(edit self, now: MonotonicTime) -> Message? {
   Message { ..@messages[sent], stamp: if @has_batches() { stamp } else { none } }
 }
 
+fn Outbox.probe(self, stamp: Stamp?) -> Message {
+  require not @messages.is_empty()
+
+  position = Position { attempt: @last.attempt, number: 0 }
+  Message { plan: @messages[0].plan, position, content: :batch(Batch {}), stamp }
+}
+
 fn Outbox.new_stamp(edit self) -> Stamp {
   @serial += 1
   Stamp { attempt: @last.attempt, serial: @serial }
@@ -90,7 +105,7 @@ fn Outbox.new_stamp(edit self) -> Stamp {
 // The handover or the abort has an outbox to itself.
 fn Outbox.has_batches(self) -> Bool { @messages.first()?.content is some(:batch(_)) }
 
-// When `next` will have something to send again.
+// When `next` will have a probe to send, or will repeat the handover or the abort.
 pub fn Outbox.wake_at(self) -> MonotonicTime? {
   claim (result is none) == @messages.is_empty()
   claim if result is some(time) {
@@ -119,8 +134,8 @@ pub fn Outbox.acknowledge(edit self, ack: Ack, now: MonotonicTime) fails Problem
 
   // A destination can only be ahead if this source has lost its record, or the id was used twice.
   if position.is_after(@last) { fail :never_sent }
-  if position.attempt != @last.attempt or position.number <= @acknowledged() { return }
-  @remove_through(position.number, now)
+  is_news = position.attempt == @last.attempt and position.number > @acknowledged()
+  if is_news { @remove_through(position.number, now) }
 
   // The destination takes nothing out of turn, so the rest have to follow the oldest again. Their
   // new stamps keep any other report about this round from setting off another.

@@ -23,19 +23,48 @@ fn Outbox.numbers_sent(edit self, now: MonotonicTime) -> List<Int> {
   numbers
 }
 
-test "messages are sent once, and again after a silence" {
+// Has a probe go out now, and returns the answer of a destination that has stored nothing new.
+fn Outbox.answer_to_probe(edit self, now: MonotonicTime) -> Ack {
+  message = @next(now) else panic("nothing was sent")
+  expect message.is_probe() and @numbers_sent(now) == []
+  Ack { ..ack(2, @acknowledged()), heard: message.stamp }
+}
+
+test "messages are sent once, and again only when a probe's answer shows that they're missing" {
   var outbox = outbox_of_three()
   expect outbox.numbers_sent(start) == [1, 2, 3]
   expect outbox.numbers_sent(start + 999ms) == []
   expect outbox.wake_at() == start + 1s
+  answer = outbox.answer_to_probe(start + 1s)
+  outbox.acknowledge(answer, start + 1s)
   expect outbox.numbers_sent(start + 1s) == [1, 2, 3]
+  outbox.acknowledge(answer, start + 1s)
+  expect outbox.numbers_sent(start + 1s) == []
 }
 
-test "an acknowledgment covers earlier messages, and puts off the resend" {
+test "an answer says nothing of a batch that went out after its probe" {
+  var outbox = outbox_of_three()
+  _ = outbox.numbers_sent(start)
+  answer = outbox.answer_to_probe(start + 1s)
+  outbox.push_batch()
+  expect outbox.numbers_sent(start + 1s) == [4]
+  outbox.acknowledge(Ack { ..ack(2, 3), heard: answer.heard }, start + 1s)
+  expect outbox.numbers_sent(start + 1s) == []
+}
+
+test "nor does the answer to an earlier attempt's probe" {
+  var outbox = outbox_of_three()
+  _ = outbox.numbers_sent(start)
+  outbox.acknowledge(Ack { ..ack(1, 3), heard: Stamp { attempt: 1, serial: 99 } }, start)
+  expect outbox.numbers_sent(start) == []
+}
+
+test "an acknowledgment covers earlier messages, and puts off the probe" {
   var outbox = outbox_of_three()
   _ = outbox.numbers_sent(start)
   outbox.acknowledge(ack(2, 2), start + 500ms)
   expect outbox.numbers_sent(start + 1s) == []
+  outbox.acknowledge(outbox.answer_to_probe(start + 1500ms), start + 1500ms)
   expect outbox.numbers_sent(start + 1500ms) == [3]
   outbox.acknowledge(ack(2, 3), start + 2s)
   expect outbox.wake_at() is none
@@ -71,7 +100,7 @@ test "an acknowledgment of what was never sent is refused" {
   expect outbox.acknowledge(each(ack(2, 4), ack(3, 1)), start) fails :never_sent
 }
 
-// Sends all that's due, sleeps until it has to be sent again, and returns how long that was.
+// Sends all that's due, sleeps until the next probe is, and returns how long that was.
 fn Outbox.sit_out(edit self, edit now: MonotonicTime) -> Duration {
   expect not @numbers_sent(now).is_empty()
   wait = (@wake_at() else panic("a message is waiting")) - now
@@ -99,7 +128,13 @@ test "on a quick link, every other batch can be lost without the wait growing" {
   round_trip = each(10ms, 1s)
   for number in 1..=20 {
     outbox.push_batch()
-    if number % 2 == 0 { expect outbox.sit_out(edit now) == 1s }
+    if number % 2 == 0 {
+      expect outbox.sit_out(edit now) == 1s
+      answer = outbox.answer_to_probe(now)
+      now += round_trip
+      outbox.acknowledge(answer, now)
+    }
+
     expect outbox.numbers_sent(now) == [number]
     now += round_trip
     outbox.acknowledge(ack(2, number), now)
@@ -129,12 +164,13 @@ test "an acknowledgment may cover messages that haven't gone out yet" {
   expect outbox.sit_out(edit now) == 1s
 }
 
-test "a silence begins when a message goes out, and neither a copy nor a later one restarts it" {
+test "a silence begins when a message goes out, and nothing that's sent later restarts it" {
   var outbox = outbox_of_three()
   expect outbox.silent_since is none
   _ = outbox.numbers_sent(start + 1s)
   outbox.push_batch()
   expect outbox.numbers_sent(start + 1.5s) == [4]
+  outbox.acknowledge(outbox.answer_to_probe(start + 2s), start + 2s)
   expect outbox.numbers_sent(start + 2s) == [1, 2, 3, 4]
   expect outbox.silent_since == start + 1s
 }

@@ -65,13 +65,16 @@ pub fn Content.data_size(self) -> Count {
   batch.changes.sum(change => change.key.size + (change.value?.size else 0))
 }
 
-// Tells one sending of a batch from another. Whatever is sent later has a greater stamp.
+// Tells one sending of a batch or a probe from another. Whatever is sent later has a greater stamp.
 pub data Stamp { attempt: Count, serial: Count }
 pub Stamp is Ordered
 
-// From the source to the destination. Only a batch has a stamp.
+// From the source to the destination. The handover and the abort have no stamp.
 pub data Message { plan: Plan, position: Position, content: Content, stamp: Stamp? = none }
 pub Message is Bytes
+
+// A probe asks what has arrived. It's an empty batch with the number 0, so it's never stored.
+pub fn Message.is_probe(self) -> Bool { @position.number == 0 }
 
 // From the destination to the source: everything up to this position is durably stored.
 pub data Ack {

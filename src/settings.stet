@@ -27,8 +27,8 @@ pub data Settings {
   batch_bytes: Positive = 1 << 20,
   // How many batches may be waiting for an acknowledgment. The source keeps these in memory.
   window: Positive = 4,
-  // How long to wait for an acknowledgment before sending again. On a link that's slow or silent,
-  // batches wait up to 64 times as long.
+  // How long to wait for an acknowledgment before asking what's missing, and sending that again.
+  // On a link that's slow or silent, batches wait up to 64 times as long.
   resend_after: Interval = 1s,
   // How many passes without progress, or freezes that are given up, count as not converging.
   patience: Positive = 3,

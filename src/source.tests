@@ -27,6 +27,14 @@ fn Source.acknowledge(edit self, message: Message, now: MonotonicTime = start) {
   @receive(Ack { move_id: plan.id, position: message.position }, now)
 }
 
+// Has a probe go out now, and answers that nothing has been stored.
+fn Source.report_loss(edit self, now: MonotonicTime) {
+  probe = @sent(now)
+  expect probe.is_probe()
+  position = Position { attempt: 0, number: 0 }
+  @receive(Ack { move_id: plan.id, position, heard: probe.stamp }, now)
+}
+
 test "nothing happens until the first record is saved" {
   var source = Source.start(plan, budget)
   expect source.saved() fails :not_asked
@@ -42,6 +50,7 @@ test "the settings give a scan's limits, and when to send again" {
   source.scanned([], has_more: false)
   message = source.sent(start)
   expect source.next(start) == :wait(start + 7s)
+  source.report_loss(start + 7s)
   expect Message { ..source.sent(start + 7s), stamp: message.stamp } == message
 }
 
@@ -531,6 +540,7 @@ test "after an hour's silence, quick acknowledgments bring the wait back to `res
   var now = source.lose_an_hour()
   expect now <= start + 1h + 64s
 
+  source.report_loss(now)
   var on_the_way = source.run_first_pass(now)
   for _ in 0..24 {
     now += 2ms
@@ -540,6 +550,7 @@ test "after an hour's silence, quick acknowledgments bring the wait back to `res
 
   // The last batch is lost.
   expect on_the_way.size == 1 and source.wakes_at(now) == now + 1s
+  source.report_loss(now + 1s)
   expect source.run_first_pass(now + 1s) is [again]
     and Message { ..again, stamp: on_the_way[0].stamp } == on_the_way[0]
 }

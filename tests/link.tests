@@ -89,7 +89,7 @@ fn Move.report_scan(edit self) {
 
 // Returns the message's number if it's the first copy of a batch.
 fn Move.note_sent(edit self, message: Message) -> Int? {
-  if message.content is not :batch(_) { return none }
+  if message.content is not :batch(_) or message.is_probe() { return none }
   edit times = @sent_at.get_or_insert(message.position.number, [])
   times.push(@now - start)
   if times.size == 1 { return message.position.number }

@@ -61,12 +61,11 @@ fn outcome_under(settings: Settings) -> SourceStage {
   move.source.stage()
 }
 
-// The copies only bring repeated acknowledgments, and the new batches wait behind them.
-test "sending again can make a silence on a slow link, unless either setting is raised" {
+test "batches that take 2.1 s each don't make a longer silence than that" {
   set_time_limit(120s)
-  expect outcome_under(Settings { max_silence: 10s }) == :aborted
-  expect outcome_under(Settings { max_silence: 15s }) == :moved
-  expect outcome_under(Settings { max_silence: 10s, resend_after: 3s }) == :moved
+  expect outcome_under(Settings { max_silence: 2s }) == :aborted
+  expect outcome_under(Settings { max_silence: 2.2s }) == :moved
+  expect outcome_under(Settings { max_silence: 10s }) == :moved
 }
 
 type Window = Int where 1 <= it <= 12
