@@ -40,8 +40,9 @@
 - The destination drops a message that comes early, or while it's storing another, and its next acknowledgment has the source send the rest again at once, unless they have gone out again since that drop. The source only has to wait to send again if a packet is lost, or if its first message after an abort or a crash finds the destination busy.
 - A batch is only sent again once the destination has shown that it's missing. When a wait ends, the source sends a probe to ask, which is an empty batch with the number 0. A destination that's storing an update doesn't say.
 - The wait for a batch runs from when it last went out or was asked about, or from the acknowledgment of the one before if that's later. Newer batches don't put it off.
-- After a silence, the wait is `resend_after` again once a batch that was first sent after it is acknowledged within `resend_after`, or two in a row if the link had been slow. While more batches are on their way, it's enough that such a batch's acknowledgment follows the one before that soon. Quick answers to the batches that were sent again don't count, so a second loss right after the first waits twice as long.
-- On a link whose acknowledgments come more than `resend_after` apart, the wait never shrinks, so losses can bring it up to the full 64 times. A crash of the source starts it over.
+- After a silence, the wait is `resend_after` again once a batch that was first sent after it is acknowledged within `resend_after`, or two in a row if the link had been slow. While more batches are on their way, it's enough that such a batch's acknowledgment follows the one before that soon.
+- On a link whose acknowledgments come more than `resend_after` apart, the wait never shrinks, so it can reach the full 64 times. Making good a loss starts it over, and so does a crash of the source.
+- Each copy of a lost batch waits twice as long as the last. If an earlier copy is stored after all, because probes overtook it, the wait stays at least that long until a batch is really lost.
 - A report that wasn't asked for or has the wrong shape fails, and changes nothing. So does an acknowledgment that's ahead of the source's newest message. One from an earlier attempt or another move is ignored.
 - The speed is the bytes of keys and values in this pass's acknowledged batches, over the time since its first scan or read was handed out, rounded down to whole bytes a second. A deleted key counts for its length. It's worked out whenever a batch is first acknowledged, even an empty one, unless no time has passed. It outlasts the copying, but not a crash.
 - A later pass that began with a remainder within the budget leaves the speed alone. So does every pass that begins during a freeze, whatever budget has been given since.

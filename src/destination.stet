@@ -28,8 +28,9 @@ pub type Response = store(Update) | send(Ack) | drop(DropReason)
 pub type Destination {
   // The last record that's known to be durable.
   pub readonly record: DestinationRecord,
-  // The record of the update that's being stored.
+  // The record of the update that's being stored, and its message's stamp.
   internal readonly storing: DestinationRecord? = none,
+  storing_stamp: Stamp? = none,
   // Of the messages that were dropped only because their turn hadn't come, the furthest and the
   // last to be sent.
   missed: Position = Position { attempt: 0, number: 0 },
@@ -92,6 +93,7 @@ pub fn Destination.receive(edit self, take message: Message) -> Response {
 
   record = DestinationRecord { ..@record, stage, position: message.position }
   @storing = record
+  @storing_stamp = message.stamp
   :store(Update { batch, record })
 }
 
@@ -118,7 +120,7 @@ pub fn Destination.stored(edit self) -> Ack fails Problem {
   claim if fails { identical(self, old self) }
 
   @record = @storing.take() else fail :not_asked
-  Ack { ..@ack(), heard: @missed_stamp }
+  Ack { ..@ack(), heard: @missed_stamp, stored: @storing_stamp.take() }
 }
 
 fn Destination.ack(self) -> Ack {

@@ -145,12 +145,14 @@ fn stamped(number: Count, serial: Count) -> Message {
   Message { ..message(1, number), stamp: Stamp { attempt: 1, serial } }
 }
 
-test "an update's acknowledgment names the last to be sent of the messages that were dropped" {
+test "an update's acknowledgment names its message, and the last to be sent of those dropped" {
   var destination = Destination.start(plan)
   expect destination.receive(stamped(2, serial: 5)) == :drop(:too_early)
   expect destination.receive(stamped(1, serial: 4)) is :store(_)
   expect destination.receive(stamped(3, serial: 3)) == :drop(:busy)
-  expect destination.stored().heard == Stamp { attempt: 1, serial: 5 }
+  answer = destination.stored()
+  expect answer.heard == Stamp { attempt: 1, serial: 5 }
+  expect answer.stored == Stamp { attempt: 1, serial: 4 }
 }
 
 test "a probe is answered and never stored, even before anything of its attempt has been" {

@@ -32,6 +32,10 @@ pub type Outbox {
   pub readonly silent_since: MonotonicTime? = none,
   // How many times `resend_after` to wait for a batch, unless they're flowing.
   backoff: Int = 1,
+  // The least that `backoff` shrinks to. It's raised on a link where probes overtake batches.
+  least_backoff: Int = 1,
+  // The stamp of the oldest batch, if a probe has shown it to be missing.
+  presumed_lost: Stamp? = none,
   // Whether acknowledgments are following each other within `resend_after`. It ends when the outbox
   // is empty, since the next one then needs a whole round trip.
   is_flowing: Bool = false,
@@ -44,7 +48,7 @@ pub type Outbox {
   claim @on_the_way.size <= @first_sent.size <= @messages.size <= @last.number
   claim (@silent_since is none) == @first_sent.is_empty()
   claim if @silent_since is some(since) and @first_sent.first() is some(time) { time <= since }
-  claim 1 <= @backoff <= max_backoff
+  claim 1 <= @least_backoff <= @backoff <= max_backoff
   claim every i, message in @messages {
     message.position.attempt == @last.attempt and message.position.number == @acknowledged() + 1 + i
   }
@@ -118,7 +122,8 @@ pub fn Outbox.wake_at(self) -> MonotonicTime? {
 
 // Only batches back off. The handover and the abort are small, and someone is waiting on them.
 fn Outbox.wait_factor(self) -> Int {
-  if @has_batches() and not @is_flowing { @backoff } else { 1 }
+  if not @has_batches() { return 1 }
+  if @is_flowing { @least_backoff } else { @backoff }
 }
 
 // The bytes of keys and values in the messages that `ack` would be the first to cover, or none if
@@ -135,16 +140,39 @@ pub fn Outbox.acknowledge(edit self, ack: Ack, now: MonotonicTime) fails Problem
   // A destination can only be ahead if this source has lost its record, or the id was used twice.
   if position.is_after(@last) { fail :never_sent }
   is_news = position.attempt == @last.attempt and position.number > @acknowledged()
-  if is_news { @remove_through(position.number, now) }
+  if is_news {
+    @remove_through(position.number, now)
+    @judge_loss(ack.stored)
+  }
+
+  missing = @missing_stamp(ack) else return
+  if not is_news { @presume_lost(missing) }
 
   // The destination takes nothing out of turn, so the rest have to follow the oldest again. Their
   // new stamps keep any other report about this round from setting off another.
-  if @is_oldest_missing(ack) { @on_the_way.clear() }
+  @on_the_way.clear()
 }
 
-fn Outbox.is_oldest_missing(self, ack: Ack) -> Bool {
-  oldest = @on_the_way.first() else return false
-  @has_batches() and ack.heard is some(heard) and heard >= oldest
+// The stamp of the oldest batch, if `ack` shows that a later message has arrived in its place.
+fn Outbox.missing_stamp(self, ack: Ack) -> Stamp? {
+  oldest = try @on_the_way.first()
+  if @has_batches() and ack.heard is some(heard) and heard >= oldest { oldest } else { none }
+}
+
+// The destination is answering, so the probes before this no longer count. But the batch may only
+// have been overtaken, so each copy of it waits twice as long as the last.
+fn Outbox.presume_lost(edit self, stamp: Stamp) {
+  @presumed_lost = stamp
+  @least_backoff = min(@least_backoff * 2, max_backoff)
+  @backoff = @least_backoff
+}
+
+// If a batch that was presumed lost turns up after all, the wait stays long enough for the next.
+fn Outbox.judge_loss(edit self, stored: Stamp?) {
+  lost = @presumed_lost.take() else return
+  if stored is some(stamp) and stamp <= lost { return }
+  @least_backoff = 1
+  @backoff = 1
 }
 
 fn Outbox.remove_through(edit self, number: Int, now: MonotonicTime) {
@@ -174,7 +202,7 @@ fn Outbox.judge_link(edit self, number: Int, first_sent: MonotonicTime?, now: Mo
   } else if number > @delayed_through and first_sent is some(time) {
     // One quick round trip after a slow one may only be the short batch at the end of a pass.
     is_slow = now - time > @resend_after
-    if not is_slow and not @was_slow { @backoff = 1 }
+    if not is_slow and not @was_slow { @backoff = @least_backoff }
     @was_slow = is_slow
   }
 

@@ -141,6 +141,44 @@ test "on a quick link, every other batch can be lost without the wait growing" {
   }
 }
 
+// Has the oldest batch presumed lost when its wait ends, sends it again, and returns that wait.
+fn Outbox.lose_oldest(edit self, edit now: MonotonicTime) -> Duration {
+  wait = (@wake_at() else panic("a message is waiting")) - now
+  now += wait
+  @acknowledge(@answer_to_probe(now), now)
+  expect not @numbers_sent(now).is_empty()
+  wait
+}
+
+test "each copy of a batch waits twice as long, and the next loss only waits `resend_after`" {
+  var outbox = outbox_of_three(), now = start
+  _ = outbox.numbers_sent(now)
+  for seconds in [1, 2, 4, 8, 16, 32, 64, 64] {
+    expect outbox.lose_oldest(edit now) == 1s * seconds
+  }
+
+  outbox.acknowledge(Ack { ..ack(2, 1), stored: each(none, outbox.on_the_way.first()) }, now)
+  expect outbox.lose_oldest(edit now) == 1s
+}
+
+test "if the first copy turns up after all, the wait stays as long, until a batch is really lost" {
+  var outbox = outbox_of_three(), now = start
+  _ = outbox.numbers_sent(now)
+  first_copy = outbox.on_the_way[0]
+  for seconds in [1, 2] { expect outbox.lose_oldest(edit now) == 1s * seconds }
+  outbox.acknowledge(Ack { ..ack(2, 1), stored: first_copy }, now)
+  for number in 3..10 {
+    outbox.push_batch()
+    _ = outbox.numbers_sent(now)
+    outbox.acknowledge(ack(2, number), now)
+  }
+
+  expect outbox.lose_oldest(edit now) == 4s
+  outbox.acknowledge(Ack { ..ack(2, 10), stored: outbox.on_the_way[0] }, now)
+  outbox.push_batch()
+  expect outbox.sit_out(edit now) == 1s
+}
+
 test "a steady run of acknowledgments shortens the wait, even if each batch queues for longer" {
   var outbox = outbox_of_three(), now = start
   for _ in 0..7 { _ = outbox.sit_out(edit now) }

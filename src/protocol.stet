@@ -85,6 +85,8 @@ pub data Ack {
   // A message with this stamp has arrived, and nothing is being stored. So any other batch that
   // went out by then was dropped, lost or overtaken.
   heard: Stamp? = none,
+  // The stamp of the message whose update has just been stored.
+  stored: Stamp? = none,
 }
 
 pub Ack is Bytes

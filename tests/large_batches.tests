@@ -52,6 +52,12 @@ test "a large row that keeps being rewritten doesn't keep a move from ending" {
   move.expect_moved_by(25s)
 }
 
+test "nor does it if probes overtake it, so that it's taken for lost at first" {
+  set_time_limit(120s)
+  var move = Move { ..move_with_large_row(), probes_overtake: true }
+  move.expect_moved_by(60s)
+}
+
 type Window = Int where 1 <= it <= 16
 type Milliseconds = Int where 0 <= it <= 5000
 type KilobytesPerSecond = Int where 1 <= it <= 100
@@ -99,4 +105,17 @@ test "if nothing is lost or dropped, no batch is sent twice, and no client waits
   leeway = 1s * 500 / move.link.bytes_per_second
   expect move.freeze_time + move.handover_time
     <= patient.freeze_time + patient.handover_time + leeway
+}
+
+// A `resend_after` that only just lets a window of the largest batches across within 30 of it.
+fn Trial.least_resend_after(self) -> Duration {
+  largest = 1200 + max(@sizes.max() else 0, @rewritten_size)
+  ((1ms * largest / @speed + 1ms * @store_ms) * @window + 1ms * @delay_ms) / 30 + 1us
+}
+
+test "if probes overtake batches, the wait grows until they don't" (trial: Trial) {
+  set_time_limit(120s)
+  var move = Move { ..trial.move(trial.least_resend_after()), probes_overtake: true }
+  move.expect_moved_by(1h)
+  expect move.copies <= 10 * trial.window
 }

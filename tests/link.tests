@@ -46,6 +46,8 @@ pub data Move {
   // Those whose first copy arrives just after the next message, or else 1 s late.
   swapped: Set<Int> = Set(),
   late: Message? = none,
+  // Whether a probe skips the queue, as it might if each message had its own connection.
+  probes_overtake: Bool = false,
   writers: List<Writer> = [],
   rng: Rng = random.new(1),
 }
@@ -101,6 +103,8 @@ fn Move.send(edit self, take message: Message) {
   size = bytes.encode(message).size
   @sent_bytes += size
   @sent_data += message.content.data_size()
+  if @probes_overtake and message.is_probe() { return @arrive_at(@now + @link.delay, message) }
+
   @free_at = max(@free_at, @now) + 1s * size / @link.bytes_per_second
   arrival = @free_at + @link.delay
 
