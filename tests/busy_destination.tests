@@ -1,7 +1,7 @@
 // Moves to a destination that's given each message as it arrives, and drops it if it's busy.
 
 import shardmove { Budget, Settings, Source }
-import ./link { Link, Move, Writer, plan, rows_of, usual_link }
+import ./link { Link, Move, Writer, key_of, plan, rows_of, start, usual_link }
 
 // The writers use 30% of the link, and an update takes a little longer than a batch does to cross.
 fn move_to_slow_store(window: Int, queues_messages: Bool) -> Move {
@@ -25,4 +25,69 @@ test "that takes at most 18 s if the destination queues messages" {
   set_time_limit(120s)
   var move = move_to_slow_store(each(4, 16), queues_messages: true)
   move.expect_moved_by(18s)
+}
+
+type Window = Int where 2 <= it <= 40
+type Milliseconds = Int where 0 <= it <= 200
+type KilobytesPerSecond = Int where 10 <= it <= 1000
+type ValueSize = Int where 0 <= it <= 10_000
+type ValueSizes = List<ValueSize> where 1 <= it.size <= 12
+type Percent = Int where 1 <= it <= 70
+
+const row_count = 400
+
+// Each row is a batch, and their sizes repeat.
+data Trial {
+  speed: KilobytesPerSecond,
+  delay_ms: Milliseconds,
+  store_ms: Milliseconds,
+  sizes: ValueSizes,
+}
+
+fn Trial.move(self, window: Int) -> Move {
+  var source_data = rows_of(0, 0)
+  for i in 0..row_count {
+    source_data.set(key_of(i), List.filled(@sizes[i % @sizes.size], u8(7)))
+  }
+
+  budget = Budget { keys: 10, bytes: 1_000_000, time: 1m }
+  Move {
+    link: Link {
+      bytes_per_second: 1000 * @speed,
+      delay: 1ms * @delay_ms,
+      store_time: 1ms * @store_ms,
+    },
+    source: Source.start(plan, budget, Settings { batch_keys: 1, window }),
+    source_data,
+    queues_messages: false,
+  }
+}
+
+fn Trial.largest(self) -> Size { @sizes.max() else panic("there's at least one size") }
+
+// How long one of the largest batches takes to cross.
+fn Trial.crossing(self) -> Duration { 1ms * (@largest() + 100) / @speed }
+
+// A window of 1 never has anything dropped.
+test "a window costs no more time than one batch at a time does, but for a few windows" (
+  trial: Trial,
+  window: Window,
+) {
+  set_time_limit(120s)
+  var single = trial.move(window: 1), move = trial.move(window)
+  single.expect_moved_by(1h)
+  move.expect_moved_by((single.now - start) * 11 / 10 + trial.crossing() * window * 3)
+}
+
+test "a move ends under any window, if one batch at a time would outpace the writers" (
+  trial: Trial,
+  window: Window,
+  load: Percent,
+) {
+  set_time_limit(120s)
+  round_trip = trial.crossing() + 1ms * (2 * trial.delay_ms + trial.store_ms)
+  var move = trial.move(window)
+  interval = round_trip * 100 / load
+  move.writers = [Writer { rows: row_count, value_size: trial.largest(), interval }]
+  move.expect_moved_by(round_trip * row_count * 5)
 }
