@@ -38,6 +38,7 @@
 - Whatever the destination already had in the range is erased, by the copy or by an abort.
 - A source that crashes before its abort is saved goes back to copying, and one that crashes before its handover is saved still owns the range.
 - The destination drops a message that comes early, or while it's storing another, and its next acknowledgment has the source send the rest again at once, unless they have gone out again since that drop. The source only has to wait to send again if a packet is lost, or if its first message after an abort or a crash finds the destination busy.
+- After a drop, fewer batches are on their way at once: half as many if only one got through, or as many as fill the quickest round trip, and at least two, if they were queueing on the link. One more is allowed after every n acknowledgments without a drop, where n counts the cuts since the source started. Only one batch is read ahead of that limit.
 - A batch is only sent again once the destination has shown that it's missing. When a wait ends, the source sends a probe to ask, which is an empty batch with the number 0. A destination that's storing an update doesn't say.
 - The wait for a batch runs from when it last went out or was asked about, or from the acknowledgment of the one before if that's later. Newer batches don't put it off.
 - After a silence, the wait is `resend_after` again once a batch that was first sent after it is acknowledged within `resend_after`, or two in a row if the link had been slow. While more batches are on their way, it's enough that such a batch's acknowledgment follows the one before that soon.

@@ -7,6 +7,7 @@
 // Even probes can fill a link that's slow enough. So each one doubles the wait, and it's only short
 // again once the link has proved to be quick.
 
+import ./pacer { Pacer }
 import ./protocol { Ack, Batch, Content, Count, Message, Plan, Position, Problem, Stamp }
 import ./settings { Interval }
 
@@ -22,6 +23,7 @@ pub type Outbox {
   // The stamps of the messages that have gone out in this round, which are the oldest.
   on_the_way: List<Stamp> = [],
   serial: Count = 0,
+  pacer: Pacer = Pacer(),
   // When each message first went out, for those that have.
   pub readonly first_sent: List<MonotonicTime> = [],
   // When the oldest message last went out, was asked about or became the oldest. Newer ones don't
@@ -61,6 +63,9 @@ pub fn Outbox.new(last: Position, resend_after: Interval) -> Outbox {
 // The number of the last message that was acknowledged.
 pub fn Outbox.acknowledged(self) -> Int { @last.number - @messages.size }
 
+// Whether a batch is having to wait its turn. Any more that were read now would only go stale.
+pub fn Outbox.is_backed_up(self) -> Bool { @pacer.limit is some(limit) and @messages.size > limit }
+
 pub fn Outbox.push(edit self, take plan: Plan, take content: Content) {
   @last.number += 1
   @messages.push(Message { plan, position: @last, content })
@@ -84,7 +89,7 @@ pub fn Outbox.next(edit self, now: MonotonicTime) -> Message? {
   }
 
   sent = @on_the_way.size
-  if sent == @messages.size { return none }
+  if sent == @messages.size or not @pacer.allows(sent) { return none }
   if sent == @first_sent.size { @first_sent.push(now) }
   if sent == 0 { @quiet_since = now }
   @silent_since = @silent_since else now
@@ -146,7 +151,11 @@ pub fn Outbox.acknowledge(edit self, ack: Ack, now: MonotonicTime) fails Problem
   }
 
   missing = @missing_stamp(ack) else return
-  if not is_news { @presume_lost(missing) }
+  if is_news and ack.wants_resend {
+    @pacer.note_drop(@on_the_way.size + 1, now)
+  } else {
+    @presume_lost(missing)
+  }
 
   // The destination takes nothing out of turn, so the rest have to follow the oldest again. Their
   // new stamps keep any other report about this round from setting off another.
@@ -162,6 +171,7 @@ fn Outbox.missing_stamp(self, ack: Ack) -> Stamp? {
 // The destination is answering, so the probes before this no longer count. But the batch may only
 // have been overtaken, so each copy of it waits twice as long as the last.
 fn Outbox.presume_lost(edit self, stamp: Stamp) {
+  @pacer.note_loss()
   @presumed_lost = stamp
   @least_backoff = min(@least_backoff * 2, max_backoff)
   @backoff = @least_backoff
@@ -187,6 +197,7 @@ fn Outbox.remove_through(edit self, number: Int, now: MonotonicTime) {
 
   // Tasks may report their times out of order, and no answer is owed before its message went out.
   @silent_since = @first_sent.first().map(time => max(time, now))
+  if went_out_at is some(time) { @pacer.note_acknowledged(time, now) }
   @judge_link(number, went_out_at, now)
 
   // The destination is keeping up, so the rest get a full wait from now.

@@ -77,16 +77,27 @@ fn having_heard(number: Count, serial: Count) -> Ack {
 
 test "an acknowledgment can ask for the rest at once, but a repeat of it can't" {
   var outbox = outbox_of_three()
+  outbox.push_batch()
   _ = outbox.numbers_sent(start)
-  asking = having_heard(1, serial: each(2, 3))
+  outbox.acknowledge(ack(2, 1), start)
+  asking = having_heard(2, serial: each(3, 4))
   outbox.acknowledge(asking, start)
-  expect outbox.numbers_sent(start) == [2, 3]
+  expect outbox.numbers_sent(start) == [3, 4]
   outbox.acknowledge(asking, start)
   expect outbox.numbers_sent(start) == []
 
   // Nor can a later one that only tells of the same drop.
-  outbox.acknowledge(having_heard(2, serial: 3), start)
+  outbox.acknowledge(having_heard(3, serial: 4), start)
   expect outbox.numbers_sent(start) == []
+}
+
+test "if only one batch got through, the rest follow more slowly" {
+  var outbox = outbox_of_three()
+  _ = outbox.numbers_sent(start)
+  outbox.acknowledge(having_heard(1, serial: 3), start)
+  expect outbox.numbers_sent(start) == [2] and outbox.is_backed_up()
+  outbox.acknowledge(having_heard(2, serial: 3), start)
+  expect outbox.numbers_sent(start) == [3] and not outbox.is_backed_up()
 }
 
 test "an acknowledgment from an earlier attempt counts for nothing" {

@@ -25,7 +25,8 @@ pub data Settings {
   // A batch has at most this many keys, and about this many bytes.
   batch_keys: Positive = 1000,
   batch_bytes: Positive = 1 << 20,
-  // How many batches may be waiting for an acknowledgment. The source keeps these in memory.
+  // How many batches may be waiting for an acknowledgment. The source keeps these in memory. It
+  // sends fewer at once while the destination keeps dropping them.
   window: Positive = 4,
   // How long to wait for an acknowledgment before asking what's missing, and sending that again.
   // On a link that's slow or silent, batches wait up to 64 times as long.

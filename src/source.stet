@@ -568,6 +568,7 @@ fn Source.next_copy(edit self, now: MonotonicTime) -> Step? {
   proved require @record.stage is :copying and @is_saved
 
   if @job is not :idle or @outbox.messages.size >= @settings.window { return none }
+  if @outbox.is_backed_up() { return none }
 
   if @tracker.unscanned is some(range) {
     scan = Scan { range, max_keys: @settings.batch_keys, max_bytes: @settings.batch_bytes }

@@ -69,14 +69,23 @@ fn Trial.largest(self) -> Size { @sizes.max() else panic("there's at least one s
 fn Trial.crossing(self) -> Duration { 1ms * (@largest() + 100) / @speed }
 
 // A window of 1 never has anything dropped.
+fn Trial.expect_as_fast_as_single(self, window: Window) {
+  var single = @move(window: 1), move = @move(window)
+  single.expect_moved_by(1h)
+  move.expect_moved_by((single.now - start) * 11 / 10 + @crossing() * window * 3)
+}
+
 test "a window costs no more time than one batch at a time does, but for a few windows" (
   trial: Trial,
   window: Window,
 ) {
   set_time_limit(120s)
-  var single = trial.move(window: 1), move = trial.move(window)
-  single.expect_moved_by(1h)
-  move.expect_moved_by((single.now - start) * 11 / 10 + trial.crossing() * window * 3)
+  trial.expect_as_fast_as_single(window)
+}
+
+test "that's so even if every small batch is dropped, so that none shows how quick the link is" {
+  sizes: ValueSizes = each([51, 0], [5000, 0], [5000, 5000, 5000, 0])
+  Trial { speed: 10, delay_ms: 0, store_ms: 9, sizes }.expect_as_fast_as_single(each(3, 4))
 }
 
 test "a move ends under any window, if one batch at a time would outpace the writers" (

@@ -39,7 +39,8 @@ test "if the tenth batch is lost, that takes at most 45 s and 400 MB" {
 
 test "with every 50th batch swapped and writers at 40% of the link, a move ends within 120 s" {
   set_time_limit(120s)
-  var move = move_of_200_megabytes(Budget { keys: 500, bytes: 500_000, time: 200ms }, window: 16)
+  budget = Budget { keys: 500, bytes: 500_000, time: 200ms }
+  var move = move_of_200_megabytes(budget, window: each(16, 128))
   move.swapped = Set.of(List.filled_by(1000, i => 50 * (i + 1)))
   move.writers = [Writer { rows: 200_000, value_size: 992, interval: 250us }]
   move.expect_moved_by(120s)
