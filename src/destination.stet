@@ -67,6 +67,9 @@ pub fn Destination.receive(edit self, take message: Message) -> Response {
   // Another move's message is neither stored nor acknowledged, and no other is mistaken for one.
   claim (result is :drop(:other_move)) == ((old message).plan != @record.plan)
 
+  // A probe only asks.
+  claim if (old message).is_probe() { result is not :store(_) }
+
   // A message that isn't stored changes nothing, except that one that's still needed is noted.
   claim if result is :drop(:busy | :too_early) {
     identical(self, Destination { ..old self, missed: @missed, missed_stamp: @missed_stamp })

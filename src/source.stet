@@ -115,6 +115,12 @@ pub type Source {
       and not @tracker.is_pass_over()
   }
   claim if @record.stage is :copying { (@job is :scan) == (@tracker.raced is not none) }
+  // The window is the most that may be unacknowledged, so a scan or a read needs room for its
+  // batch.
+  claim @outbox.messages.size <= @settings.window
+  claim if @record.stage is :copying and @job is :scan | :read(_) {
+    @outbox.messages.size < @settings.window
+  }
   claim @outbox.last.attempt == @record.position.attempt
   claim every message in @outbox.messages { @record.stage.sends(message.content) }
   // Once ownership has passed, it never comes back.
@@ -705,6 +711,7 @@ fn Source.drop_job(edit self) {
 
 fn Source.add_batch(edit self, take batch: Batch) {
   proved require @record.stage is :copying and @is_saved
+  proved require @job is :idle and @outbox.messages.size < @settings.window
 
   @outbox.push(@record.plan, :batch(batch))
 }

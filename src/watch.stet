@@ -85,7 +85,7 @@ pub fn Watch.ask_source(edit self) -> Step {
 
   if @is_overdue() { @was_overdue = true }
   step = @source.next(@now)
-  if step is :send(message) and message.content is :batch(_) {
+  if step is :send(message) and message.content is :batch(_) and not message.is_probe() {
     number = message.position.number
     if not @first_sent.has(number) { @first_sent[number] = @now }
     @newest = max(@newest, number)
