@@ -27,6 +27,7 @@ pub data Move {
   // The times when each batch was sent, by its number, and how many of them were repeats.
   sent_at: Map<Int, List<Duration>> = Map(),
   copies: Int = 0,
+  probes: Int = 0,
   // How long all the freezes have lasted, and the handover.
   freeze_time: Duration = 0s,
   handover_time: Duration = 0s,
@@ -103,6 +104,7 @@ fn Move.send(edit self, take message: Message) {
   size = bytes.encode(message).size
   @sent_bytes += size
   @sent_data += message.content.data_size()
+  if message.is_probe() { @probes += 1 }
   if @probes_overtake and message.is_probe() { return @arrive_at(@now + @link.delay, message) }
 
   @free_at = max(@free_at, @now) + 1s * size / @link.bytes_per_second

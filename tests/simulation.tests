@@ -85,7 +85,7 @@ fn Cluster.new(seed: Int) -> Cluster {
   settings = Settings {
     batch_keys: 1 + rng.below(4),
     batch_bytes: 1 + rng.below(12) * unit,
-    window: 1 + rng.below(3),
+    window: 1 + rng.below(6),
     resend_after: 30ms,
   }
 
