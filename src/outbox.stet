@@ -152,7 +152,8 @@ pub fn Outbox.acknowledge(edit self, ack: Ack, now: MonotonicTime) fails Problem
 
   missing = @missing_stamp(ack) else return
   if is_news and ack.wants_resend {
-    @pacer.note_drop(@on_the_way.size + 1, now)
+    have_all_arrived = ack.heard is some(heard) and @on_the_way.all(stamp => stamp <= heard)
+    @pacer.note_drop(@on_the_way.size + 1, have_all_arrived, now)
   } else {
     @presume_lost(missing)
   }

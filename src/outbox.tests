@@ -250,3 +250,16 @@ test "a silence doesn't begin before its message went out, even if times come ou
   outbox.acknowledge(ack(2, 3), start + 1s)
   expect outbox.silent_since == start + 5s
 }
+
+test "one slow update doesn't slow the rest, unless some of them are still on the link" {
+  var outbox = outbox_of_three()
+  for _ in 0..3 { outbox.push_batch() }
+  _ = outbox.numbers_sent(start)
+  outbox.acknowledge(ack(2, 1), start + 10ms)
+
+  serial = each(3, 6)
+  outbox.acknowledge(having_heard(2, serial), start + 900ms)
+  expect outbox.numbers_sent(start + 900ms) == [3, 4, 5, 6]
+  outbox.acknowledge(ack(2, 3), start + 910ms)
+  expect outbox.is_backed_up() == (serial < 6)
+}

@@ -34,12 +34,13 @@ pub fn Pacer.allows(self, batches: Size) -> Bool {
   not (@limit is some(limit) and batches >= limit)
 }
 
-// Notes that one of this many batches has been acknowledged, and the rest have to be sent again.
-pub fn Pacer.note_drop(edit self, batches: Positive, now: MonotonicTime) {
+// Notes that one of this many batches has been acknowledged, and the rest have to be sent again. If
+// they've all arrived, none is in the way of the copies, however long the destination took.
+pub fn Pacer.note_drop(edit self, batches: Positive, have_all_arrived: Bool, now: MonotonicTime) {
   // Only one got through, as happens if each arrives while the one before is being stored.
   if @run == 1 { @cut_to(max(batches / 2, 1)) }
   @run = 0
-  @drop = Drop { time: now, batches, round_trip: @latest }
+  if not have_all_arrived { @drop = Drop { time: now, batches, round_trip: @latest } }
 }
 
 // The next acknowledgment follows a wait, so its time says nothing about a drop.

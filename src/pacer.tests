@@ -9,7 +9,7 @@ fn Pacer.acknowledge(edit self, count: Int) {
 fn limit_after_copy(time: Duration) -> Int? {
   var pacer = Pacer()
   pacer.acknowledge(20)
-  pacer.note_drop(16, start + 1s)
+  pacer.note_drop(16, have_all_arrived: false, now: start + 1s)
   pacer.note_acknowledged(start, start + 1s + time)
   pacer.limit
 }
@@ -26,7 +26,7 @@ test limit_after_copy {
 test "a copy that had to wait for a probe cuts nothing" {
   var pacer = Pacer()
   pacer.acknowledge(20)
-  pacer.note_drop(16, start)
+  pacer.note_drop(16, have_all_arrived: false, now: start)
   pacer.note_loss()
   pacer.note_acknowledged(start, start + 2s)
   expect pacer.limit is none
@@ -36,7 +36,7 @@ test "the limit is halved if only one batch got through, and each cut slows its 
   var pacer = Pacer()
   for batches in [16, 8, 4, 2] {
     pacer.acknowledge(1)
-    pacer.note_drop(batches, start + 100ms)
+    pacer.note_drop(batches, have_all_arrived: false, now: start + 100ms)
     expect pacer.limit == batches / 2
   }
 
