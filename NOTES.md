@@ -1,7 +1,7 @@
 # Notes
 
 ## Open questions about the spec
-- **Should a silence that the source's own resending causes call a move off?** On a slow link that loses nothing, new batches queue behind the copies, which only bring repeated acknowledgments, and those don't end a silence. At 500 kB/s with the default batches, a `max_silence` of 10 s calls off a move that gets there with 15 s, or with a `resend_after` of 3 s. The rule for repeats is kept as given, and rule 9 is read as met, since the move does end, though as `aborted`. If it should end as `moved`, a repeat would have to count as a sign of life. tests/slow_link.tests has the case.
+There are none.
 
 ## Rules that must always hold
 1. The two sides never accept writes for the same key at once.
@@ -12,16 +12,17 @@
 6. A request is never sent back and forth between the two sides.
 7. The destination's data outside the range is never touched.
 8. Another move's messages and acknowledgments change nothing, even if it had the same range.
-9. Sending again never keeps a move from ending on a link that loses nothing, if a full window gets across and is stored within 30 times `resend_after`.
+9. Sending again never keeps a move from ending on a link that loses nothing, if a full window gets across and is stored within 30 times `resend_after`. That's so for rows of any size, and whether or not the destination queues messages. It doesn't stop `max_silence` from calling the move off.
 10. A freeze holds no write once it has read more than its budget allows.
 11. A freeze that's given up loses nothing.
 12. Whatever the destination does, a throttle holds writes no longer than the last write that it served takes at the floor.
 13. Over any stretch of time, a throttle's charges, less what it gives back, are at most what the limit allowed, plus a full allowance and one write.
-14. With a floor and a share that are low enough, a throttled move ends however fast clients try to write, and loses no write that was served.
+14. With a floor and a share that are low enough, a throttled move ends however fast clients try to write, and loses no write that was served. That excepts clients whose writes are all refused, and those whose small writes fail on large rows.
 15. If each message's acknowledgment is reported less than `max_silence` after it was first sent, the source never calls the move off, however long the user's scans, reads and writes take.
 16. A move that's called off loses no write that was served.
 17. A throttle that waits for a stall starts once the passes stall, whatever became of earlier freezes.
-18. A lost or swapped message costs at most a wait and a few windows.
+18. A lost or swapped message costs at most a wait and a few windows, and a move ends once the losses stop, if the copying outpaces the writers.
+19. No more batches are unacknowledged than the window allows.
 
 ## Other rules
 - Ownership passes when the source asks for its handover record to be saved, since that save may land even if it's never confirmed. If the destination dies then, requests are held until it's back.
@@ -38,7 +39,7 @@
 - Whatever the destination already had in the range is erased, by the copy or by an abort.
 - A source that crashes before its abort is saved goes back to copying, and one that crashes before its handover is saved still owns the range.
 - The destination drops a message that comes early, or while it's storing another, and its next acknowledgment has the source send the rest again at once, unless they have gone out again since that drop. The source only has to wait to send again if a packet is lost, or if its first message after an abort or a crash finds the destination busy.
-- After a drop, fewer batches are on their way at once: half as many if only one got through, or as many as fill the quickest round trip, and at least two, if they were queueing on the link. One more is allowed after every n acknowledgments without a drop, where n counts the cuts since the source started. Only one batch is read ahead of that limit.
+- After a drop, fewer batches are on their way at once: half as many if only one got through, or as many as fill the quickest round trip, and at least two, if they were queueing on the link and hadn't all arrived. One more is allowed after every n acknowledgments without a drop, where n counts the cuts since the source started. Only one batch is read ahead of that limit.
 - A batch is only sent again once the destination has shown that it's missing. When a wait ends, the source sends a probe to ask, which is an empty batch with the number 0. A destination that's storing an update doesn't say.
 - The wait for a batch runs from when it last went out or was asked about, or from the acknowledgment of the one before if that's later. Newer batches don't put it off.
 - After a silence, the wait is `resend_after` again once a batch that was first sent after it is acknowledged within `resend_after`, or two in a row if the link had been slow. While more batches are on their way, it's enough that such a batch's acknowledgment follows the one before that soon.

@@ -74,11 +74,19 @@ Ask `source.begin_write(key, value_size, now)`, `source.route_read(key)` or `des
 ## Steering
 - **The budget.** After each pass, the freeze begins if `remainder()` is within the budget's `keys` and `bytes`. A changed key counts at the largest size that you reported since it was last read. If the rest isn't copied within its `time`, writes resume and the source tries again later. `set_budget` changes it.
 - **A freeze that reads too much.** If a write timed out or was overwritten, its key's value is copied again, and may be far larger than the size that you reported. So a freeze adds up what it really reads, with each key once, at its length plus the largest value read. When `copied` takes that over the budget's `bytes`, writes resume at once. Those values are still copied, and then another freeze may begin. Such a freeze can still begin, and holds writes until that read is reported, and its batch can exceed `batch_bytes`.
-- **`trend()`** is `unknown`, `converging`, `stalled` or `freezes_expire`. For a stall, throttle the writers. For either of the last two, you can change the budget or abort.
+- **`trend()`** is `unknown`, `converging`, `stalled` or `freezes_expire`. Whenever the passes are stalled it's `stalled`, however many freezes were given up. For a stall, throttle the writers. For either of the last two, you can change the budget or abort.
 - **A first pass that's being outrun.** If rows are added ahead of the scan faster than it copies them, it never ends, whatever the budget. To be told, set `expected_keys` to about how many keys the range holds. The trend is then `stalled` while the first pass is unfinished and has scanned more than `patience` times that many rows. The count starts over when the copy does, and changes nothing but the trend. A pass that's called stalled may still end.
 - **`abort()`** makes the source serve again at once, and has the destination erase its copy. From `handing_over` on, it fails with `:ownership_passed`. So if the destination dies just then, requests are held until it's back.
 - **`Settings`**, the last argument of `Source.start`, has the size of a batch, how many may be unacknowledged, when to resend, how many passes make a stall, `expected_keys` and `max_silence`. They aren't saved, so give them to `Source.recover` too.
-- **Slow links.** While acknowledgments come within `resend_after`, a lost batch is sent again after that long. Each silence doubles the wait, up to 64 times `resend_after`, but the handover and the abort are always repeated every `resend_after`. On a link that loses nothing, sending again doesn't keep a move from ending, so long as a full window gets across and is stored within 30 times `resend_after`. That's about 4 MB in 30 s by default. For a slower link, raise `resend_after` or shrink the window or the batches. Each time that a quick link turns slow, a few windows are sent for nothing, which leaves less room for your writers. A freeze still needs a `time` in which the remainder can cross.
+
+## Slow links and lost messages
+- **Probes.** If the oldest batch goes unacknowledged for `resend_after`, the source sends a small probe to ask what has arrived. Deliver it like any other message, and `message.is_probe()` tells it from a real batch. Batches are only sent again once the destination has shown that one is missing. So on a link that keeps messages in order and loses none, a destination that queues them never gets a batch twice, however large or slow it is.
+- **The wait** doubles with each probe, up to 64 times `resend_after`, and is short again once the link proves quick or a loss is made good. Newer batches don't put it off. The handover and the abort are always repeated every `resend_after`.
+- **A loss or a swap** costs at most a wait and a few windows, since the destination drops whatever comes out of turn. So frequent ones leave less of the link for the copying, most of all where the delay is long, and your writers may then outrun it.
+- **A destination that doesn't queue** also drops what arrives while it's storing. The source then sends fewer batches at once, down to one, so the move goes about as fast as with a `window` of 1, or faster. In one test, that's 41 s against 16 s with a queue.
+- **If probes overtake batches,** as they may with a connection for each message, a slow batch is taken for lost at first. A few windows are wasted while the wait grows to fit, which can draw out a freeze.
+
+On a link that loses nothing, sending again doesn't keep a move from ending, so long as a full window gets across and is stored within 30 times `resend_after`. That's so for rows of any size, and whether or not the destination queues messages. By default it means about 4 MB in 30 s, or more if you have larger rows. For a slower link, raise `resend_after` or shrink the window or the batches. A freeze still needs a `time` in which the remainder can cross, and `max_silence` can still call the move off.
 
 ## Throttling the writers
 If clients write faster than the link carries, the passes never shrink. A throttle holds them to a share of the copy's speed:
@@ -93,7 +101,11 @@ A throttled write gets `:hold`, as in a freeze, and a `:wait` ends by the time t
 - **What a write costs.** Writes share an allowance, which starts full, grows at the limit and holds a tenth of a second's worth. While it's below zero, they're all held. Otherwise a write of any size is served, and costs its key's length plus its value's size.
 - **What it gets back.** Rewriting a hot key adds nothing to copy, so when a write ends, it gets back the size at which its key was already waiting, up to its cost. A key that the first pass has yet to cover gets nothing back. A refused write gets all of its cost back.
 
-With a low enough floor and a low enough share, a throttled move ends however fast clients try to write. A throttle has its limits:
+With a low enough floor and a low enough share, a throttled move ends however fast clients try to write, except for two kinds of client, which get past even the lowest throttle:
+- **Those whose writes are all refused.** Each gets its whole cost back, but counts toward the remainder while it's in progress. Enough of them at once keep a freeze from beginning, and the trend needn't say so.
+- **Those whose small writes fail on large rows.** Each costs the size that you reported, but has the whole row copied again. They can also make a batch far larger than `batch_bytes`, even outside a freeze. Use `end_refused_write` wherever you're sure that nothing changed.
+
+A throttle has other limits too:
 - A floor that's too high for the link or the budget can keep a move from ending.
 - So can a share that's too high, whatever the floor. That happens if the share is near 100, or if writes take longer than a round trip to the destination, since those in progress count toward the remainder. If the trend stays `stalled`, lower the share.
 - One large write holds up the others until it's paid for, which takes at most its cost divided by the floor.
@@ -113,8 +125,8 @@ if source.has_called_off() { Log.line("the destination went silent, so the move 
 - **`has_called_off()`** says whether the source aborted the move, and not you. A crash forgets that, and any silence.
 
 Leave it plenty of room:
-- **Resending slows down during a silence, so an outage that's shorter than the setting can be enough.** With a setting of 10 s, a batch is sent again after 1, 3 and 7 s, and a destination that's back after 8 s hears nothing in time. The wait can grow to 64 times `resend_after`, and stays long for a while after an outage, when one lost batch can be enough. So allow for the outage, that wait and a round trip.
-- On a slow link, new batches queue behind those that were sent again, which makes a silence too. At 500 kB/s a batch takes 2 s, yet a setting of 10 s calls the move off. Raise `max_silence` or `resend_after`.
+- **Resending slows down during a silence, so an outage that's shorter than the setting can be enough.** With a setting of 10 s, a probe goes out after 1, 3 and 7 s, and a destination that's back after 8 s hears nothing in time. The wait can grow to 64 times `resend_after`, and may stay long for a while after an outage, when one lost batch can be enough. So allow for the outage, that wait and two round trips, one for the probe and one for the batch.
+- **The promise that sending again never keeps a move from ending doesn't stop this setting from calling it off,** since a repeated acknowledgment doesn't end a silence, even as a probe's answer. On the slowest link that the promise covers, a window takes 30 times `resend_after`, and its acknowledgment may take as long to come back. There, **set `max_silence` to at least 65 times `resend_after`,** or 65 s by default. If your batches are hardly larger than a probe, or probes can overtake them, make that 200 times. If acknowledgments take even longer to come back, add the difference.
 - From `handing_over` on, a move can't be called off. If the destination dies then, requests are still held until it's back.
 
 ## Crashes
@@ -126,7 +138,8 @@ Each side has one small record, which `bytes.encode` writes, as it does a `Messa
 - A scan or a read may take its time and race with writes, but has to see every write that ended before it was handed out.
 - Tell `scanned` whether the scan stopped early or ran to the end of its range. If you say `has_more: false` too soon, the rest isn't copied. If you only say it of an empty scan, rows that keep being appended keep the first pass going.
 - Report a save or an update only once it's durable. If one fails, do it again. If a read or a scan fails, do that again too.
-- If several tasks use one side, keep it behind a lock. Jobs, writes and updates can run outside the lock. A message that arrives during an update is dropped and sent again, so to save bandwidth, queue it until you've called `stored`.
+- If several tasks use one side, keep it behind a lock. Jobs, writes and updates can run outside the lock. A message that arrives during an update is dropped and sent again, so to save time and bandwidth, queue it until you've called `stored`.
+- Carry each `Message` and `Ack` whole, as `bytes.encode` does, since a lost batch is only found by their stamps. Run the same version of this package on both sides. Records that an earlier version saved still open.
 - Give every move a new id, and let one be `:done` before you move the same keys again.
 - The package never deletes the source's data. You can once the move is `:done` and `moved`, and the reads that it was serving have ended. Keep both records for as long as you route by them.
 
@@ -146,7 +159,7 @@ These are proved of each throttle that you give, for every order of calls and wh
 - Over any stretch of time, its charges, less what it gives back, are at most what the limit allowed, plus a full allowance and one write.
 
 These are proved of `max_silence`, on the same terms. src/watch.stet spells them out.
-- If each message's acknowledgment is reported less than that time after it was first sent, the source never calls the move off, however long your scans, reads and writes take. Without the setting, it never does.
+- If each batch's acknowledgment is reported less than that time after it was first sent, the source never calls the move off, however long your scans, reads and writes take. Without the setting, it never does.
 - `next` and `begin_write` call a move off exactly when it's `copying` and a silence has lasted that long, and `has_called_off()` is true from then until a crash. No wait lasts past the moment when the move would be called off.
 
 These are proved of each call:
@@ -156,6 +169,8 @@ These are proved of each call:
 - After a read is reported, a freeze only goes on if all that it has read, counting each key once, is within the bytes of the budget that it began under.
 - Requests are answered as the table above says, and get `:outside` exactly when their key isn't in the range.
 - A freeze holds a write only within the budget's time. The handover that follows holds both reads and writes until the destination confirms it, with no time limit.
+- No more batches are unacknowledged than `window` allows, and the destination never stores a probe.
+- Freezes that were given up make no difference to whether the trend is `stalled`, and after a step that leaves it so, any throttle is on. Which passes make a stall is only tested.
 - A throttle that has started stays on until it's changed or the copying is over. Its limit is its share of the reported speed, or its floor if that's more.
 - A throttle holds a write exactly when the allowance is below zero, and no wait then lasts past the moment when it's back at zero.
 - A write's cost, and the size of any refund, are as "Throttling the writers" says. That refunds go to just the writes that were charged is only tested.
@@ -165,11 +180,11 @@ These are proved of each call:
 - A message or an acknowledgment from another move changes nothing, and isn't answered.
 
 The rest is only tested:
-- That a move ends once losses and crashes stop, under writes that are slower than the copying, or under a throttle. REVIEWS.md has cases where it doesn't.
+- That a move ends once losses and crashes stop, under writes that are slower than the copying, or under a throttle.
 - That no call panics.
 - That the remainder counts nothing extra, that a freeze isn't given up while its reads still fit, and the pause between freezes.
-- The speed, the trend, when a throttle that waits for a stall starts, and that the allowance starts full and keeps its bytes when the limit changes.
+- The speed, the rest of the trend, that a throttle which waits for a stall doesn't start sooner, and that the allowance starts full and keeps its bytes when the limit changes.
 - That calling a move off does just what `abort()` would have, and silences whose times are reported out of order.
-- Resending, the other times in `:wait`, batch sizes, the encoding of messages and records, and the demo.
+- Resending and what it costs, how large `max_silence` has to be, the other times in `:wait`, batch sizes, the encoding of messages and records, and the demo.
 
-tests/simulation.tests runs whole moves with racing and failing writes, crashes and a hostile network, moves a range again after an abort, and compares the speed, the throttle and calling off with plain models. tests/steady.tests runs them under writes that never stop, tests/outrun.tests under writes that need a throttle, tests/slow_link.tests over slow links, tests/freeze.tests with freezes that read too much, and tests/silence.tests with a silent destination. test/large.stet moves a million keys, with and without a throttle and `max_silence`.
+tests/simulation.tests runs whole moves with racing and failing writes, crashes and a hostile network, moves a range again after an abort, and compares the speed, the throttle and calling off with plain models. tests/steady.tests runs them under writes that never stop, tests/outrun.tests under writes that need a throttle, tests/slow_link.tests over slow links, tests/large_batches.tests with rows of any size, tests/lossy_link.tests with losses and swaps, tests/busy_destination.tests with a destination that doesn't queue, tests/freeze.tests with freezes that read too much, and tests/silence.tests with a silent destination. test/large.stet moves a million keys, with and without a throttle and `max_silence`.

@@ -1,5 +1,7 @@
 # Reviews
 
+Bugs 1 to 3 and 5 to 7 have since been fixed. The owner has kept 4 and 8 as limits of the throttle, and has settled the question about silences. README.md gives all three.
+
 ## 2027-01-07, of a2126f5
 Four bugs, each of which can keep a move from ending as `moved`. I found no lost write, no key that both sides served and no panic.
 
