@@ -1,7 +1,21 @@
 // Moves to a destination that's given each message as it arrives, and drops it if it's busy.
 
-import shardmove { Budget, Settings, Source }
+import shardmove { Budget, Destination, Settings, Source }
+import ./by_hand { at, send_all, sent, waits_until }
 import ./link { Link, Move, Writer, key_of, plan, rows_of, start, usual_link }
+
+test "nothing more is scanned while a dropped batch waits its turn to be sent again" {
+  var source = Source.start(by_hand.plan, by_hand.budget)
+  var destination = Destination.start(by_hand.plan)
+  batches = send_all(edit source, 0s)
+  expect batches.map(batch => batch.position.number) == [1, 2, 3, 4]
+  expect destination.receive(batches[0]) is :store(_)
+  for batch in batches[1..] { expect destination.receive(batch) == :drop(:busy) }
+
+  source.receive(destination.stored(), at(0.1s))
+  for number in [2, 3] { expect sent(edit source, 0.1s).position.number == number }
+  expect waits_until(edit source, 0.1s) == 1.1s
+}
 
 // The writers use 30% of the link, and an update takes a little longer than a batch does to cross.
 fn move_to_slow_store(window: Int, queues_messages: Bool) -> Move {

@@ -62,3 +62,28 @@ pub fn recovered() -> Source {
   :save(record) = first.next(at(0s)) else panic("nothing was saved")
   Source.recover(record, budget)
 }
+
+// Takes steps at this time until the source waits, and returns what it sent. Each scan finds one
+// new row, until it has found this many.
+pub fn send_all(edit source: Source, time: Duration, rows: Int = Int.max_value()) -> List<Message> {
+  var messages = List<Message>()
+  loop {
+    match source.next(at(time)) {
+      :save(_) => source.saved()
+      :scan(scan) => {
+        // Each scan starts at the last key followed by a zero, so the nth row's key has n bytes.
+        key = scan.range.start
+        source.scanned([Row { key, value: "value".bytes }], has_more: key.size < rows)
+      }
+      :send(message) => messages.push(message)
+      :read(_) => panic("nothing has been written")
+      :wait(_) | :done => return messages
+    }
+  }
+}
+
+// Expects the source to wait at this time, and returns until when.
+pub fn waits_until(edit source: Source, time: Duration) -> Duration {
+  :wait(some(end)) = source.next(at(time)) else panic("the source isn't waiting for a time")
+  end - at(0s)
+}
