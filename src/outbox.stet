@@ -1,4 +1,4 @@
-// The source's messages that haven't been acknowledged.
+// The source's batches that haven't been acknowledged.
 //
 // A silence may only mean that a batch is large or the link is slow, and then copies would hold up
 // all that follows them. So after a wait the source sends a small probe, which queues behind the
@@ -8,7 +8,7 @@
 // again once the link has proved to be quick.
 
 import ./pacer { Pacer }
-import ./protocol { Ack, Batch, Content, Count, Message, Plan, Position, Problem, Stamp }
+import ./protocol { Ack, Batch, Count, Message, Plan, Position, Problem, Stamp }
 import ./settings { Interval }
 
 // The longest wait, as a multiple of `resend_after`. A link that takes up to 30 of those for a
@@ -51,6 +51,7 @@ pub type Outbox {
   claim (@silent_since is none) == @first_sent.is_empty()
   claim if @silent_since is some(since) and @first_sent.first() is some(time) { time <= since }
   claim 1 <= @least_backoff <= @backoff <= max_backoff
+  claim every message in @messages { message.content is :batch(_) }
   claim every i, message in @messages {
     message.position.attempt == @last.attempt and message.position.number == @acknowledged() + 1 + i
   }
@@ -66,9 +67,9 @@ pub fn Outbox.acknowledged(self) -> Int { @last.number - @messages.size }
 // Whether a batch is having to wait its turn. Any more that were read now would only go stale.
 pub fn Outbox.is_backed_up(self) -> Bool { @pacer.limit is some(limit) and @messages.size > limit }
 
-pub fn Outbox.push(edit self, take plan: Plan, take content: Content) {
+pub fn Outbox.push(edit self, take plan: Plan, take batch: Batch) {
   @last.number += 1
-  @messages.push(Message { plan, position: @last, content })
+  @messages.push(Message { plan, position: @last, content: :batch(batch) })
 }
 
 // Returns a message that should be sent now, if there is one.
@@ -80,8 +81,6 @@ pub fn Outbox.next(edit self, now: MonotonicTime) -> Message? {
 
   if not @on_the_way.is_empty() and @wake_at() is some(time) and now >= time {
     @quiet_since = now
-    if not @has_batches() { return @messages[0] }
-
     @backoff = min(@wait_factor() * 2, max_backoff)
     @is_flowing = false
     @delayed_through = @last.number
@@ -96,7 +95,7 @@ pub fn Outbox.next(edit self, now: MonotonicTime) -> Message? {
 
   stamp = @new_stamp()
   @on_the_way.push(stamp)
-  Message { ..@messages[sent], stamp: if @has_batches() { stamp } else { none } }
+  Message { ..@messages[sent], stamp }
 }
 
 fn Outbox.probe(self, stamp: Stamp?) -> Message {
@@ -111,23 +110,17 @@ fn Outbox.new_stamp(edit self) -> Stamp {
   Stamp { attempt: @last.attempt, serial: @serial }
 }
 
-// The handover or the abort has an outbox to itself.
-fn Outbox.has_batches(self) -> Bool { @messages.first()?.content is some(:batch(_)) }
-
-// When `next` will have a probe to send, or will repeat the handover or the abort.
+// When `next` will have a probe to send.
 pub fn Outbox.wake_at(self) -> MonotonicTime? {
   claim (result is none) == @messages.is_empty()
   claim if result is some(time) {
     @quiet_since + @resend_after <= time <= @quiet_since + @resend_after * 64
-      and (@messages[0].content is :batch(_) or time == @quiet_since + @resend_after)
   }
 
   if @messages.is_empty() { none } else { @quiet_since + @resend_after * @wait_factor() }
 }
 
-// Only batches back off. The handover and the abort are small, and someone is waiting on them.
 fn Outbox.wait_factor(self) -> Int {
-  if not @has_batches() { return 1 }
   if @is_flowing { @least_backoff } else { @backoff }
 }
 
@@ -166,7 +159,7 @@ pub fn Outbox.acknowledge(edit self, ack: Ack, now: MonotonicTime) fails Problem
 // The stamp of the oldest batch, if `ack` shows that a later message has arrived in its place.
 fn Outbox.missing_stamp(self, ack: Ack) -> Stamp? {
   oldest = try @on_the_way.first()
-  if @has_batches() and ack.heard is some(heard) and heard >= oldest { oldest } else { none }
+  if ack.heard is some(heard) and heard >= oldest { oldest } else { none }
 }
 
 // The destination is answering, so the probes before this no longer count. But the batch may only

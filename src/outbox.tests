@@ -3,9 +3,7 @@ import ./protocol { Batch, Count }
 
 const start = MonotonicTime.distant_past()
 
-fn Outbox.push_batch(edit self) {
-  @push(Plan { id: 7, range: Range { start: [] } }, :batch(Batch {}))
-}
+fn Outbox.push_batch(edit self) { @push(Plan { id: 7, range: Range { start: [] } }, Batch {}) }
 
 fn outbox_of_three() -> Outbox {
   var outbox = Outbox(Position { attempt: 2, number: 0 }, 1s)

@@ -1,6 +1,7 @@
 // The side that gives up the range. It decides what happens next, and its user does the work.
 
 import bytes { Bytes }
+import ./announcement { Announcement }
 import ./backlog { Amount, Backlog }
 import ./gauge { Gauge }
 import ./history { History, Trend }
@@ -91,6 +92,7 @@ pub type Source {
   internal readonly job: Job = :idle,
   internal readonly tracker: Tracker,
   internal readonly outbox: Outbox,
+  internal readonly announcement: Announcement?,
   internal readonly open: OpenWrites,
   history: History,
   gauge: Gauge = Gauge(),
@@ -123,6 +125,11 @@ pub type Source {
   }
   claim @outbox.last.attempt == @record.position.attempt
   claim every message in @outbox.messages { @record.stage.sends(message.content) }
+  claim if @announcement is some(announcement) {
+    @record.stage is not :copying and @record.stage.sends(announcement.message.content)
+  } else {
+    @record.stage is :copying | :moved | :aborted
+  }
   // Once ownership has passed, it never comes back.
   claim every pub method {
     if (old self).stage().has_ownership_passed() { @stage().has_ownership_passed() }
@@ -179,22 +186,22 @@ fn Source.under(record: SourceRecord, budget: Budget, settings: Settings) -> Sou
     settings,
     record,
     tracker: if record.stage is :copying { Tracker(record.plan.range) } else { Tracker.empty() },
-    outbox: outbox_under(record, settings),
+    outbox: Outbox(record.position, settings.resend_after),
+    announcement: announcement_of(record, settings),
     open: OpenWrites(record.plan.id, record.position.attempt),
     history: History(settings.patience),
   }
 }
 
-// A new outbox, with the message that this record calls for, if any.
-fn outbox_under(record: SourceRecord, settings: Settings) -> Outbox {
-  var outbox = Outbox(record.position, settings.resend_after)
-  match record.stage {
-    :handing_over => outbox.push(record.plan, :hand_over)
-    :aborting => outbox.push(record.plan, :abort)
-    :copying | :moved | :aborted => {}
+// What the destination has to be told under this record, if anything.
+fn announcement_of(record: SourceRecord, settings: Settings) -> Announcement? {
+  content: Content = match record.stage {
+    :handing_over => :hand_over
+    :aborting => :abort
+    :copying | :moved | :aborted => return none
   }
 
-  outbox
+  Announcement(record.plan, content, record.position, settings.resend_after)
 }
 
 pub fn Source.stage(self) -> SourceStage { @record.stage }
@@ -442,13 +449,15 @@ pub fn Source.next(edit self, now: MonotonicTime) -> Step {
   if @is_between_passes() { @plan_pass(now) }
   @throttle_if_stalled()
   if not @is_saved { return @next_save() }
+  if @record.stage is not :copying { return @next_after_copying(now) }
   if @outbox.next(now) is some(message) { return :send(message) }
+  @next_copy(now) else :wait(@wake_at(now))
+}
 
-  match @record.stage {
-    :copying => @next_copy(now) else :wait(@wake_at(now))
-    :handing_over | :aborting => :wait(@outbox.wake_at())
-    :moved | :aborted => :done
-  }
+fn Source.next_after_copying(edit self, now: MonotonicTime) -> Step {
+  edit announcement = @announcement else return :done
+  if announcement.next(now) is some(message) { return :send(message) }
+  :wait(announcement.repeat_at())
 }
 
 fn Source.next_save(edit self) -> Step {
@@ -558,7 +567,8 @@ fn Source.enter(edit self, stage: SourceStage, position: Position) {
   @freeze = none
   @limiter = none
   @tracker = Tracker.empty()
-  @outbox = outbox_under(@record, @settings)
+  @outbox = Outbox(position, @settings.resend_after)
+  @announcement = announcement_of(@record, @settings)
 }
 
 // Whether everything in the last pass has been read, sent and acknowledged.
@@ -713,25 +723,27 @@ fn Source.add_batch(edit self, take batch: Batch) {
   proved require @record.stage is :copying and @is_saved
   proved require @job is :idle and @outbox.messages.size < @settings.window
 
-  @outbox.push(@record.plan, :batch(batch))
+  @outbox.push(@record.plan, batch)
 }
 
 // Reports an acknowledgment. One that's out of date, or from another move, is ignored.
 pub fn Source.receive(edit self, ack: Ack, now: MonotonicTime) fails Problem {
+  spec newest = (old @announcement)?.message.position else (old @outbox).last
+
   claim if ack.move_id != @record.plan.id { succeeds and identical(self, old self) }
-  claim if ack.move_id == @record.plan.id { fails == ack.position.is_after((old @outbox).last) }
+  claim if ack.move_id == @record.plan.id { fails == ack.position.is_after(newest) }
 
   if ack.move_id != @record.plan.id { return }
+  announcement = @announcement else return @acknowledge_batches(ack, now)
+  if announcement.is_confirmed_by(ack) {
+    @enter(if @record.stage is :handing_over { :moved } else { :aborted }, ack.position)
+  }
+}
+
+fn Source.acknowledge_batches(edit self, ack: Ack, now: MonotonicTime) fails Problem {
   covered = @outbox.size_covered_by(ack)
   @outbox.acknowledge(ack, now)
-  if @record.stage is :copying and covered is some(bytes) { @update_speed(bytes, now) }
-  if not @outbox.messages.is_empty() { return }
-
-  match @record.stage {
-    :handing_over => @enter(:moved, @outbox.last)
-    :aborting => @enter(:aborted, @outbox.last)
-    :copying | :moved | :aborted => {}
-  }
+  if covered is some(bytes) { @update_speed(bytes, now) }
 }
 
 fn Source.update_speed(edit self, bytes: Count, now: MonotonicTime) {

@@ -348,6 +348,17 @@ test "the handover is saved before it's sent, and requests are held until it's c
   expect source.next(start) == :done
 }
 
+test "only the handover's own acknowledgment confirms it" {
+  var source = handing_over_source()
+  source.saved()
+  position = source.sent(start).position
+  behind = Ack { move_id: plan.id, position: Position { ..position, number: position.number - 1 } }
+  ahead = Ack { move_id: plan.id, position: Position { ..position, number: position.number + 1 } }
+  source.receive(behind, start)
+  expect source.receive(ahead, start) fails :never_sent
+  expect source.stage() == :handing_over
+}
+
 test "the handover waits for a write that began before the freeze, and copies it" {
   var source = scanned_source()
   ticket = source.ticket("c")

@@ -89,8 +89,9 @@ pub type World {
       and if @source_disk is some(disk) { leads_to(disk, record) } else { true }
   }
   claim if @source.stage() is :handing_over | :aborting {
-    @source.outbox.messages.size == 1
-      and @source.outbox.last.number == @source.record.position.number + 1
+    @source.announcement?.message.position is some(position)
+      and position.attempt == @source.record.position.attempt
+      and position.number == @source.record.position.number + 1
   }
   claim every ticket, size in @writers {
     @source.open.writes.get(ticket) is some(w) and w.key == @key and w.bytes == @key.size + size
