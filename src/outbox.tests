@@ -32,7 +32,7 @@ test "messages are sent once, and again only when a probe's answer shows that th
   var outbox = outbox_of_three()
   expect outbox.numbers_sent(start) == [1, 2, 3]
   expect outbox.numbers_sent(start + 999ms) == []
-  expect outbox.wake_at() == start + 1s
+  expect outbox.probe_at() == start + 1s
   answer = outbox.answer_to_probe(start + 1s)
   outbox.acknowledge(answer, start + 1s)
   expect outbox.numbers_sent(start + 1s) == [1, 2, 3]
@@ -65,7 +65,7 @@ test "an acknowledgment covers earlier messages, and puts off the probe" {
   outbox.acknowledge(outbox.answer_to_probe(start + 1500ms), start + 1500ms)
   expect outbox.numbers_sent(start + 1500ms) == [3]
   outbox.acknowledge(ack(2, 3), start + 2s)
-  expect outbox.wake_at() is none
+  expect outbox.probe_at() is none
 }
 
 // Acknowledges a message, and says that the one that went out with this serial number has arrived.
@@ -112,7 +112,7 @@ test "an acknowledgment of what was never sent is refused" {
 // Sends all that's due, sleeps until the next probe is, and returns how long that was.
 fn Outbox.sit_out(edit self, edit now: MonotonicTime) -> Duration {
   expect not @numbers_sent(now).is_empty()
-  wait = (@wake_at() else panic("a message is waiting")) - now
+  wait = (@probe_at() else panic("a message is waiting")) - now
   now += wait
   expect @numbers_sent(now - 1us) == []
   wait
@@ -152,7 +152,7 @@ test "on a quick link, every other batch can be lost without the wait growing" {
 
 // Has the oldest batch presumed lost when its wait ends, sends it again, and returns that wait.
 fn Outbox.lose_oldest(edit self, edit now: MonotonicTime) -> Duration {
-  wait = (@wake_at() else panic("a message is waiting")) - now
+  wait = (@probe_at() else panic("a message is waiting")) - now
   now += wait
   @acknowledge(@answer_to_probe(now), now)
   expect not @numbers_sent(now).is_empty()
@@ -193,14 +193,14 @@ test "a steady run of acknowledgments shortens the wait, even if each batch queu
   for _ in 0..7 { _ = outbox.sit_out(edit now) }
   _ = outbox.numbers_sent(now)
   for number in 1..=4 {
-    expect outbox.wake_at() == now + 64s
+    expect outbox.probe_at() == now + 64s
     now += 1s
     outbox.acknowledge(ack(2, number), now)
     outbox.push_batch()
     expect outbox.numbers_sent(now) == [number + 3]
   }
 
-  expect outbox.wake_at() == now + 1s
+  expect outbox.probe_at() == now + 1s
   now += 1s
   expect outbox.sit_out(edit now) == 2s
 }

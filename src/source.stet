@@ -471,7 +471,7 @@ fn Source.next_save(edit self) -> Step {
 // The next time at which something is due to happen by itself.
 fn Source.wake_at(self, now: MonotonicTime) -> MonotonicTime? {
   rest_ends = if @rest_until > now { some(@rest_until) } else { none }
-  [@outbox.wake_at(), @freeze?.until, rest_ends, @throttled_until(now), @call_off_at()]
+  [@outbox.probe_at(), @freeze?.until, rest_ends, @throttled_until(now), @call_off_at()]
     .filter_map(time => time)
     .min()
 }
