@@ -9,6 +9,7 @@ import ./pacer { Pacer }
 import ./probe_timer { ProbeTimer }
 import ./protocol { Ack, Batch, Count, Message, Plan, Position, Problem, Stamp }
 import ./settings { Interval }
+import ./silence { Silence }
 
 pub type Outbox {
   // The position of the newest message, whether or not it's still here.
@@ -19,15 +20,9 @@ pub type Outbox {
   serial: Count = 0,
   pacer: Pacer = Pacer(),
   timer: ProbeTimer,
-  // When each message first went out, for those that have.
-  pub readonly first_sent: List<MonotonicTime> = [],
-  // Since when the destination has owed an answer, and acknowledged nothing new. Sending again
-  // doesn't move this.
-  pub readonly silent_since: MonotonicTime? = none,
+  pub readonly silence: Silence = Silence(),
 }
-  claim @on_the_way.size <= @first_sent.size <= @messages.size <= @last.number
-  claim (@silent_since is none) == @first_sent.is_empty()
-  claim if @silent_since is some(since) and @first_sent.first() is some(time) { time <= since }
+  claim @on_the_way.size <= @silence.first_sent.size <= @messages.size <= @last.number
   claim every message in @messages { message.content is :batch(_) }
   claim every i, message in @messages {
     message.position.attempt == @last.attempt and message.position.number == @acknowledged() + 1 + i
@@ -63,9 +58,8 @@ pub fn Outbox.next(edit self, now: MonotonicTime) -> Message? {
 
   sent = @on_the_way.size
   if sent == @messages.size or not @pacer.allows(sent) { return none }
-  if sent == @first_sent.size { @first_sent.push(now) }
+  if sent == @silence.first_sent.size { @silence.note_first_copy(now) }
   if sent == 0 { @timer.start(now) }
-  @silent_since = @silent_since else now
 
   stamp = @new_stamp()
   @on_the_way.push(stamp)
@@ -134,11 +128,8 @@ fn Outbox.remove_covered_by(edit self, ack: Ack, now: MonotonicTime) {
   @messages.remove_range(0, count)
   @on_the_way.remove_range(0, min(count, @on_the_way.size))
 
-  went_out_at = @first_sent.get(count - 1)
-  @first_sent.remove_range(0, min(count, @first_sent.size))
-
-  // Tasks may report their times out of order, and no answer is owed before its message went out.
-  @silent_since = @first_sent.first().map(time => max(time, now))
+  went_out_at = @silence.first_sent.get(count - 1)
+  @silence.note_acknowledged(count, now)
   if went_out_at is some(time) { @pacer.note_acknowledged(time, now) }
   @timer.note_acknowledged(ack, went_out_at, @last.number, now)
 }

@@ -213,13 +213,13 @@ test "an acknowledgment may cover messages that haven't gone out yet" {
 
 test "a silence begins when a message goes out, and nothing that's sent later restarts it" {
   var outbox = outbox_of_three()
-  expect outbox.silent_since is none
+  expect outbox.silence.since is none
   _ = outbox.numbers_sent(start + 1s)
   outbox.push_batch()
   expect outbox.numbers_sent(start + 1.5s) == [4]
   outbox.acknowledge(outbox.answer_to_probe(start + 2s), start + 2s)
   expect outbox.numbers_sent(start + 2s) == [1, 2, 3, 4]
-  expect outbox.silent_since == start + 1s
+  expect outbox.silence.since == start + 1s
 }
 
 test "an acknowledgment ends a silence, and begins another if more that went out is unanswered" {
@@ -227,9 +227,9 @@ test "an acknowledgment ends a silence, and begins another if more that went out
   _ = outbox.numbers_sent(start)
   outbox.push_batch()
   outbox.acknowledge(Ack { ..ack(2, 2), wants_resend: each(false, true) }, start + 1s)
-  expect outbox.silent_since == start + 1s
+  expect outbox.silence.since == start + 1s
   outbox.acknowledge(ack(2, 3), start + 2s)
-  expect outbox.messages.size == 1 and outbox.silent_since is none
+  expect outbox.messages.size == 1 and outbox.silence.since is none
 }
 
 test "one that's repeated, or from an earlier attempt, leaves a silence as it is" {
@@ -237,7 +237,7 @@ test "one that's repeated, or from an earlier attempt, leaves a silence as it is
   _ = outbox.numbers_sent(start)
   outbox.acknowledge(ack(2, 2), start + 1s)
   outbox.acknowledge(each(ack(2, 2), ack(2, 1), ack(1, 3)), start + 2s)
-  expect outbox.silent_since == start + 1s
+  expect outbox.silence.since == start + 1s
 }
 
 test "a silence doesn't begin before its message went out, even if times come out of order" {
@@ -246,7 +246,7 @@ test "a silence doesn't begin before its message went out, even if times come ou
   outbox.push_batch()
   expect outbox.numbers_sent(start + 5s).has(4)
   outbox.acknowledge(ack(2, 3), start + 1s)
-  expect outbox.silent_since == start + 5s
+  expect outbox.silence.since == start + 5s
 }
 
 test "one slow update doesn't slow the rest, unless some of them are still on the link" {

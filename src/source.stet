@@ -477,13 +477,13 @@ fn Source.wake_at(self, now: MonotonicTime) -> MonotonicTime? {
 }
 
 fn Source.call_off_at(self) -> MonotonicTime? {
-  (try @outbox.silent_since) + (try @settings.max_silence)
+  (try @outbox.silence.since) + (try @settings.max_silence)
 }
 
 // After the copying, it's either too late to abort or there's no need.
 fn Source.is_silent_too_long(self, now: MonotonicTime) -> Bool {
   max_silence = @settings.max_silence else return false
-  @record.stage is :copying and @outbox.silent_since is some(since) and now - since >= max_silence
+  @record.stage is :copying and @outbox.silence.since is some(since) and now - since >= max_silence
 }
 
 fn Source.call_off_if_silent(edit self, now: MonotonicTime) {

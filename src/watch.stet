@@ -27,12 +27,14 @@ pub type Watch {
   // The remaining claims say why. The source's outbox agrees with the notes.
   claim @source.settings.max_silence == @max_silence
   claim if @source.stage() is :copying {
-    @source.outbox.silent_since == @silent_since
+    @source.outbox.silence.since == @silent_since
       and @source.outbox.acknowledged() == @answered
-      and @source.outbox.first_sent.size == max(@newest - @answered, 0)
+      and @source.outbox.silence.first_sent.size == max(@newest - @answered, 0)
   }
   claim if @source.stage() is :copying {
-    every i, time in @source.outbox.first_sent { @first_sent.get(@answered + 1 + i) == time }
+    every i, time in @source.outbox.silence.first_sent {
+      @first_sent.get(@answered + 1 + i) == time
+    }
   }
   claim every number, time in @first_sent { number <= @newest and time <= @now }
 
