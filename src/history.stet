@@ -17,35 +17,51 @@ pub type Trend =
 
 pub type History {
   patience: Positive,
+  // How many rows the first pass has found.
+  scanned_rows: Int = 0,
   // The remainders that the latest passes left, oldest first.
   remainders: List<Amount> = [],
-  expired_freezes: Int = 0,
+  // How many freezes under the current budget have run out of time or read too much.
+  given_up_freezes: Int = 0,
 }
   // Only the passes decide whether there's a stall. A throttle may be waiting for one.
-  claim every pub method except [note_pass] {
+  claim every pub method except [note_scan, note_pass] {
     every budget: Budget {
-      (@trend(budget) is :stalled) == ((old self).trend(budget) is :stalled)
+      every expected_keys: Size? {
+        (@trend(budget, expected_keys) is :stalled)
+          == ((old self).trend(budget, expected_keys) is :stalled)
+      }
     }
   }
 
 pub fn History.new(patience: Positive) -> History { History { patience } }
+
+pub fn History.note_scan(edit self, rows: Size) { @scanned_rows += rows }
 
 pub fn History.note_pass(edit self, remainder: Amount) {
   @remainders.push(remainder)
   if @remainders.size - @patience > @patience { @remainders.remove(0) }
 }
 
-pub fn History.note_expired_freeze(edit self) { @expired_freezes += 1 }
+pub fn History.note_given_up_freeze(edit self) { @given_up_freezes += 1 }
 
-pub fn History.forget_expired_freezes(edit self) { @expired_freezes = 0 }
+pub fn History.forget_given_up_freezes(edit self) { @given_up_freezes = 0 }
 
-pub fn History.trend(self, budget: Budget) -> Trend {
+// `expected_keys` is what the first pass is judged by, so it's none once that pass is over.
+pub fn History.trend(self, budget: Budget, expected_keys: Size? = none) -> Trend {
+  if expected_keys is some(expected) and @is_first_pass_outrun(expected) { return :stalled }
+
   of_passes = @trend_of_passes(budget)
-  if of_passes is not :stalled and @expired_freezes >= @patience {
+  if of_passes is not :stalled and @given_up_freezes >= @patience {
     :freezes_expire
   } else {
     of_passes
   }
+}
+
+// A new row looks like any other, so only the number of them shows that the range is growing.
+fn History.is_first_pass_outrun(self, expected_keys: Size) -> Bool {
+  @scanned_rows > i128(expected_keys) * @patience
 }
 
 // Compares the best of the last `patience` passes with the best of as many before them, so that one

@@ -97,8 +97,6 @@ pub type Source {
   history: History,
   gauge: Gauge = Gauge(),
   internal readonly limiter: Limiter? = none,
-  // How many rows the first pass has found.
-  scanned_rows: Int = 0,
   freeze: Freeze? = none,
   // No freeze begins before this.
   rest_until: MonotonicTime = MonotonicTime.distant_past(),
@@ -339,19 +337,14 @@ pub fn Source.is_frozen(self) -> Bool { @freeze is not none }
 
 // Changes the budget for later freezes.
 pub fn Source.set_budget(edit self, budget: Budget) {
-  if budget != @budget { @history.forget_expired_freezes() }
+  if budget != @budget { @history.forget_given_up_freezes() }
   @budget = budget
 }
 
 // Whether the passes are converging. The source keeps copying whatever this says.
 pub fn Source.trend(self) -> Trend {
-  if @is_first_pass_outrun() { :stalled } else { @history.trend(@budget) }
-}
-
-// A new row looks like any other, so only the number of them shows that the range is growing.
-fn Source.is_first_pass_outrun(self) -> Bool {
-  expected = @settings.expected_keys else return false
-  @tracker.unscanned is not none and @scanned_rows > i128(expected) * @settings.patience
+  is_first_pass = @tracker.unscanned is not none
+  @history.trend(@budget, if is_first_pass { @settings.expected_keys } else { none })
 }
 
 // How fast the copy is going, in bytes of keys and values a second. There's none until a batch has
@@ -502,7 +495,7 @@ fn Source.thaw_if_late(edit self, now: MonotonicTime) {
 }
 
 fn Source.give_up_freeze(edit self) {
-  if @freeze.take()?.budget == @budget { @history.note_expired_freeze() }
+  if @freeze.take()?.budget == @budget { @history.note_given_up_freeze() }
 }
 
 fn Source.throttle_if_stalled(edit self) {
@@ -641,7 +634,7 @@ pub fn Source.scanned(edit self, take rows: List<Row>, has_more: Bool) fails Pro
 
   // The destination erases the span first, since an earlier attempt may have left keys in it.
   span = @tracker.end_scan(if has_more { rows.last()?.key } else { none })
-  @scanned_rows += rows.size
+  @history.note_scan(rows.size)
   @job = :idle
   @add_batch(Batch { erase: span, changes: changes_from(rows) })
 }
