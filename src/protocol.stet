@@ -33,6 +33,8 @@ pub fn Position.next_attempt(self) -> Position { Position { attempt: @attempt + 
 // A key's new value, or none if it has been deleted.
 pub data Change { key: Key, value: Value? }
 
+internal fn Change.size(self) -> Count { @key.size + (@value?.size else 0) }
+
 // To apply a batch, delete every key in `erase`, and then make the changes.
 pub data Batch { erase: Range? = none, changes: List<Change> = [] }
 
@@ -62,7 +64,7 @@ pub type Content = batch(Batch) | hand_over | abort
 // The bytes of its keys and values.
 pub fn Content.data_size(self) -> Count {
   :batch(batch) = self else return 0
-  batch.changes.sum(change => change.key.size + (change.value?.size else 0))
+  batch.changes.sum(change => change.size())
 }
 
 // Tells one sending of a batch or a probe from another. Whatever is sent later has a greater stamp.

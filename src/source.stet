@@ -2,7 +2,8 @@
 
 import bytes { Bytes }
 import ./announcement { Announcement }
-import ./backlog { Amount, Backlog }
+import ./backlog { Amount }
+import ./freezer { Freeze, Freezer }
 import ./gauge { Gauge }
 import ./history { History, Trend }
 import ./keys { Key, Range, Value }
@@ -62,27 +63,6 @@ pub type Admission = serve(Ticket) | hold | redirect | outside
 
 internal type Job = idle | save(SourceRecord) | scan | read(List<Key>)
 
-// A freeze is judged by the budget that it began under. It's given up at `until`, or once it has
-// read too much, which can happen because a write that fails leaves a value of any size to copy.
-data Freeze { until: MonotonicTime, budget: Budget, read: Backlog = Backlog.empty() }
-
-spec fn Freeze.size_read(self, key: Key) -> Int { @read.sizes.get(key) else 0 }
-
-// Counts each key once, at the largest size that has been read for it.
-fn Freeze.note_read(edit self, changes: [Change]) {
-  claim @until == old @until and @budget == old @budget
-  claim every key: Key { @size_read(key) >= (old self).size_read(key) }
-  claim every change in changes {
-    @size_read(change.key) >= change.key.size + (change.value?.size else 0)
-  }
-
-  for change in changes {
-    @read.put(change.key, change.key.size + (change.value?.size else 0))
-  }
-}
-
-fn Freeze.has_read_too_much(self) -> Bool { @read.amount().bytes > @budget.bytes }
-
 pub type Source {
   pub readonly budget: Budget,
   internal readonly settings: Settings,
@@ -97,12 +77,10 @@ pub type Source {
   history: History,
   gauge: Gauge = Gauge(),
   internal readonly limiter: Limiter? = none,
-  freeze: Freeze? = none,
-  // No freeze begins before this.
-  rest_until: MonotonicTime = MonotonicTime.distant_past(),
+  freezer: Freezer = Freezer(),
   is_called_off: Bool = false,
 }
-  claim if @freeze is not none { @record.stage is :copying }
+  claim if @freezer.freeze is not none { @record.stage is :copying }
   claim if @limiter is some(limiter) { @record.stage is :copying and limiter.is_set_for(@speed()) }
   claim if @record.stage.has_ownership_passed() { @open.is_empty() }
   claim if @is_called_off { @record.stage is :aborting | :aborted }
@@ -147,10 +125,12 @@ pub type Source {
   claim every pub method except [next, begin_write] { @is_called_off == old @is_called_off }
   // Only `next` begins a freeze, and nothing extends one. `copied` adds to what a freeze has read,
   // so it has claims of its own in place of this and the next.
-  claim every pub method except [next, copied] { @freeze is none or @freeze == old @freeze }
+  claim every pub method except [next, copied] {
+    @freezer.freeze is none or @freezer.freeze == old @freezer.freeze
+  }
   // A freeze begins only when everything else has been acknowledged, and the remainder fits.
   claim every pub method except [copied] {
-    if @is_frozen() and @freeze != old @freeze {
+    if @is_frozen() and @freezer.freeze != old @freezer.freeze {
       (old self).is_between_passes()
         and (old @outbox).messages.is_empty()
         and (old self).remainder().keys <= old @budget.keys
@@ -236,7 +216,7 @@ pub fn Source.begin_write(edit self, key: [u8], value_size: Size, now: Monotonic
     == (@record.plan.range.has(key)
       and @stage() is :copying | :aborting | :aborted
       and (calls_off
-        or (not (old @freeze is some(freeze) and now < freeze.until)
+        or (not (old @freezer.freeze is some(freeze) and now < freeze.until)
           and not (old self).is_overdrawn(now))))
 
   // Any other is held until the move is confirmed. One that got `outside` would go untracked.
@@ -333,7 +313,7 @@ pub fn Source.remainder(self) -> Amount {
   @tracker.changed().plus(@open.amount())
 }
 
-pub fn Source.is_frozen(self) -> Bool { @freeze is not none }
+pub fn Source.is_frozen(self) -> Bool { @freezer.freeze is not none }
 
 // Changes the budget for later freezes.
 pub fn Source.set_budget(edit self, budget: Budget) {
@@ -407,8 +387,8 @@ fn Source.throttled_until(self, now: MonotonicTime) -> MonotonicTime? {
 }
 
 pub fn Source.next(edit self, now: MonotonicTime) -> Step {
-  claim if @is_frozen() and @freeze != old @freeze {
-    @freeze == Freeze { until: now + @budget.time, budget: @budget }
+  claim if @is_frozen() and @freezer.freeze != old @freezer.freeze {
+    @freezer.freeze == Freeze { until: now + @budget.time, budget: @budget }
   }
 
   spec calls_off = (old self).is_silent_too_long(now)
@@ -463,8 +443,8 @@ fn Source.next_save(edit self) -> Step {
 
 // The next time at which something is due to happen by itself.
 fn Source.wake_at(self, now: MonotonicTime) -> MonotonicTime? {
-  rest_ends = if @rest_until > now { some(@rest_until) } else { none }
-  [@outbox.probe_at(), @freeze?.until, rest_ends, @throttled_until(now), @call_off_at()]
+  rest_ends = @freezer.resting_until(now)
+  [@outbox.probe_at(), @freezer.freeze?.until, rest_ends, @throttled_until(now), @call_off_at()]
     .filter_map(time => time)
     .min()
 }
@@ -486,16 +466,12 @@ fn Source.call_off_if_silent(edit self, now: MonotonicTime) {
 }
 
 fn Source.thaw_if_late(edit self, now: MonotonicTime) {
-  freeze = @freeze else return
-  if now < freeze.until { return }
-
-  // The remainder may still fit, so without a rest the writers would be frozen again at once.
-  @rest_until = now + freeze.budget.time
-  @give_up_freeze()
+  if @freezer.note_time(now) is some(budget) { @note_given_up_freeze(budget) }
 }
 
-fn Source.give_up_freeze(edit self) {
-  if @freeze.take()?.budget == @budget { @history.note_given_up_freeze() }
+// One that began under another budget says nothing about this one.
+fn Source.note_given_up_freeze(edit self, budget: Budget) {
+  if budget == @budget { @history.note_given_up_freeze() }
 }
 
 fn Source.throttle_if_stalled(edit self) {
@@ -516,7 +492,7 @@ fn Source.plan_pass(edit self, now: MonotonicTime) {
   } else {
     remainder = @remainder()
     fits = @budget.fits(remainder)
-    freezes = fits and now >= @rest_until
+    freezes = fits and @freezer.resting_until(now) is none
     @gauge.begin_pass(is_too_small: fits)
 
     // Otherwise the source is only waiting, and would count the same pass on every call.
@@ -530,7 +506,7 @@ fn Source.plan_pass(edit self, now: MonotonicTime) {
 fn Source.begin_freeze(edit self, now: MonotonicTime) {
   proved require @is_between_passes()
 
-  @freeze = Freeze { until: now + @budget.time, budget: @budget }
+  @freezer.begin(@budget, now)
 
   // A handover can't be taken back, so the destination has to answer during the freeze, even if
   // there's nothing left to copy.
@@ -557,7 +533,7 @@ fn Source.enter(edit self, stage: SourceStage, position: Position) {
 
   @record = SourceRecord { ..@record, stage, position }
   @is_saved = false
-  @freeze = none
+  _ = @freezer.thaw()
   @limiter = none
   @tracker = Tracker.empty()
   @outbox = Outbox(position, @settings.resend_after)
@@ -667,15 +643,15 @@ pub fn Source.copied(edit self, take values: List<Value?>) fails Problem {
   claim succeeds == (old @job is :read(asked) and asked.size == (old values).size)
 
   // It neither begins nor extends a freeze, and forgets nothing that one has read.
-  claim if @freeze is some(after) {
-    old @freeze is some(before)
+  claim if @freezer.freeze is some(after) {
+    old @freezer.freeze is some(before)
       and after.until == before.until
       and after.budget == before.budget
       and every key: Key { after.size_read(key) >= before.size_read(key) }
   }
 
   // A freeze only goes on if all that it has read, with these values, is within its budget.
-  claim if succeeds and @freeze is some(freeze) and old @job is :read(asked) {
+  claim if succeeds and @freezer.freeze is some(freeze) and old @job is :read(asked) {
     freeze.read.sizes.values().sum() <= freeze.budget.bytes and every i, key in asked {
       freeze.size_read(key) >= key.size + ((old values)[i]?.size else 0)
     }
@@ -686,10 +662,7 @@ pub fn Source.copied(edit self, take values: List<Value?>) fails Problem {
   if @record.stage is not :copying { return @drop_job() }
 
   changes = changes_to(keys, values)
-  if edit @freeze is some(freeze) {
-    freeze.note_read(changes)
-    if freeze.has_read_too_much() { @give_up_freeze() }
-  }
+  if @freezer.note_read(changes) is some(budget) { @note_given_up_freeze(budget) }
 
   @job = :idle
   @add_batch(Batch { changes })
