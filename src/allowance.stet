@@ -6,6 +6,11 @@ import ./settings { Positive }
 
 const parts_per_byte = 1_000_000
 
+// These two are for claims, which mustn't share a slip in `parts_per_byte` or `full_at`.
+pub spec fn in_millionths(bytes: Int) -> Int { bytes * 1_000_000 }
+
+pub spec fn full_level(limit: Int) -> Int { in_millionths(limit) / 10 }
+
 pub type Allowance {
   // In bytes a second, which is also millionths a microsecond.
   pub readonly limit: Positive,
@@ -13,12 +18,12 @@ pub type Allowance {
   // The time up to which the balance has grown.
   pub readonly as_of: MonotonicTime = MonotonicTime.distant_past(),
 }
-  claim @balance <= @limit * 100_000
+  claim @balance <= full_level(@limit)
 
 // What it comes to at this time, if nothing else happens.
 pub spec fn Allowance.level(self, now: MonotonicTime) -> Int {
   if now <= @as_of { return @balance }
-  min(@balance + @limit * (now - @as_of).micros(), @limit * 100_000)
+  min(@balance + @limit * (now - @as_of).micros(), full_level(@limit))
 }
 
 // A tenth of a second's worth.

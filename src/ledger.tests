@@ -20,5 +20,5 @@ test "a Ledger's writers can use all that its claims allow" {
   expect ledger.begin_write([5], 0) == :hold
   ledger.pass_time(start + 1.5s)
   expect ledger.begin_write([5], 6) is :serve(_)
-  expect ledger.spent == ledger.allowed + ledger.full + 7_000_000
+  expect ledger.accounts.spent == ledger.accounts.allowed + ledger.accounts.full + 7_000_000
 }

@@ -1,6 +1,7 @@
 // The side that gives up the range. It decides what happens next, and its user does the work.
 
 import bytes { Bytes }
+import ./allowance { full_level, in_millionths }
 import ./announcement { Announcement }
 import ./backlog { Amount }
 import ./freezer { Freeze, Freezer }
@@ -118,7 +119,7 @@ pub type Source {
   claim every pub method except [set_throttle] {
     if @stage() is :copying {
       @limiter?.throttle == (old @limiter)?.throttle
-        and ((old @limiter)?.is_on != true or @limiter?.is_on == true)
+        and (@is_throttle_on() or not (old self).is_throttle_on())
     }
   }
   // Only a request calls the move off. src/watch.stet says when.
@@ -234,7 +235,7 @@ pub fn Source.begin_write(edit self, key: [u8], value_size: Size, now: Monotonic
   claim if calls_off {
     @limiter is none
   } else if result is :serve(ticket) and (old self).allowance_at(now) is some(before) {
-    @allowance_at(now) == before - (key.size + value_size) * 1_000_000 and @has_charged(ticket)
+    @allowance_at(now) == before - in_millionths(key.size + value_size) and @has_charged(ticket)
   } else {
     identical(@limiter, old @limiter)
   }
@@ -357,6 +358,8 @@ pub fn Source.limit(self) -> Int? {
   @limiter?.allowance?.limit
 }
 
+spec fn Source.is_throttle_on(self) -> Bool { @limiter is some(limiter) and limiter.is_on }
+
 // In millionths of a byte, if there's a limit.
 internal spec fn Source.allowance_at(self, now: MonotonicTime) -> Int? {
   if @limiter?.allowance is some(allowance) { allowance.level(now) } else { none }
@@ -373,10 +376,10 @@ internal fn Source.has_charged(self, ticket: Ticket) -> Bool {
 
 // Whether the allowance has gained these bytes, as far as they fit, if that write was charged.
 spec fn Source.has_given_back(self, before: Source, ticket: Ticket, bytes: Int) -> Bool {
-  gain = if before.has_charged(ticket) { bytes * 1_000_000 } else { 0 }
+  gain = if before.has_charged(ticket) { in_millionths(bytes) } else { 0 }
   every time: MonotonicTime {
     if before.allowance_at(time) is some(level) and before.limiter?.allowance is some(allowance) {
-      @allowance_at(time) == min(level + gain, allowance.limit * 100_000)
+      @allowance_at(time) == min(level + gain, full_level(allowance.limit))
     }
   }
 }
@@ -410,7 +413,7 @@ pub fn Source.next(edit self, now: MonotonicTime) -> Step {
   }
 
   // No step leaves a throttle waiting for a stall that has come.
-  claim if @trend() is :stalled { @limiter?.is_on != false }
+  claim if @trend() is :stalled and @limiter is not none { @is_throttle_on() }
 
   // A writer that the throttle holds isn't left waiting once it could be served.
   claim if result is :wait(until) and @is_overdrawn(now) {
@@ -475,7 +478,8 @@ fn Source.note_given_up_freeze(edit self, budget: Budget) {
 }
 
 fn Source.throttle_if_stalled(edit self) {
-  if @limiter?.is_on != false or @trend() is not :stalled { return }
+  awaits_stall = @limiter is some(given) and not given.is_on
+  if not awaits_stall or @trend() is not :stalled { return }
   if edit @limiter is some(limiter) { limiter.turn_on(@gauge.speed) }
 }
 
