@@ -37,7 +37,9 @@ pub fn Outbox.new(last: Position, resend_after: Interval) -> Outbox {
 pub fn Outbox.acknowledged(self) -> Int { @last.number - @messages.size }
 
 // Whether a batch is having to wait its turn. Any more that were read now would only go stale.
-pub fn Outbox.is_backed_up(self) -> Bool { @pacer.limit is some(limit) and @messages.size > limit }
+pub fn Outbox.is_backed_up(self) -> Bool {
+  @pacer.max_batches is some(most) and @messages.size > most
+}
 
 pub fn Outbox.push(edit self, take plan: Plan, take batch: Batch) {
   @last.number += 1

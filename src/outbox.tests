@@ -118,14 +118,14 @@ fn Outbox.sit_out(edit self, edit now: MonotonicTime) -> Duration {
   wait
 }
 
-test "each silence doubles the wait, up to 64 times the first" {
+test "each probe doubles the wait, up to 64 times the first" {
   var outbox = outbox_of_three(), now = start
   for seconds in [1, 2, 4, 8, 16, 32, 64, 64, 64] {
     expect outbox.sit_out(edit now) == 1s * seconds
   }
 }
 
-test "having nothing to send isn't a silence" {
+test "having nothing to send doesn't lengthen the wait" {
   var outbox = Outbox(Position { attempt: 2, number: 0 }, 1s), now = start + 1h
   for _ in 0..3 { expect outbox.numbers_sent(now) == [] }
   outbox.push_batch()

@@ -1,6 +1,6 @@
-// Limits how many batches are on their way at once, after the destination has dropped one.
+// Caps how many batches are on their way at once, after the destination has dropped one.
 //
-// It takes nothing out of turn, so each drop wastes all that was sent behind that batch. The limit
+// It takes nothing out of turn, so each drop wastes all that was sent behind that batch. The number
 // is cut where that waste did harm. It grows back more slowly after each cut, so the harm dies out.
 
 import ./protocol { Count }
@@ -12,7 +12,7 @@ data Drop { time: MonotonicTime, batches: Positive, round_trip: Duration }
 
 pub type Pacer {
   // Until the first cut, there's only the window in the settings.
-  pub readonly limit: Positive? = none,
+  pub readonly max_batches: Positive? = none,
   cuts: Count = 0,
   // How many acknowledgments there have been since the last drop.
   run: Count = 0,
@@ -22,7 +22,7 @@ pub type Pacer {
   // The last drop, until the batch's new copy is acknowledged.
   drop: Drop? = none,
 }
-  claim (@limit is none) == (@cuts == 0)
+  claim (@max_batches is none) == (@cuts == 0)
 
 pub fn Pacer.new() -> Pacer { Pacer {} }
 
@@ -31,7 +31,7 @@ pub fn Pacer.allows(self, batches: Size) -> Bool {
   // Nothing ever waits for an idle link.
   claim if batches == 0 { result }
 
-  not (@limit is some(limit) and batches >= limit)
+  not (@max_batches is some(most) and batches >= most)
 }
 
 // Notes that one of this many batches has been acknowledged, and the rest have to be sent again. If
@@ -53,7 +53,7 @@ pub fn Pacer.note_acknowledged(edit self, first_sent: MonotonicTime, now: Monoto
   if @latest > 0s { @quickest = min(@latest, @quickest else @latest) }
 
   @run += 1
-  if @limit is some(limit) and @run % @cuts == 0 { @limit = limit + 1 }
+  if @max_batches is some(most) and @run % @cuts == 0 { @max_batches = most + 1 }
 
   // Batches of mixed sizes can hide a queue from either of these times.
   drop = @drop.take() else return
@@ -70,8 +70,8 @@ fn Pacer.cut_if_queued(edit self, batches: Positive, round_trip: Duration) {
   if enough < batches { @cut_to(enough) }
 }
 
-fn Pacer.cut_to(edit self, limit: Positive) {
-  if not @allows(limit) { return }
-  @limit = limit
+fn Pacer.cut_to(edit self, batches: Positive) {
+  if not @allows(batches) { return }
+  @max_batches = batches
   @cuts += 1
 }

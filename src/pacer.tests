@@ -5,16 +5,16 @@ fn Pacer.acknowledge(edit self, count: Int) {
   for _ in 0..count { @note_acknowledged(start, start + 100ms) }
 }
 
-// The limit once one of 16 batches has been dropped, and its copy has taken this long.
-fn limit_after_copy(time: Duration) -> Int? {
+// How many batches are allowed once one of 16 has been dropped, and its copy has taken this long.
+fn max_batches_after_copy(time: Duration) -> Int? {
   var pacer = Pacer()
   pacer.acknowledge(20)
   pacer.note_drop(16, have_all_arrived: false, now: start + 1s)
   pacer.note_acknowledged(start, start + 1s + time)
-  pacer.limit
+  pacer.max_batches
 }
 
-test limit_after_copy {
+test max_batches_after_copy {
   -1s   => none
   100ms => none
   105ms => none
@@ -29,20 +29,20 @@ test "a copy that had to wait for a probe cuts nothing" {
   pacer.note_drop(16, have_all_arrived: false, now: start)
   pacer.note_loss()
   pacer.note_acknowledged(start, start + 2s)
-  expect pacer.limit is none
+  expect pacer.max_batches is none
 }
 
-test "the limit is halved if only one batch got through, and each cut slows its growth" {
+test "`max_batches` is halved if only one batch got through, and each cut slows its growth" {
   var pacer = Pacer()
   for batches in [16, 8, 4, 2] {
     pacer.acknowledge(1)
     pacer.note_drop(batches, have_all_arrived: false, now: start + 100ms)
-    expect pacer.limit == batches / 2
+    expect pacer.max_batches == batches / 2
   }
 
-  for limit in 1..10 {
+  for batches in 1..10 {
     pacer.acknowledge(3)
-    expect pacer.limit == limit
+    expect pacer.max_batches == batches
     pacer.acknowledge(1)
   }
 }

@@ -217,11 +217,11 @@ pub fn Source.next(edit self, now: MonotonicTime) -> Step {
   if not @is_saved { return @next_save() }
   if @record.stage is not :copying { return @next_after_copying(now) }
   if @outbox.next(now) is some(message) { return :send(message) }
-  @next_copy(now) else :wait(@wake_at(now))
+  @next_copy(now) else :wait(@next_deadline(now))
 }
 
-// The next time at which something is due to happen by itself.
-fn Source.wake_at(self, now: MonotonicTime) -> MonotonicTime? {
+// The next time at which something is due to happen by itself during the copying.
+fn Source.next_deadline(self, now: MonotonicTime) -> MonotonicTime? {
   rest_ends = @freezer.resting_until(now)
   [@outbox.probe_at(), @freezer.freeze?.until, rest_ends, @throttled_until(now), @call_off_at()]
     .filter_map(time => time)

@@ -382,11 +382,11 @@ test "the range isn't handed to a destination that's silent during the freeze" {
 
 test "an abort ends a freeze at once, and is saved before it's sent" {
   var source = scanned_source()
-  probe = source.sent(start)
+  empty_batch = source.sent(start)
   source.abort()
   source.write("c")
   expect source.remainder() == Amount { keys: 0, bytes: 0 }
-  source.acknowledge(probe)
+  source.acknowledge(empty_batch)
 
   expect source.next(start) is :save(record) and record.stage is :aborting
   source.saved()
@@ -437,14 +437,14 @@ fn Source.restarted(self) -> Source {
 
 test "a crash during a freeze thaws the range, and starts a new attempt" {
   var before = scanned_source()
-  probe = before.sent(start)
+  empty_batch = before.sent(start)
   var source = before.restarted()
   source.write("c")
 
   message = source.scan([])
   expect message.position == Position { attempt: 2, number: 1 }
   expect message.content == :batch(Batch { erase: plan.range })
-  source.acknowledge(probe)
+  source.acknowledge(empty_batch)
   expect source.next(start) is :wait(_) and not source.is_frozen()
 }
 
@@ -501,11 +501,11 @@ test "freezes that keep running out of time are reported" {
   patience = each(1, 3, 5)
   var source = scanned_source(Settings { patience }), now = start
   for _ in 0..patience {
-    probe = source.sent(now)
+    empty_batch = source.sent(now)
     expect source.trend() == :converging
     expect source.next(now + 100ms) is :wait(_)
     now += 200ms
-    source.acknowledge(probe, now)
+    source.acknowledge(empty_batch, now)
   }
 
   expect source.trend() == :freezes_expire
@@ -568,15 +568,15 @@ test "after an hour's silence, quick acknowledgments bring the wait back to `res
 
 test "the handover and the abort are repeated every `resend_after`, however slow the batches were" {
   var source = scanned_source()
-  probe = source.sent(start)
+  empty_batch = source.sent(start)
   source.set_budget(Budget { ..budget, time: 24h })
   var now = source.lose_an_hour()
-  source.acknowledge(probe, now)
-  second_probe = source.sent(now)
+  source.acknowledge(empty_batch, now)
+  next_empty_batch = source.sent(now)
   expect source.wakes_at(now) == now + 64s
 
   content: Content = each(:hand_over, :abort)
-  if content is :abort { source.abort() } else { source.acknowledge(second_probe, now) }
+  if content is :abort { source.abort() } else { source.acknowledge(next_empty_batch, now) }
   expect source.next(now) is :save(_)
   source.saved()
   for _ in 0..100 {

@@ -116,7 +116,7 @@ test "a freeze that reads exactly its budget leads to the handover" {
   move.expect_handover()
 }
 
-test "one that reads a byte more is given up, and counts as having expired" {
+test "one that reads a byte more is given up, and counts toward `freezes_expire`" {
   var move = Move(["k0"], 999, Settings { patience: 1 })
   move.fail_to_delete("k0")
   keys = move.freeze()

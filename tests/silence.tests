@@ -240,8 +240,8 @@ test "a silence after ownership has passed calls nothing off" {
   var source = Source.start(plan, budget, ten_seconds)
   batch = send_only_batch(edit source)
   acknowledge(edit source, batch, 1s)
-  probe = sent(edit source, 1s)
-  acknowledge(edit source, probe, 2s)
+  empty_batch = sent(edit source, 1s)
+  acknowledge(edit source, empty_batch, 2s)
   expect source.next(at(2s)) is :save(_)
   source.saved()
   expect sit_out(edit source, 2s, 60s) == List.filled_by(58, i => 2s + 1s * i)

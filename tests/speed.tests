@@ -61,9 +61,9 @@ test "an empty batch lowers the speed, unless it's a freeze's" {
   end_first_pass(edit source)
   expect source.speed() == 5000
 
-  probe = sent(edit source, 2s)
+  empty_batch = sent(edit source, 2s)
   expect source.is_frozen()
-  acknowledge(edit source, probe, 2.5s)
+  acknowledge(edit source, empty_batch, 2.5s)
   expect source.speed() == 5000
 }
 
@@ -87,8 +87,8 @@ test "a later pass is timed by itself, from its first read, and a deletion count
 test "a pass that began within the budget leaves the speed alone, even if no freeze may begin" {
   var source = measured_source()
   end_first_pass(edit source)
-  probe = sent(edit source, 2s)
-  acknowledge(edit source, probe, 2h)
+  empty_batch = sent(edit source, 2s)
+  acknowledge(edit source, empty_batch, 2h)
 
   size = each(8, 9)
   write(edit source, "k0", size, 2h)
@@ -103,10 +103,10 @@ test "so does a pass during a freeze, whatever the budget has become" {
   ticket = begin_write(edit source, "k0", 998, 1s)
   source.set_budget(Budget { ..budget, bytes: 1000 })
   end_first_pass(edit source)
-  probe = sent(edit source, 2s)
+  empty_batch = sent(edit source, 2s)
   source.set_budget(budget)
   source.end_write(ticket)
-  acknowledge(edit source, probe, 3s)
+  acknowledge(edit source, empty_batch, 3s)
 
   batch = copy_keys(edit source, 3s)
   acknowledge(edit source, batch, 4s)

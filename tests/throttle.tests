@@ -82,8 +82,8 @@ test "there's no limit once the copying is over, whatever is given then" {
     source.abort()
   } else {
     end_first_pass(edit source)
-    probe = sent(edit source, 2s)
-    acknowledge(edit source, probe, 3s)
+    empty_batch = sent(edit source, 2s)
+    acknowledge(edit source, empty_batch, 3s)
     expect source.next(at(3s)) is :save(_) and source.stage() == :handing_over
   }
 
@@ -94,10 +94,10 @@ test "there's no limit once the copying is over, whatever is given then" {
 
 // Expects that a write is held until exactly this time, and that a wait ends then.
 fn expect_held_until(source: Source, time: Duration) {
-  var probe = copy source
-  expect probe.next(at(time - 1us)) == :wait(at(time))
-  expect probe.begin_write("k1", 0, at(time - 1us)) == :hold
-  expect probe.begin_write("k1", 0, at(time)) is :serve(_)
+  var twin = copy source
+  expect twin.next(at(time - 1us)) == :wait(at(time))
+  expect twin.begin_write("k1", 0, at(time - 1us)) == :hold
+  expect twin.begin_write("k1", 0, at(time)) is :serve(_)
 }
 
 // Returns a source whose allowance of 500 bytes has been charged 1,500 at 1 s.
@@ -164,9 +164,9 @@ test "after a crash, the throttle holds nothing until a batch is acknowledged" {
 test "a freeze holds a write though the allowance is full, and charges nothing for it" {
   var source = throttled()
   end_first_pass(edit source)
-  probe = sent(edit source, 2s)
+  empty_batch = sent(edit source, 2s)
   expect source.is_frozen() and source.begin_write("k1", 1 << 50, at(2s)) == :hold
-  acknowledge(edit source, probe, 2.5s)
+  acknowledge(edit source, empty_batch, 2.5s)
   expect source.speed() == 5000
   expect source.begin_write("k1", 1, at(2h)) is :serve(_)
 }
