@@ -25,16 +25,27 @@ pub table DropReason | why: Str {
 // What to do about a message. One that's dropped is sent again if it's still needed.
 pub type Response = store(Update) | send(Ack) | drop(DropReason)
 
+// The messages that were dropped only because their turn hadn't come. The two fields may be of
+// different messages, since a batch that's sent again keeps its position and gets a new stamp.
+data Missed {
+  // Until this is stored, something that was dropped is still needed. It gives `wants_resend`.
+  furthest: Position = Position { attempt: 0, number: 0 },
+  // From this, the source can tell whether it has sent again since the drop. It gives `heard`.
+  latest_stamp: Stamp? = none,
+}
+
+fn Missed.note(edit self, message: Message) {
+  if message.position.is_after(@furthest) { @furthest = message.position }
+  if message.stamp is some(stamp) { @latest_stamp = max(stamp, @latest_stamp else stamp) }
+}
+
 pub type Destination {
   // The last record that's known to be durable.
   pub readonly record: DestinationRecord,
   // The record of the update that's being stored, and its message's stamp.
   internal readonly storing: DestinationRecord? = none,
   storing_stamp: Stamp? = none,
-  // Of the messages that were dropped only because their turn hadn't come, the furthest and the
-  // last to be sent.
-  missed: Position = Position { attempt: 0, number: 0 },
-  missed_stamp: Stamp? = none,
+  missed: Missed = Missed {},
 }
 
 pub fn Destination.start(take plan: Plan) -> Destination {
@@ -72,19 +83,16 @@ pub fn Destination.receive(edit self, take message: Message) -> Response {
 
   // A message that isn't stored changes nothing, except that one that's still needed is noted.
   claim if result is :drop(:busy | :too_early) {
-    identical(self, Destination { ..old self, missed: @missed, missed_stamp: @missed_stamp })
+    identical(self, Destination { ..old self, missed: @missed })
   } else {
     result is :store(_) or identical(self, old self)
   }
 
   if message.plan != @record.plan { return :drop(:other_move) }
-  if message.is_probe() and @storing is none {
-    return :send(Ack { ..@ack(), heard: message.stamp })
-  }
-
+  if message.is_probe() { return @answer_probe(message) }
   if not message.position.is_after(@record.position) { return :send(@ack()) }
   if @drop_reason(message) is some(reason) {
-    if reason is :busy | :too_early { @note_missed(message) }
+    if reason is :busy | :too_early { @missed.note(message) }
     return :drop(reason)
   }
 
@@ -100,9 +108,18 @@ pub fn Destination.receive(edit self, take message: Message) -> Response {
   :store(Update { batch, record })
 }
 
-fn Destination.note_missed(edit self, message: Message) {
-  if message.position.is_after(@missed) { @missed = message.position }
-  if message.stamp is some(stamp) { @missed_stamp = max(stamp, @missed_stamp else stamp) }
+// An answer with `heard` has the source send again whatever isn't stored. That would include a
+// batch that's still being stored, so no such answer is given during an update.
+fn Destination.answer_probe(edit self, probe: Message) -> Response {
+  if @storing is none { return :send(Ack { ..@ack(), heard: probe.stamp }) }
+
+  // The update's own acknowledgment will follow, and if that's lost, so will another probe.
+  if not probe.position.is_after(@record.position) { return :send(@ack()) }
+
+  // Nothing of the probe's attempt is stored yet, so there's no acknowledgment to repeat. `stored`
+  // will say that it was heard.
+  @missed.note(probe)
+  :drop(:busy)
 }
 
 // Why a message that's new to this side can't be stored now.
@@ -123,10 +140,10 @@ pub fn Destination.stored(edit self) -> Ack fails Problem {
   claim if fails { identical(self, old self) }
 
   @record = @storing.take() else fail :not_asked
-  Ack { ..@ack(), heard: @missed_stamp, stored: @storing_stamp.take() }
+  Ack { ..@ack(), heard: @missed.latest_stamp, stored: @storing_stamp.take() }
 }
 
 fn Destination.ack(self) -> Ack {
   position = @record.position
-  Ack { move_id: @record.plan.id, position, wants_resend: @missed.is_after(position) }
+  Ack { move_id: @record.plan.id, position, wants_resend: @missed.furthest.is_after(position) }
 }

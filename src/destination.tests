@@ -170,3 +170,12 @@ test "a probe that comes during an update doesn't have that batch taken for miss
   expect destination.receive(stamped(2, serial: 2)) is :store(_)
   expect destination.receive(stamped(0, serial: 3)) == :send(ack(1, 1))
 }
+
+test "one that comes during an attempt's first update is answered when that's stored" {
+  var destination = Destination.start(plan)
+  expect destination.receive(stamped(1, serial: 1)) is :store(_)
+  probe = stamped(0, serial: 2)
+  expect destination.receive(probe) == :drop(:busy)
+  answer = destination.stored()
+  expect answer.heard == probe.stamp and not answer.wants_resend
+}

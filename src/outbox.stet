@@ -103,6 +103,7 @@ pub fn Outbox.acknowledge(edit self, ack: Ack, now: MonotonicTime) fails Problem
   is_news = position.attempt == @last.attempt and position.number > @acknowledged()
   if is_news { @remove_covered_by(ack, now) }
 
+  // Only `heard` shows that a batch is missing. `wants_resend` tells a drop from a loss.
   missing = @missing_stamp(ack) else return
   if is_news and ack.wants_resend {
     have_all_arrived = ack.heard is some(heard) and @on_the_way.all(stamp => stamp <= heard)

@@ -82,10 +82,11 @@ pub fn Message.is_probe(self) -> Bool { @position.number == 0 }
 pub data Ack {
   move_id: Int,
   position: Position,
-  // Whether it has had to drop a later message.
+  // Whether it has had to drop a later message. By itself this has nothing sent again. It says why
+  // a batch is missing, since a drop calls for fewer batches at once, and a loss for a longer wait.
   wants_resend: Bool = false,
   // A message with this stamp has arrived, and nothing is being stored. So any other batch that
-  // went out by then was dropped, lost or overtaken.
+  // went out by then was dropped, lost or overtaken, and the source sends it again.
   heard: Stamp? = none,
   // The stamp of the message whose update has just been stored.
   stored: Stamp? = none,
