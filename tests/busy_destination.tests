@@ -1,8 +1,8 @@
 // Moves to a destination that's given each message as it arrives, and drops it if it's busy.
 
 import shardmove { Budget, Destination, Settings, Source }
-import ./by_hand { at, send_all, sent, waits_until }
-import ./link { Link, Move, Writer, key_of, plan, rows_of, start, usual_link }
+import ./helpers/by_hand { at, send_all, sent, waits_until }
+import ./helpers/link { Link, Move, Writer, key_of, plan, rows_of, start, usual_link }
 
 test "nothing more is scanned while a dropped batch waits its turn to be sent again" {
   var source = Source.start(by_hand.plan, by_hand.budget)

@@ -3,7 +3,7 @@
 import bytes
 import codec
 import shardmove { Destination, DestinationRecord, Source, SourceRecord }
-import ./by_hand { at, budget, plan, send_all }
+import ./helpers/by_hand { at, budget, plan, send_all }
 
 fn from_hex(text: Str) -> List<u8> { codec.from_hex(text) else panic("that isn't hex") }
 

@@ -1,7 +1,7 @@
 // Batches that take longer than `resend_after` to cross a link that loses nothing.
 
 import shardmove { Budget, Settings, Source }
-import ./link { Link, Move, Writer, key_of, plan, rows_of, start, usual_link }
+import ./helpers/link { Link, Move, Writer, key_of, plan, rows_of, start, usual_link }
 
 const megabyte_link = Link { ..usual_link, bytes_per_second: 1_000_000 }
 

@@ -1,7 +1,7 @@
 // Limits that README.md warns of.
 
 import shardmove { Amount, Destination, Message, Row, Settings, Source, Throttle }
-import ./by_hand { acknowledge, at, budget, plan, send_all, sent, waits_until, write }
+import ./helpers/by_hand { acknowledge, at, budget, plan, send_all, sent, waits_until, write }
 
 // Gives a message to the destination, and reports any answer at once.
 fn deliver(edit source: Source, edit destination: Destination, message: Message, time: Duration) {

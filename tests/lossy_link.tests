@@ -1,7 +1,7 @@
 // What it costs when a link loses a message, or swaps two.
 
 import shardmove { Budget, Settings, Source }
-import ./link { Move, Writer, plan, rows_of, start, usual_budget, usual_link }
+import ./helpers/link { Move, Writer, plan, rows_of, start, usual_budget, usual_link }
 
 test "a lost batch is sent again by 5 s, though scans of 700 ms keep bringing new ones" {
   set_time_limit(120s)

@@ -2,7 +2,7 @@
 
 import random { Rng }
 import shardmove { Budget, Key, Percent, Settings, Source, Throttle, ThrottleStart, Ticket }
-import ./link { Link, Move, Writer, key_of, plan, rows_of, start }
+import ./helpers/link { Link, Move, Writer, key_of, plan, rows_of, start }
 
 const value_size = 200
 

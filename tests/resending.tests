@@ -1,7 +1,7 @@
 // When the source sends probes and copies, and what they cost.
 
 import shardmove { Message, Settings, Source }
-import ./by_hand { acknowledge, budget, plan, send_all, waits_until }
+import ./helpers/by_hand { acknowledge, budget, plan, send_all, waits_until }
 
 // Expects one message to be sent at this time, and returns it.
 fn only_message(edit source: Source, time: Duration) -> Message {

@@ -2,7 +2,9 @@
 
 import shardmove { Ack, Budget, Destination, Message, Position, Settings, Source, Throttle }
 import /demo/store { Store }
-import ./by_hand { acknowledge, at, begin_copy, begin_write, budget, plan, row, sent, write }
+import ./helpers/by_hand {
+  acknowledge, at, begin_copy, begin_write, budget, plan, row, sent, write,
+}
 
 const ten_seconds = Settings { max_silence: 10s }
 

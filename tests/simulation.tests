@@ -7,8 +7,8 @@ import shardmove {
   Ack, Amount, Budget, Destination, DestinationRecord, Key, Message, Plan, Range, Row, Settings,
   Source, SourceRecord, Step, Throttle, Ticket, Update, Value,
 }
-import ./silence_model { SilenceModel }
-import ./throttle_model { ThrottleModel }
+import ./helpers/silence_model { SilenceModel }
+import ./helpers/throttle_model { ThrottleModel }
 
 type Data = Map<Key, Value>
 

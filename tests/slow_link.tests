@@ -2,7 +2,7 @@
 // holds up all that comes after it.
 
 import shardmove { Budget, Destination, Plan, Range, Settings, Source, SourceStage }
-import ./link { Link, Move, key_of, plan, rows_of, start }
+import ./helpers/link { Link, Move, key_of, plan, rows_of, start }
 
 // The drawn moves have batches of three rows, and a message with one of those fits `message_size`.
 const batch_keys = 3

@@ -1,7 +1,7 @@
 // The throttle, call by call.
 
 import shardmove { Budget, Settings, Source, Throttle }
-import ./by_hand {
+import ./helpers/by_hand {
   acknowledge, at, begin_copy, begin_write, budget, copy_keys, end_first_pass, plan, recovered, row,
   sent, write,
 }
