@@ -2,7 +2,8 @@
 
 import shardmove { Budget, Destination, Settings, Source }
 import ./helpers/by_hand { at, send_all, sent, waits_until }
-import ./helpers/link { Link, Move, Writer, key_of, plan, rows_of, start, usual_link }
+import ./helpers/link { Link, usual_link }
+import ./helpers/whole_move { Move, Writer, key_of, new_peer, plan, rows_of, start }
 
 test "nothing more is scanned while a dropped batch waits its turn to be sent again" {
   var source = Source.start(by_hand.plan, by_hand.budget)
@@ -21,10 +22,10 @@ test "nothing more is scanned while a dropped batch waits its turn to be sent ag
 fn move_to_slow_store(window: Int, queues_messages: Bool) -> Move {
   budget = Budget { keys: 2000, bytes: 2_000_000, time: 1s }
   Move {
-    link: Link { ..usual_link, store_time: 120ms },
+    link: usual_link,
+    peer: new_peer(store_time: 120ms, queues_messages: queues_messages),
     source: Source.start(plan, budget, Settings { window }),
     source_data: rows_of(100_000, 992),
-    queues_messages,
     writers: List.filled(3, Writer { rows: 100_000, value_size: 992, interval: 1ms }),
   }
 }
@@ -66,14 +67,10 @@ fn Trial.move(self, window: Int) -> Move {
 
   budget = Budget { keys: 10, bytes: 1_000_000, time: 1m }
   Move {
-    link: Link {
-      bytes_per_second: 1000 * @speed,
-      delay: 1ms * @delay_ms,
-      store_time: 1ms * @store_ms,
-    },
+    link: Link { bytes_per_second: 1000 * @speed, delay: 1ms * @delay_ms },
+    peer: new_peer(store_time: 1ms * @store_ms, queues_messages: false),
     source: Source.start(plan, budget, Settings { batch_keys: 1, window }),
     source_data,
-    queues_messages: false,
   }
 }
 

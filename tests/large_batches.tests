@@ -1,7 +1,8 @@
 // Batches that take longer than `resend_after` to cross a link that loses nothing.
 
 import shardmove { Budget, Settings, Source }
-import ./helpers/link { Link, Move, Writer, key_of, plan, rows_of, start, usual_link }
+import ./helpers/link { Link, usual_link }
+import ./helpers/whole_move { Move, Writer, key_of, new_peer, plan, rows_of, start }
 
 const megabyte_link = Link { ..usual_link, bytes_per_second: 1_000_000 }
 
@@ -15,8 +16,8 @@ test "a freeze that copies 8 MB at 1 MB/s and its handover last at most 9 s" {
   }
 
   move.expect_moved_by(1h)
-  expect move.freeze_time >= 8s
-  expect move.freeze_time + move.handover_time <= 9s and move.handover_time < 1s
+  expect move.tally.freeze_time >= 8s
+  expect move.tally.freeze_time + move.tally.handover_time <= 9s and move.tally.handover_time < 1s
 }
 
 test "a freeze with nothing to copy is short, however slow the batches before it were" {
@@ -28,7 +29,7 @@ test "a freeze with nothing to copy is short, however slow the batches before it
   }
 
   move.expect_moved_by(1h)
-  expect move.freeze_time < 1s and move.handover_time < 1s
+  expect move.tally.freeze_time < 1s and move.tally.handover_time < 1s
 }
 
 // One row of 5 MB is rewritten every 15 s, and 500 small ones a second, which is 43% of the link.
@@ -54,7 +55,8 @@ test "a large row that keeps being rewritten doesn't keep a move from ending" {
 
 test "nor does it if probes overtake it, so that it's taken for lost at first" {
   set_time_limit(120s)
-  var move = Move { ..move_with_large_row(), probes_overtake: true }
+  var move = move_with_large_row()
+  move.link.faults.probes_overtake = true
   move.expect_moved_by(60s)
 }
 
@@ -81,11 +83,8 @@ fn Trial.move(self, resend_after: Duration) -> Move {
   budget = Budget { keys: 5, bytes: 100_000, time: 1h }
   settings = Settings { batch_keys: 4, batch_bytes: 1000, window: @window, resend_after }
   Move {
-    link: Link {
-      bytes_per_second: 1000 * @speed,
-      delay: 1ms * @delay_ms,
-      store_time: 1ms * @store_ms,
-    },
+    link: Link { bytes_per_second: 1000 * @speed, delay: 1ms * @delay_ms },
+    peer: new_peer(store_time: 1ms * @store_ms),
     source: Source.start(plan, budget, settings),
     source_data,
     writers: [Writer { rows: 1, value_size: @rewritten_size, interval: 1s }],
@@ -99,12 +98,12 @@ test "if nothing is lost or dropped, no batch is sent twice, and no client waits
   var move = trial.move(resend_after: 1s), patient = trial.move(resend_after: 24h)
   move.expect_moved_by(1h)
   patient.expect_moved_by(1h)
-  expect move.copies == 0
+  expect move.tally.copies == 0
 
   // A few small messages may be ahead of the freeze's batch, or of the handover.
   leeway = 1s * 500 / move.link.bytes_per_second
-  expect move.freeze_time + move.handover_time
-    <= patient.freeze_time + patient.handover_time + leeway
+  expect move.tally.freeze_time + move.tally.handover_time
+    <= patient.tally.freeze_time + patient.tally.handover_time + leeway
 }
 
 // A `resend_after` that only just lets a window of the largest batches across within 30 of it.
@@ -115,7 +114,8 @@ fn Trial.least_resend_after(self) -> Duration {
 
 test "if probes overtake batches, the wait grows until they don't" (trial: Trial) {
   set_time_limit(120s)
-  var move = Move { ..trial.move(trial.least_resend_after()), probes_overtake: true }
+  var move = trial.move(trial.least_resend_after())
+  move.link.faults.probes_overtake = true
   move.expect_moved_by(1h)
-  expect move.copies <= 10 * trial.window
+  expect move.tally.copies <= 10 * trial.window
 }

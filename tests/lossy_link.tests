@@ -1,7 +1,8 @@
 // What it costs when a link loses a message, or swaps two.
 
 import shardmove { Budget, Settings, Source }
-import ./helpers/link { Move, Writer, plan, rows_of, start, usual_budget, usual_link }
+import ./helpers/link { usual_link }
+import ./helpers/whole_move { Move, Writer, plan, rows_of, start, usual_budget }
 
 test "a lost batch is sent again by 5 s, though scans of 700 ms keep bringing new ones" {
   set_time_limit(120s)
@@ -10,11 +11,11 @@ test "a lost batch is sent again by 5 s, though scans of 700 ms keep bringing ne
     source: Source.start(plan, usual_budget, Settings { window: 16, max_silence: 10s }),
     source_data: rows_of(50_000, 992),
     scan_time: 700ms,
-    lost: Set.of([5]),
   }
 
+  move.link.faults.lost.add(5)
   move.expect_moved_by(45s)
-  expect move.sent_at[5] is [first, second] and first == 3.5s and second <= 5s
+  expect move.tally.sent_at[5] is [first, second] and first == 3.5s and second <= 5s
 }
 
 fn move_of_200_megabytes(budget: Budget, window: Int) -> Move {
@@ -26,22 +27,22 @@ test "200 MB are moved within 21 s under a window of 64, and no batch is sent tw
   set_time_limit(120s)
   var move = move_of_200_megabytes(usual_budget, window: 64)
   move.expect_moved_by(21s)
-  expect move.copies == 0
+  expect move.tally.copies == 0
 }
 
 test "if the tenth batch is lost, that takes at most 45 s and 400 MB" {
   set_time_limit(120s)
   var move = move_of_200_megabytes(usual_budget, window: 64)
-  move.lost.add(10)
+  move.link.faults.lost.add(10)
   move.expect_moved_by(45s)
-  expect move.sent_data <= 400_000_000
+  expect move.tally.sent_data <= 400_000_000
 }
 
 test "with every 50th batch swapped and writers at 40% of the link, a move ends within 120 s" {
   set_time_limit(120s)
   budget = Budget { keys: 500, bytes: 500_000, time: 200ms }
   var move = move_of_200_megabytes(budget, window: each(16, 128))
-  move.swapped = Set.of(List.filled_by(1000, i => 50 * (i + 1)))
+  move.link.faults.swapped = Set.of(List.filled_by(1000, i => 50 * (i + 1)))
   move.writers = [Writer { rows: 200_000, value_size: 992, interval: 250us }]
   move.expect_moved_by(120s)
 }
@@ -61,11 +62,12 @@ test "a lost batch is sent again after one wait, whatever is sent meanwhile" (
   scan_ms: ScanMilliseconds,
   number: BatchNumber,
 ) {
-  var move = Move { ..small_move(window), scan_time: 1ms * scan_ms, lost: Set.of([number]) }
+  var move = Move { ..small_move(window), scan_time: 1ms * scan_ms }
+  move.link.faults.lost.add(number)
   move.expect_moved_by(1h)
 
   // The wait begins once the batches before it are acknowledged, and takes 1 s.
-  times = move.sent_at[number]
+  times = move.tally.sent_at[number]
   expect times[1] - times[0] <= 1s + 5ms * window + 30ms
 }
 
@@ -85,13 +87,13 @@ test "each loss or swap costs at most a wait and a window of copies" (
 
   for fault in faults {
     match fault {
-      :lose(number) => move.lost.add(number)
-      :swap(number) => move.swapped.add(number)
+      :lose(number) => move.link.faults.lost.add(number)
+      :swap(number) => move.link.faults.swapped.add(number)
     }
   }
 
   // The third of three waits in a row may take 4 s.
   cost = 4s + 1ms * batch_ms * window
   move.expect_moved_by(without_faults.now - start + 1us + cost * faults.size)
-  expect move.copies <= window * faults.size
+  expect move.tally.copies <= window * faults.size
 }

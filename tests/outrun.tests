@@ -2,7 +2,8 @@
 
 import random { Rng }
 import shardmove { Budget, Key, Percent, Settings, Source, Throttle, ThrottleStart, Ticket }
-import ./helpers/link { Link, Move, Writer, key_of, plan, rows_of, start }
+import ./helpers/link { Link }
+import ./helpers/whole_move { Move, Writer, key_of, new_peer, plan, rows_of, start }
 
 const value_size = 200
 
@@ -97,7 +98,7 @@ const on_stall = Throttle { share: 50, floor: 10_000, starts: :on_stall }
 fn megabyte_move(rows: Int, throttle: Throttle?, settings: Settings = Settings {}) -> Move {
   var source = Source.start(plan, Budget { keys: 300, bytes: 1_000_000, time: 200ms }, settings)
   source.set_throttle(throttle)
-  link = Link { bytes_per_second: 1_000_000, delay: 1ms, store_time: 3ms }
+  link = Link { bytes_per_second: 1_000_000, delay: 1ms }
   Move { link, source, source_data: rows_of(rows, value_size) }
 }
 
@@ -133,7 +134,7 @@ test "500 clients that each keep rewriting a key let a move end within 10 s, if 
 test "a throttle starts at a stall that follows three freezes that ran out of time" {
   set_time_limit(120s)
   var move = Move {
-    link: Link { bytes_per_second: 1_000_000, delay: 5ms, store_time: 3ms },
+    link: Link { bytes_per_second: 1_000_000, delay: 5ms },
     source: Source.start(plan, Budget { keys: 100, bytes: 64_000, time: 200ms }),
     source_data: rows_of(2000, 992),
     writers: [Writer { rows: 2000, value_size: 992, interval: 500us, due_at: start + 9s }],
@@ -178,9 +179,15 @@ test "at the lowest floor, a move ends however fast its clients try to write" (t
 
   // With more patience, the backlog that builds up before the stall takes long to simulate.
   settings = Settings { batch_keys: 20, patience: 1, expected_keys: trial.rows }
-  link = Link { bytes_per_second: 1_000_000, delay: 1ms * trial.delay_ms, store_time: 1ms }
+  link = Link { bytes_per_second: 1_000_000, delay: 1ms * trial.delay_ms }
   source = Source.start(plan, budget, settings)
-  var move = Move { link, source, source_data: rows_of(trial.rows, value_size) }
+  var move = Move {
+    link,
+    source,
+    source_data: rows_of(trial.rows, value_size),
+    peer: new_peer(store_time: 1ms),
+  }
+
   var clients = Clients.tireless(trial.clients, 1ms * trial.write_ms, trial.target, trial.rows)
 
   throttle = Throttle { share: trial.share, floor: 1, starts: trial.starts }

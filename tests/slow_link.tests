@@ -2,7 +2,8 @@
 // holds up all that comes after it.
 
 import shardmove { Budget, Destination, Plan, Range, Settings, Source, SourceStage }
-import ./helpers/link { Link, Move, key_of, plan, rows_of, start }
+import ./helpers/link { Link }
+import ./helpers/whole_move { Move, key_of, new_peer, plan, rows_of, start }
 
 // The drawn moves have batches of three rows, and a message with one of those fits `message_size`.
 const batch_keys = 3
@@ -39,20 +40,20 @@ fn ends_within(edit move: Move, limit: Duration, take writer: Writer? = none) ->
 test "10 MB cross a link of 500 or 900 kB/s within 90 s, for at most 40 MB sent" {
   set_time_limit(120s)
   var move = Move {
-    link: Link { bytes_per_second: each(500_000, 900_000), delay: 1ms, store_time: 3ms },
+    link: Link { bytes_per_second: each(500_000, 900_000), delay: 1ms },
     source: Source.start(plan, Budget { keys: 1000, bytes: 1_000_000, time: 200ms }),
     source_data: rows_of(5000, 2000),
   }
 
   expect ends_within(edit move, 90s)
-  expect move.sent_bytes <= 40_000_000
+  expect move.tally.sent_bytes <= 40_000_000
   move.expect_moved()
 }
 
 // Runs a move whose batches each take 2 s to cross, and returns how it ended.
 fn outcome_under(settings: Settings) -> SourceStage {
   var move = Move {
-    link: Link { bytes_per_second: 500_000, delay: 1ms, store_time: 3ms },
+    link: Link { bytes_per_second: 500_000, delay: 1ms },
     source: Source.start(plan, Budget { keys: 1000, bytes: 1_000_000, time: 200ms }, settings),
     source_data: rows_of(5000, 2000),
   }
@@ -89,13 +90,13 @@ fn Conditions.move(self, max_silence: Duration? = none) -> Move {
   link = Link {
     bytes_per_second: (@window * message_size * 1_000_000).ceil_div(queueing.micros()),
     delay: @time_for(@delay),
-    store_time: @time_for(@storing) / @window,
   }
 
   keys = @window * batch_keys
   budget = Budget { keys, bytes: 1_000_000, time: @round_trip() + 1ms }
   source = Source.start(plan, budget, Settings { batch_keys, window: @window, max_silence })
-  Move { link, source, source_data: rows_of(30 * keys, value_size) }
+  peer = new_peer(store_time: @time_for(@storing) / @window)
+  Move { link, peer, source, source_data: rows_of(30 * keys, value_size) }
 }
 
 // In each round trip, it changes `load` tenths of a window.
@@ -115,7 +116,7 @@ fn expect_few_probes(conditions: Conditions, load: Share) {
     expect load > 5
   }
 
-  expect move.copies == 0 and move.probes <= 10
+  expect move.tally.copies == 0 and move.tally.probes <= 10
 }
 
 test "waits that end too soon only cost a few probes, on any link within the limit" (
@@ -142,7 +143,7 @@ test "a move ends even if the destination drops what arrives while it's storing"
 ) {
   set_time_limit(120s)
   var move = conditions.move()
-  move.queues_messages = false
+  move.peer.queues_messages = false
   expect ends_within(edit move, conditions.round_trip() * (30 * conditions.window + 20))
   move.expect_moved()
 }
@@ -150,7 +151,7 @@ test "a move ends even if the destination drops what arrives while it's storing"
 test "a `max_silence` of 65 s is enough on any link within the limit" (conditions: Conditions) {
   set_time_limit(120s)
   var move = conditions.move(max_silence: 65s)
-  move.queues_messages = each(true, false)
+  move.peer.queues_messages = each(true, false)
   move.expect_moved_by(24h)
 }
 
@@ -174,10 +175,10 @@ fn outcome_of_tiny_batches(
     ..conditions.move(),
     source: Source.start(long_plan, Budget { keys: 1, bytes: 1, time: 1h }, settings),
     source_data: rows_of(20 * conditions.window, 0),
-    destination: Destination.start(long_plan),
-    probes_overtake: is_overtaken,
   }
 
+  move.peer.destination = Destination.start(long_plan)
+  move.link.faults.probes_overtake = is_overtaken
   expect move.is_done_by(24h)
   move.source.stage()
 }

@@ -1,0 +1,134 @@
+// Runs a whole move on a simulated clock: a source and its store, a link, a peer and clients.
+
+import random { Rng }
+import shardmove { Budget, Destination, Key, Plan, Range, Scan, Source }
+import /demo/store { Store }
+import ./link { Link }
+import ./peer { Peer }
+import ./tally { Tally }
+
+pub const plan = Plan { id: 1, range: Range { start: [] } }
+pub const start = MonotonicTime.distant_past()
+pub const usual_budget = Budget { keys: 100, bytes: 64_000, time: 200ms }
+
+// Rewrites one of the first `rows` rows at random, and gives up on a write that's held.
+pub data Writer { rows: Int, value_size: Size, interval: Duration, due_at: MonotonicTime = start }
+
+pub data Move {
+  source: Source,
+  source_data: Store,
+  // How long a scan takes, and when the one that's out will be over.
+  scan_time: Duration = 0s,
+  scan: (MonotonicTime, Scan)? = none,
+  link: Link,
+  peer: Peer = new_peer(store_time: 3ms),
+  writers: List<Writer> = [],
+  rng: Rng = random.new(1),
+  tally: Tally = Tally {},
+  now: MonotonicTime = start,
+}
+
+pub fn new_peer(store_time: Duration, queues_messages: Bool = true) -> Peer {
+  Peer { destination: Destination.start(plan), store_time, queues_messages }
+}
+
+pub fn key_of(number: Int) -> Key { number.zero_pad(8).bytes }
+
+pub fn rows_of(count: Int, size: Size) -> Store {
+  var store = Store()
+  for number in 0..count { store.set(key_of(number), List.filled(size, u8(7))) }
+  store
+}
+
+// Runs the move and its clients until `limit` after the start, or until it's done.
+pub fn Move.is_done_by(edit self, limit: Duration) -> Bool {
+  end = start + limit
+  while @now < end {
+    @deliver()
+    @write()
+    if @step(min(@writers.map(writer => writer.due_at).min() else end, end)) { return true }
+  }
+
+  false
+}
+
+pub fn Move.expect_moved_by(edit self, limit: Duration) {
+  expect @is_done_by(limit)
+  @expect_moved()
+}
+
+pub fn Move.expect_moved(self) {
+  expect @source.stage() == :moved
+  expect @peer.store.rows_in(plan.range) == @source_data.rows_in(plan.range)
+}
+
+// Takes one step at the source, and returns whether the move is done. A wait is cut short if the
+// clients have something to do at `clients_due`.
+pub fn Move.step(edit self, clients_due: MonotonicTime?) -> Bool {
+  match @source.next(@now) {
+    :save(_) => @source.saved()
+    :scan(scan) => {
+      @scan = (@now + @scan_time, scan)
+      @report_scan()
+    }
+    :read(keys) => @source.copied(keys.map(key => @source_data.get(key)))
+    :send(message) => {
+      is_new_batch = @tally.note_sent(message, @now - start)
+      @link.send(message, is_new_batch, @now)
+    }
+    :wait(until) => @sleep(until, clients_due)
+    :done => return true
+  }
+
+  false
+}
+
+// Moves the clock on to the next thing that happens.
+fn Move.sleep(edit self, until: MonotonicTime?, clients_due: MonotonicTime?) {
+  arrival = if @peer.takes_messages() { @link.messages.first()?.0 } else { none }
+  times = [until, @peer.stored_at, arrival, @link.acks.first()?.0, @scan?.0, clients_due]
+  then = max(@now, times.filter_map(time => time).min() else panic("the move is stuck"))
+  @tally.note_wait(@source, then - @now)
+  @now = then
+}
+
+// Takes one step at the destination, and reports a scan and an acknowledgment, if any is due.
+pub fn Move.deliver(edit self) {
+  @report_scan()
+  if not @finish_update() { @deliver_message() }
+  if @link.take_ack(@now) is some(ack) { @source.receive(ack, @now) }
+}
+
+fn Move.report_scan(edit self) {
+  (over_at, scan) = @scan else return
+  if over_at > @now { return }
+  (rows, has_more) = @source_data.scan(scan)
+  @source.scanned(rows, has_more)
+  @scan = none
+}
+
+// Returns whether one was due.
+fn Move.finish_update(edit self) -> Bool {
+  ack = @peer.finish_update(@now) else return false
+  @link.send_ack(ack, @now)
+  true
+}
+
+fn Move.deliver_message(edit self) {
+  if not @peer.takes_messages() { return }
+  message = @link.take_message(@now) else return
+  ack = @peer.receive(message, @link.keeps_batches_in_order(), @now) else return
+  @link.send_ack(ack, @now)
+}
+
+fn Move.write(edit self) {
+  for edit writer in @writers {
+    if writer.due_at > @now { continue }
+    writer.due_at += writer.interval
+
+    key = key_of(@rng.below(writer.rows))
+    :serve(ticket) = @source.begin_write(key, writer.value_size, @now) else continue
+    @source_data.set(key, List.filled(writer.value_size, u8(@rng.below(256))))
+    @source.end_write(ticket)
+  }
+}
