@@ -2,8 +2,9 @@
 
 import shardmove { Budget, Destination, Settings, Source }
 import ./helpers/by_hand { at, send_all, sent, waits_until }
+import ./helpers/clients { Clients, Writer, key_of }
 import ./helpers/link { Link, usual_link }
-import ./helpers/whole_move { Move, Writer, key_of, new_peer, plan, rows_of, start }
+import ./helpers/whole_move { Move, new_peer, plan, rows_of, start }
 
 test "nothing more is scanned while a dropped batch waits its turn to be sent again" {
   var source = Source.start(by_hand.plan, by_hand.budget)
@@ -26,7 +27,9 @@ fn move_to_slow_store(window: Int, queues_messages: Bool) -> Move {
     peer: new_peer(store_time: 120ms, queues_messages: queues_messages),
     source: Source.start(plan, budget, Settings { window }),
     source_data: rows_of(100_000, 992),
-    writers: List.filled(3, Writer { rows: 100_000, value_size: 992, interval: 1ms }),
+    clients: Clients {
+      writers: List.filled(3, Writer { rows: 100_000, value_size: 992, interval: 1ms }),
+    },
   }
 }
 
@@ -108,6 +111,6 @@ test "a move ends under any window, if one batch at a time would outpace the wri
   round_trip = trial.crossing() + 1ms * (2 * trial.delay_ms + trial.store_ms)
   var move = trial.move(window)
   interval = round_trip * 100 / load
-  move.writers = [Writer { rows: row_count, value_size: trial.largest(), interval }]
+  move.clients.writers = [Writer { rows: row_count, value_size: trial.largest(), interval }]
   move.expect_moved_by(round_trip * row_count * 5)
 }

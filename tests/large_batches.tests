@@ -1,8 +1,9 @@
 // Batches that take longer than `resend_after` to cross a link that loses nothing.
 
 import shardmove { Budget, Settings, Source }
+import ./helpers/clients { Clients, Writer, key_of }
 import ./helpers/link { Link, usual_link }
-import ./helpers/whole_move { Move, Writer, key_of, new_peer, plan, rows_of, start }
+import ./helpers/whole_move { Move, new_peer, plan, rows_of, start }
 
 const megabyte_link = Link { ..usual_link, bytes_per_second: 1_000_000 }
 
@@ -12,7 +13,9 @@ test "a freeze that copies 8 MB at 1 MB/s and its handover last at most 9 s" {
     link: megabyte_link,
     source: Source.start(plan, Budget { keys: 100, bytes: 10_000_000, time: 10s }),
     source_data: rows_of(20_000, 92),
-    writers: [Writer { rows: 1, value_size: 8_000_000, interval: 24h, due_at: start + 1s }],
+    clients: Clients {
+      writers: [Writer { rows: 1, value_size: 8_000_000, interval: 24h, starts_at: start + 1s }],
+    },
   }
 
   move.expect_moved_by(1h)
@@ -40,10 +43,12 @@ fn move_with_large_row() -> Move {
     link: megabyte_link,
     source: Source.start(plan, Budget { keys: 100, bytes: 100_000, time: 200ms }),
     source_data,
-    writers: [
-      Writer { rows: 1, value_size: 5_000_000, interval: 15s, due_at: start + 15s },
-      Writer { rows: 50_000, value_size: 192, interval: 2ms },
-    ],
+    clients: Clients {
+      writers: [
+        Writer { rows: 1, value_size: 5_000_000, interval: 15s, starts_at: start + 15s },
+        Writer { rows: 50_000, value_size: 192, interval: 2ms },
+      ],
+    },
   }
 }
 
@@ -87,7 +92,7 @@ fn Trial.move(self, resend_after: Duration) -> Move {
     peer: new_peer(store_time: 1ms * @store_ms),
     source: Source.start(plan, budget, settings),
     source_data,
-    writers: [Writer { rows: 1, value_size: @rewritten_size, interval: 1s }],
+    clients: Clients { writers: [Writer { rows: 1, value_size: @rewritten_size, interval: 1s }] },
   }
 }
 

@@ -1,8 +1,9 @@
 // What it costs when a link loses a message, or swaps two.
 
 import shardmove { Budget, Settings, Source }
+import ./helpers/clients { Writer }
 import ./helpers/link { usual_link }
-import ./helpers/whole_move { Move, Writer, plan, rows_of, start, usual_budget }
+import ./helpers/whole_move { Move, plan, rows_of, start, usual_budget }
 
 test "a lost batch is sent again by 5 s, though scans of 700 ms keep bringing new ones" {
   set_time_limit(120s)
@@ -43,7 +44,7 @@ test "with every 50th batch swapped and writers at 40% of the link, a move ends 
   budget = Budget { keys: 500, bytes: 500_000, time: 200ms }
   var move = move_of_200_megabytes(budget, window: each(16, 128))
   move.link.faults.swapped = Set.of(List.filled_by(1000, i => 50 * (i + 1)))
-  move.writers = [Writer { rows: 200_000, value_size: 992, interval: 250us }]
+  move.clients.writers = [Writer { rows: 200_000, value_size: 992, interval: 250us }]
   move.expect_moved_by(120s)
 }
 

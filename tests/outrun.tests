@@ -1,96 +1,21 @@
 // Whole moves whose clients would outrun them without a throttle. Most rows have 208 bytes.
 
-import random { Rng }
-import shardmove { Budget, Key, Percent, Settings, Source, Throttle, ThrottleStart, Ticket }
+import shardmove { Budget, Percent, Settings, Source, Throttle, ThrottleStart }
+import ./helpers/clients { Clients, Crowd, Target, Writer, key_of }
 import ./helpers/link { Link }
-import ./helpers/whole_move { Move, Writer, key_of, new_peer, plan, rows_of, start }
+import ./helpers/whole_move { Move, new_peer, plan, rows_of, start }
 
 const value_size = 200
 
-// Where the writes land. With `own`, each client keeps to one key, and with `hot` they all share
-// one.
-type Target = scattered | appended | own | hot
-
-data OpenWrite { client: Int, key: Key, ticket: Ticket, ends_at: MonotonicTime }
-
-type Clients {
-  target: Target,
-  rows: Int,
-  // Clients that come this often, and give up on a write that's held.
-  per_second: Int = 0,
-  arrivals: Int = 0,
-  // Clients that begin again as soon as they may, and aren't writing now.
-  ready: Deque<Int> = Deque(),
-  write_time: Duration = 0s,
-  open: Deque<OpenWrite> = Deque(),
-  served: Int = 0,
-  rng: Rng = random.new(1),
+// Writes half again as fast as a link of 1 MB/s carries.
+fn fast_writer(target: Target, rows: Int) -> Writer {
+  Writer { rows, value_size, target, interval: 1s, per_interval: 7200 }
 }
 
-fn Clients.arriving(per_second: Int, target: Target, rows: Int) -> Clients {
-  Clients { target, rows, per_second }
-}
-
-fn Clients.tireless(count: Int, write_time: Duration, target: Target, rows: Int) -> Clients {
-  var clients = Clients { target, rows, write_time }
-  for client in 0..count { clients.ready.push_back(client) }
-  clients
-}
-
-fn Clients.next_arrival(self) -> MonotonicTime? {
-  if @per_second == 0 { none } else { start + 1s * @arrivals / @per_second }
-}
-
-fn Clients.due_at(self) -> MonotonicTime? {
-  [@next_arrival(), @open.first()?.ends_at].filter_map(time => time).min()
-}
-
-// Returns whether the write was served.
-fn Clients.try_write(edit self, edit move: Move, client: Int) -> Bool {
-  key = key_of(match @target {
-    :scattered => @rng.below(@rows)
-    :appended => @rows + @served
-    :own => client
-    :hot => 0
-  })
-
-  :serve(ticket) = move.source.begin_write(key, value_size, move.now) else return false
-  @served += 1
-  @open.push_back(OpenWrite { client, key, ticket, ends_at: move.now + @write_time })
-  true
-}
-
-fn Clients.act(edit self, edit move: Move) {
-  while @next_arrival() is some(time) and time <= move.now {
-    @arrivals += 1
-    _ = @try_write(edit move, 0)
-  }
-
-  while @open.first() is some(write) and write.ends_at <= move.now {
-    move.source_data.set(write.key, (move.now - start).micros().zero_pad(value_size).bytes)
-    move.source.end_write(write.ticket)
-    if @per_second == 0 { @ready.push_back(write.client) }
-    _ = @open.pop_front()
-  }
-
-  while @ready.first() is some(client) and @try_write(edit move, client) { _ = @ready.pop_front() }
-}
-
-// Runs until the move is done, and returns whether that took no longer than `limit`. If so, it
-// expects that no write was lost.
-fn Clients.let_end(edit self, edit move: Move, limit: Duration) -> Bool {
-  while move.now <= start + limit {
-    move.deliver()
-    @act(edit move)
-    if move.step(@due_at()) {
-      expect @open.is_empty()
-      move.expect_moved()
-      return true
-    }
-  }
-
-  expect move.source.stage() == :copying
-  false
+fn crowd_of(count: Int, write_time: Duration, target: Target, rows: Int) -> Crowd {
+  var crowd = Crowd { rows, value_size, target, write_time }
+  for client in 0..count { crowd.ready.push_back(client) }
+  crowd
 }
 
 const on_stall = Throttle { share: 50, floor: 10_000, starts: :on_stall }
@@ -105,30 +30,30 @@ fn megabyte_move(rows: Int, throttle: Throttle?, settings: Settings = Settings {
 test "a throttled move ends within 30 s, under writes half again as fast as its link" {
   set_time_limit(120s)
   var move = megabyte_move(20_000, on_stall)
-  var clients = Clients.arriving(7200, :scattered, 20_000)
-  expect clients.let_end(edit move, 30s)
+  move.clients.writers = [fast_writer(:scattered, 20_000)]
+  move.expect_moved_by(30s)
 }
 
 test "without the throttle, it's still copying after 60 s" {
   set_time_limit(120s)
   var move = megabyte_move(20_000, none)
-  var clients = Clients.arriving(7200, :scattered, 20_000)
-  expect not clients.let_end(edit move, 60s)
+  move.clients.writers = [fast_writer(:scattered, 20_000)]
+  move.expect_copying_until(60s)
 }
 
 test "it also ends within 30 s if every write appends a row" {
   set_time_limit(120s)
   var move = megabyte_move(10_000, on_stall, Settings { expected_keys: 10_000 })
-  var clients = Clients.arriving(7200, :appended, 10_000)
-  expect clients.let_end(edit move, 30s)
+  move.clients.writers = [fast_writer(:appended, 10_000)]
+  move.expect_moved_by(30s)
 }
 
 test "500 clients that each keep rewriting a key let a move end within 10 s, if it's throttled" {
   set_time_limit(120s)
   throttle = each(some(on_stall), none)
   var move = megabyte_move(500, throttle)
-  var clients = Clients.tireless(500, 5ms, :own, 500)
-  expect clients.let_end(edit move, 10s) == (throttle is not none)
+  move.clients.crowd = crowd_of(500, 5ms, :own, 500)
+  if throttle is none { move.expect_copying_until(10s) } else { move.expect_moved_by(10s) }
 }
 
 test "a throttle starts at a stall that follows three freezes that ran out of time" {
@@ -137,7 +62,9 @@ test "a throttle starts at a stall that follows three freezes that ran out of ti
     link: Link { bytes_per_second: 1_000_000, delay: 5ms },
     source: Source.start(plan, Budget { keys: 100, bytes: 64_000, time: 200ms }),
     source_data: rows_of(2000, 992),
-    writers: [Writer { rows: 2000, value_size: 992, interval: 500us, due_at: start + 9s }],
+    clients: Clients {
+      writers: [Writer { rows: 2000, value_size: 992, interval: 500us, starts_at: start + 9s }],
+    },
   }
 
   move.source.set_throttle(on_stall)
@@ -188,35 +115,38 @@ test "at the lowest floor, a move ends however fast its clients try to write" (t
     peer: new_peer(store_time: 1ms),
   }
 
-  var clients = Clients.tireless(trial.clients, 1ms * trial.write_ms, trial.target, trial.rows)
+  move.clients.crowd = crowd_of(trial.clients, 1ms * trial.write_ms, trial.target, trial.rows)
 
   throttle = Throttle { share: trial.share, floor: 1, starts: trial.starts }
   move.source.set_throttle(throttle)
-  if clients.let_end(edit move, 60s) { return }
+  if move.is_done_by(60s) { return move.expect_moved() }
 
-  expect trial.share > 50 or clients.write_time > link.delay * 2
+  expect move.source.stage() == :copying
+  expect trial.share > 50 or trial.write_ms > trial.delay_ms * 2
   move.source.set_throttle(Throttle { share: 5, floor: 1, starts: :at_once })
-  expect clients.let_end(edit move, 120s)
+  move.expect_moved_by(120s)
 }
 
 // Expects that these clients outrun a move under this share, on a link with a round trip of 5 ms,
 // and that it ends under a share of 10.
-fn expect_lower_share_needed(take clients: Clients, share: Percent) {
+fn expect_lower_share_needed(take crowd: Crowd, share: Percent) {
   var move = megabyte_move(500, Throttle { share, floor: 1, starts: :at_once })
   move.link.bytes_per_second = 100_000_000
-  expect not clients.let_end(edit move, 2s) and move.source.trend() == :stalled
+  move.clients.crowd = crowd
+  move.expect_copying_until(2s)
+  expect move.source.trend() == :stalled
   move.source.set_throttle(Throttle { share: 10, floor: 1, starts: :at_once })
-  expect clients.let_end(edit move, 3s)
+  move.expect_moved_by(3s)
 }
 
 // The source is idle while they write, so the allowance fills, and they can all begin again.
 test "writes that each take several round trips need a low share, whatever the floor" {
   set_time_limit(120s)
-  expect_lower_share_needed(Clients.tireless(400, 30ms, :own, 500), share: 50)
+  expect_lower_share_needed(crowd_of(400, 30ms, :own, 500), share: 50)
 }
 
 // The first batch sets a speed that the pass as a whole doesn't keep up.
 test "a share near 100 can keep each pass at just over one batch, whatever the floor" {
   set_time_limit(120s)
-  expect_lower_share_needed(Clients.tireless(400, 1ms, :appended, 500), share: 90)
+  expect_lower_share_needed(crowd_of(400, 1ms, :appended, 500), share: 90)
 }

@@ -2,40 +2,14 @@
 // holds up all that comes after it.
 
 import shardmove { Budget, Destination, Plan, Range, Settings, Source, SourceStage }
+import ./helpers/clients { Writer }
 import ./helpers/link { Link }
-import ./helpers/whole_move { Move, key_of, new_peer, plan, rows_of, start }
+import ./helpers/whole_move { Move, new_peer, plan, rows_of, start }
 
 // The drawn moves have batches of three rows, and a message with one of those fits `message_size`.
 const batch_keys = 3
 const value_size = 200
 const message_size = 720
-
-// A client that never lets up, and rewrites each of the rows in turn.
-data Writer { rows: Int, interval: Duration, count: Int = 0 }
-
-fn Writer.due_at(self) -> MonotonicTime { start + @interval * (@count + 1) }
-
-// A write that isn't served is left out.
-fn Writer.write(edit self, edit move: Move) {
-  if @due_at() > move.now { return }
-  @count += 1
-
-  key = key_of(@count % @rows)
-  :serve(ticket) = move.source.begin_write(key, value_size, move.now) else return
-  move.source_data.set(key, List.filled(value_size, u8.wrap(@count)))
-  move.source.end_write(ticket)
-}
-
-// Runs until the move is done, and returns whether that took no longer than `limit`.
-fn ends_within(edit move: Move, limit: Duration, take writer: Writer? = none) -> Bool {
-  while move.now <= start + limit {
-    move.deliver()
-    if edit writer is some(client) { client.write(edit move) }
-    if move.step(writer?.due_at()) { return true }
-  }
-
-  false
-}
 
 test "10 MB cross a link of 500 or 900 kB/s within 90 s, for at most 40 MB sent" {
   set_time_limit(120s)
@@ -45,9 +19,8 @@ test "10 MB cross a link of 500 or 900 kB/s within 90 s, for at most 40 MB sent"
     source_data: rows_of(5000, 2000),
   }
 
-  expect ends_within(edit move, 90s)
+  move.expect_moved_by(90s)
   expect move.tally.sent_bytes <= 40_000_000
-  move.expect_moved()
 }
 
 // Runs a move whose batches each take 2 s to cross, and returns how it ended.
@@ -58,7 +31,7 @@ fn outcome_under(settings: Settings) -> SourceStage {
     source_data: rows_of(5000, 2000),
   }
 
-  expect ends_within(edit move, 90s)
+  expect move.is_done_by(90s)
   move.source.stage()
 }
 
@@ -100,21 +73,18 @@ fn Conditions.move(self, max_silence: Duration? = none) -> Move {
 }
 
 // In each round trip, it changes `load` tenths of a window.
-fn Conditions.writer(self, load: Share) -> Writer? {
-  if load == 0 { return none }
+fn Conditions.writer(self, load: Share) -> Writer {
   keys = @window * batch_keys
-  Writer { rows: 30 * keys, interval: @round_trip() * 10 / (load * keys) }
+  interval = @round_trip() * 10 / (load * keys)
+  Writer { rows: 30 * keys, value_size, target: :in_turn, interval, starts_at: start + interval }
 }
 
 // Each pass leaves the link idle for a while, so a writer with a load of over a half may outrun the
 // move. The probes have to die out even then.
 fn expect_few_probes(conditions: Conditions, load: Share) {
   var move = conditions.move()
-  if ends_within(edit move, conditions.round_trip() * 200, conditions.writer(load)) {
-    move.expect_moved()
-  } else {
-    expect load > 5
-  }
+  if load > 0 { move.clients.writers = [conditions.writer(load)] }
+  if move.is_done_by(conditions.round_trip() * 200) { move.expect_moved() } else { expect load > 5 }
 
   expect move.tally.copies == 0 and move.tally.probes <= 10
 }
@@ -144,8 +114,7 @@ test "a move ends even if the destination drops what arrives while it's storing"
   set_time_limit(120s)
   var move = conditions.move()
   move.peer.queues_messages = false
-  expect ends_within(edit move, conditions.round_trip() * (30 * conditions.window + 20))
-  move.expect_moved()
+  move.expect_moved_by(conditions.round_trip() * (30 * conditions.window + 20))
 }
 
 test "a `max_silence` of 65 s is enough on any link within the limit" (conditions: Conditions) {

@@ -1,8 +1,8 @@
 // Runs a whole move on a simulated clock: a source and its store, a link, a peer and clients.
 
-import random { Rng }
-import shardmove { Budget, Destination, Key, Plan, Range, Scan, Source }
+import shardmove { Budget, Destination, Plan, Range, Scan, Source, Step }
 import /demo/store { Store }
+import ./clients { Clients, key_of }
 import ./link { Link }
 import ./peer { Peer }
 import ./tally { Tally }
@@ -10,9 +10,6 @@ import ./tally { Tally }
 pub const plan = Plan { id: 1, range: Range { start: [] } }
 pub const start = MonotonicTime.distant_past()
 pub const usual_budget = Budget { keys: 100, bytes: 64_000, time: 200ms }
-
-// Rewrites one of the first `rows` rows at random, and gives up on a write that's held.
-pub data Writer { rows: Int, value_size: Size, interval: Duration, due_at: MonotonicTime = start }
 
 pub data Move {
   source: Source,
@@ -22,8 +19,7 @@ pub data Move {
   scan: (MonotonicTime, Scan)? = none,
   link: Link,
   peer: Peer = new_peer(store_time: 3ms),
-  writers: List<Writer> = [],
-  rng: Rng = random.new(1),
+  clients: Clients = Clients {},
   tally: Tally = Tally {},
   now: MonotonicTime = start,
 }
@@ -31,8 +27,6 @@ pub data Move {
 pub fn new_peer(store_time: Duration, queues_messages: Bool = true) -> Peer {
   Peer { destination: Destination.start(plan), store_time, queues_messages }
 }
-
-pub fn key_of(number: Int) -> Key { number.zero_pad(8).bytes }
 
 pub fn rows_of(count: Int, size: Size) -> Store {
   var store = Store()
@@ -45,8 +39,10 @@ pub fn Move.is_done_by(edit self, limit: Duration) -> Bool {
   end = start + limit
   while @now < end {
     @deliver()
-    @write()
-    if @step(min(@writers.map(writer => writer.due_at).min() else end, end)) { return true }
+    @clients.act(edit @source, edit @source_data, @now)
+    step = @source.next(@now)
+    if step is :done { return true }
+    if step is :wait(until) { @sleep(until, end) } else { @carry_out(step) }
   }
 
   false
@@ -57,15 +53,17 @@ pub fn Move.expect_moved_by(edit self, limit: Duration) {
   @expect_moved()
 }
 
+pub fn Move.expect_copying_until(edit self, limit: Duration) {
+  expect not @is_done_by(limit) and @source.stage() == :copying
+}
+
 pub fn Move.expect_moved(self) {
-  expect @source.stage() == :moved
+  expect @source.stage() == :moved and not @clients.are_writing()
   expect @peer.store.rows_in(plan.range) == @source_data.rows_in(plan.range)
 }
 
-// Takes one step at the source, and returns whether the move is done. A wait is cut short if the
-// clients have something to do at `clients_due`.
-pub fn Move.step(edit self, clients_due: MonotonicTime?) -> Bool {
-  match @source.next(@now) {
+fn Move.carry_out(edit self, take step: Step) {
+  match take step {
     :save(_) => @source.saved()
     :scan(scan) => {
       @scan = (@now + @scan_time, scan)
@@ -76,24 +74,22 @@ pub fn Move.step(edit self, clients_due: MonotonicTime?) -> Bool {
       is_new_batch = @tally.note_sent(message, @now - start)
       @link.send(message, is_new_batch, @now)
     }
-    :wait(until) => @sleep(until, clients_due)
-    :done => return true
+    :wait(_) | :done => {}
   }
-
-  false
 }
 
-// Moves the clock on to the next thing that happens.
-fn Move.sleep(edit self, until: MonotonicTime?, clients_due: MonotonicTime?) {
+// Moves the clock on to the next thing that happens, but not past `end`.
+fn Move.sleep(edit self, until: MonotonicTime?, end: MonotonicTime) {
   arrival = if @peer.takes_messages() { @link.messages.first()?.0 } else { none }
-  times = [until, @peer.stored_at, arrival, @link.acks.first()?.0, @scan?.0, clients_due]
-  then = max(@now, times.filter_map(time => time).min() else panic("the move is stuck"))
+  times = [until, @peer.stored_at, arrival, @link.acks.first()?.0, @scan?.0, @clients.due_at()]
+  soonest = times.filter_map(time => time).min() else panic("the move is stuck")
+  then = max(@now, min(soonest, end))
   @tally.note_wait(@source, then - @now)
   @now = then
 }
 
 // Takes one step at the destination, and reports a scan and an acknowledgment, if any is due.
-pub fn Move.deliver(edit self) {
+fn Move.deliver(edit self) {
   @report_scan()
   if not @finish_update() { @deliver_message() }
   if @link.take_ack(@now) is some(ack) { @source.receive(ack, @now) }
@@ -119,16 +115,4 @@ fn Move.deliver_message(edit self) {
   message = @link.take_message(@now) else return
   ack = @peer.receive(message, @link.keeps_batches_in_order(), @now) else return
   @link.send_ack(ack, @now)
-}
-
-fn Move.write(edit self) {
-  for edit writer in @writers {
-    if writer.due_at > @now { continue }
-    writer.due_at += writer.interval
-
-    key = key_of(@rng.below(writer.rows))
-    :serve(ticket) = @source.begin_write(key, writer.value_size, @now) else continue
-    @source_data.set(key, List.filled(writer.value_size, u8(@rng.below(256))))
-    @source.end_write(ticket)
-  }
 }
