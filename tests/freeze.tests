@@ -1,77 +1,52 @@
 // Freezes that turn out to have more to copy than the remainder said. The clock never moves here.
 
-import shardmove {
-  Amount, Budget, Destination, Key, Plan, Range, Settings, Source, Step, Ticket, Value,
-}
+import shardmove { Amount, Budget, Key, Settings, Source, Step, Ticket, Value }
 import /demo/store { Store }
+import ./helpers/link { instant_link }
+import ./helpers/whole_move { Move, new_peer, plan, start }
 
-const plan = Plan { id: 1, range: Range { start: [] } }
 const budget = Budget { keys: 100, bytes: 1000, time: 1h }
-const now = MonotonicTime.distant_past()
-
-type Move {
-  source: Source,
-  source_data: Store,
-  destination: Destination = Destination.start(plan),
-  destination_data: Store = Store(),
-}
 
 fn value_of(size: Size) -> Value { List.filled(size, u8(7)) }
 
 // Returns a move whose first pass has copied these keys, each with a value of that size.
-fn Move.new(keys: [Str], size: Size, settings: Settings = Settings {}) -> Move {
+fn scanned_move(keys: [Str], size: Size, settings: Settings = Settings {}) -> Move {
   var source_data = Store()
   for key in keys { source_data.set(key.bytes, value_of(size)) }
-  var move = Move { source: Source.start(plan, budget, settings), source_data }
-  while move.destination_data.rows_in(plan.range).size < keys.size { _ = move.step() }
+  var move = Move {
+    source: Source.start(plan, budget, settings),
+    source_data,
+    link: instant_link,
+    peer: new_peer(store_time: 0s),
+  }
+
+  while move.peer.store.rows_in(plan.range).size < keys.size { _ = move.step() }
   move
 }
 
 fn Move.step(edit self) -> Step {
-  step = @source.next(now)
-  @carry_out(step)
+  step = @source.next(start)
+  expect step is not :wait(_)
+  @follow(step)
   step
 }
 
-// Does what the source asked for, and all that follows from it at the destination.
-fn Move.carry_out(edit self, step: Step) {
-  match step {
-    :save(_) => @source.saved()
-    :scan(scan) => {
-      (rows, has_more) = @source_data.scan(scan)
-      @source.scanned(rows, has_more)
-    }
-    :read(keys) => @report(keys)
-    :send(message) => {
-      :store(update) = @destination.receive(message) else panic("nothing is lost or repeated here")
-      @destination_data.apply(update.batch)
-      @source.receive(@destination.stored(), now)
-    }
-    :wait(_) => panic("there's nothing to wait for here")
-    :done => {}
-  }
-}
-
-fn Move.report(edit self, keys: [Key]) { @source.copied(keys.map(key => @source_data.get(key))) }
+fn Move.report(edit self, take keys: List<Key>) { @follow(:read(keys)) }
 
 // Begins a freeze, and returns the keys that it asks for first.
 fn Move.freeze(edit self) -> List<Key> {
   expect not @source.is_frozen()
-  :read(keys) = @source.next(now) else panic("nothing was read")
+  :read(keys) = @source.next(start) else panic("nothing was read")
   expect @source.is_frozen()
   keys
 }
 
 fn Move.ticket(edit self, key: Str, size: Size) -> Ticket {
-  :serve(ticket) = @source.begin_write(key, size, now) else panic("the write wasn't served")
+  :serve(ticket) = @source.begin_write(key, size, start) else panic("the write wasn't served")
   ticket
 }
 
-fn Move.write(edit self, key: Str, size: Size) {
-  ticket = @ticket(key, size)
-  @source_data.set(key.bytes, value_of(size))
-  @source.end_write(ticket)
-}
+fn Move.write(edit self, key: Str, size: Size) { expect @try_write(key.bytes, value_of(size)) }
 
 // A deletion that times out, and leaves the value in place.
 fn Move.fail_to_delete(edit self, key: Str) { @source.end_write(@ticket(key, 0)) }
@@ -79,22 +54,18 @@ fn Move.fail_to_delete(edit self, key: Str) { @source.end_write(@ticket(key, 0))
 // The freeze that's on has to be the one that leads to the handover.
 fn Move.expect_handover(edit self) {
   while @source.stage() is :copying {
-    expect @source.is_frozen() and @source.begin_write("z", 1, now) == :hold
+    expect @source.is_frozen() and @source.begin_write("z", 1, start) == :hold
     _ = @step()
   }
 
   while @step() is not :done {}
   @expect_moved()
-}
-
-fn Move.expect_moved(self) {
-  expect @source.stage() == :moved
-  expect @destination_data.rows_in(plan.range) == @source_data.rows_in(plan.range)
+  expect @tally.copies == 0 and @tally.probes == 0
 }
 
 test "a freeze that reads 5 MB under a budget of 1,000 bytes is given up, and another follows" {
   keys: List<Str> = ["k0", "k1", "k2", "k3", "k4"]
-  var move = Move(keys, 1_000_000)
+  var move = scanned_move(keys, 1_000_000)
   for key in keys { move.fail_to_delete(key) }
   expect move.source.remainder() == Amount { keys: 5, bytes: 10 }
 
@@ -106,18 +77,18 @@ test "a freeze that reads 5 MB under a budget of 1,000 bytes is given up, and an
 
   move.report(move.freeze())
   move.expect_handover()
-  expect move.destination_data.rows_in(plan.range).size == 6
+  expect move.peer.store.rows_in(plan.range).size == 6
 }
 
 test "a freeze that reads exactly its budget leads to the handover" {
-  var move = Move(["k0"], 998)
+  var move = scanned_move(["k0"], 998)
   move.fail_to_delete("k0")
   move.report(move.freeze())
   move.expect_handover()
 }
 
 test "one that reads a byte more is given up, and counts toward `freezes_expire`" {
-  var move = Move(["k0"], 999, Settings { patience: 1 })
+  var move = scanned_move(["k0"], 999, Settings { patience: 1 })
   move.fail_to_delete("k0")
   keys = move.freeze()
   expect move.source.trend() == :converging
@@ -126,7 +97,7 @@ test "one that reads a byte more is given up, and counts toward `freezes_expire`
 }
 
 test "a key that's read twice in a freeze counts once" {
-  var move = Move(["k"], 5)
+  var move = scanned_move(["k"], 5)
   move.write("k", 1)
   ticket = move.ticket("k", 600)
   expect move.source.remainder().bytes == 603
@@ -142,7 +113,7 @@ test "a key that's read twice in a freeze counts once" {
 
 test "what a freeze reads is held against the budget that it began under, and no other" {
   size = each(998, 999)
-  var move = Move(["k0"], size, Settings { patience: 1 })
+  var move = scanned_move(["k0"], size, Settings { patience: 1 })
   move.fail_to_delete("k0")
   keys = move.freeze()
   move.source.set_budget(Budget { ..budget, bytes: each(2, 1_000_000) })
@@ -151,7 +122,7 @@ test "what a freeze reads is held against the budget that it began under, and no
 }
 
 test "the rest of the pass is copied while writes are served, and the next freeze starts from 0" {
-  var move = Move(["a", "b", "c"], 600, Settings { batch_keys: 1 })
+  var move = scanned_move(["a", "b", "c"], 600, Settings { batch_keys: 1 })
   for key in ["a", "b", "c"] { move.fail_to_delete(key) }
   for is_frozen in [true, false, false] {
     expect move.step() is :read(_) and move.source.is_frozen() == is_frozen
@@ -185,7 +156,7 @@ test "a freeze goes on exactly as long as all that it has read fits its budget" 
   batch_keys: BatchKeys,
   writes: Writes,
 ) {
-  var move = Move(["a", "b", "c"], stored_size, Settings { batch_keys })
+  var move = scanned_move(["a", "b", "c"], stored_size, Settings { batch_keys })
   tickets =
     writes.map(write => move.ticket(write.name.name, if write.deletes { 0 } else { write.size }))
 
@@ -194,9 +165,9 @@ test "a freeze goes on exactly as long as all that it has read fits its budget" 
     for i, write in writes { move.advance(write, tickets[i], turn) }
     if not move.source.is_frozen() { read_sizes.clear() }
 
-    step = move.source.next(now)
+    step = move.source.next(start)
     was_frozen = move.source.is_frozen()
-    if step is not :wait(_) { move.carry_out(step) }
+    move.follow(step)
     if was_frozen and step is :read(keys) {
       for key in keys {
         size = key.size + (move.source_data.get(key)?.size else 0)
@@ -208,4 +179,5 @@ test "a freeze goes on exactly as long as all that it has read fits its budget" 
   }
 
   move.expect_moved()
+  expect move.tally.copies == 0 and move.tally.probes == 0
 }

@@ -1,105 +1,59 @@
 // Moves in which nothing goes wrong, and the writers never let up. These have to end, and soon.
 
-import shardmove { Budget, Destination, Key, Message, Plan, Range, Settings, Source, Value }
+import shardmove { Settings, Source, Value }
 import /demo/store { Store }
+import ./helpers/clients { key_of }
+import ./helpers/link { instant_link }
+import ./helpers/whole_move { Move, new_peer, plan, usual_budget }
 
-const plan = Plan { id: 1, range: Range { start: [] } }
-const budget = Budget { keys: 100, bytes: 64_000, time: 200ms }
-
-type Move {
-  source: Source,
-  source_data: Store,
-  destination: Destination = Destination.start(plan),
-  destination_data: Store = Store(),
-  // How long the destination takes to store an update, and when it'll be done with this one.
-  store_time: Duration = 0s,
-  stored_at: MonotonicTime? = none,
-  now: MonotonicTime = MonotonicTime.distant_past(),
-}
-
-fn key_of(number: Int) -> Key { number.zero_pad(6).bytes }
-
-// Begins to move the rows with these numbers.
-fn Move.new(first: Int, end: Int, settings: Settings = Settings {}) -> Move {
+// Begins to move the rows with these numbers, to a destination that doesn't queue messages.
+fn move_of_rows(first: Int, end: Int, settings: Settings = Settings {}) -> Move {
   var source_data = Store()
   for number in first..end { source_data.set(key_of(number), "old".bytes) }
-  Move { source: Source.start(plan, budget, settings), source_data }
+  Move {
+    source: Source.start(plan, usual_budget, settings),
+    source_data,
+    link: instant_link,
+    peer: new_peer(store_time: 0s, queues_messages: false),
+  }
 }
 
 // Takes one step, which lasts a millisecond.
-fn Move.step(edit self) {
-  match @source.next(@now) {
-    :save(_) => @source.saved()
-    :scan(scan) => {
-      (rows, has_more) = @source_data.scan(scan)
-      @source.scanned(rows, has_more)
-    }
-    :read(keys) => @source.copied(keys.map(key => @source_data.get(key)))
-    :send(message) => @deliver(message)
-    :wait(_) | :done => {}
-  }
-
-  if @stored_at is some(time) and @now >= time {
-    @stored_at = none
-    @source.receive(@destination.stored(), @now)
-  }
-
+fn Move.tick(edit self) {
+  step = @source.next(@now)
+  @follow(step)
   @now += 1ms
 }
 
-// The destination is handed each message as it arrives, even while it's storing another.
-fn Move.deliver(edit self, take message: Message) {
-  match @destination.receive(message) {
-    :store(update) => {
-      @destination_data.apply(update.batch)
-      @stored_at = @now + @store_time
-    }
-    :send(ack) => @source.receive(ack, @now)
-    :drop(reason) => expect reason is :busy | :too_early
-  }
-}
-
-// A write that isn't served is left out.
-fn Move.write(edit self, number: Int, value: Value?) {
-  key = key_of(number)
-  :serve(ticket) = @source.begin_write(key, value?.size else 0, @now) else return
-  @source_data.set(key, value)
-  @source.end_write(ticket)
-}
-
-fn Move.expect_moved(self) {
-  expect @source.stage() == :moved
-  expect @destination_data.rows_in(plan.range) == @source_data.rows_in(plan.range)
-}
-
 test "a move ends while rows keep being added after the last one" {
-  var move = Move(0, 10)
+  var move = move_of_rows(0, 10)
   for number in 10..1000 {
-    move.step()
-    move.write(number, "new".bytes)
+    move.tick()
+    _ = move.try_write(key_of(number), "new".bytes)
   }
 
   move.expect_moved()
 }
 
 test "200 batches that take 5 ms each to store are moved within 2 s" {
-  var move = Move(0, 2000, Settings { batch_keys: 10 })
-  move.store_time = 5ms
-  for _ in 0..2000 { move.step() }
+  var move = move_of_rows(0, 2000, Settings { batch_keys: 10 })
+  move.peer.store_time = 5ms
+  for _ in 0..2000 { move.tick() }
   move.expect_moved()
 }
 
 // Where the writes land. A queue adds rows at one end, and deletes them at the other.
 type Pattern = upward | downward | queue | scattered | one_key
 
-fn Move.write_in(edit self, pattern: Pattern, count: Int, rows: Int) {
-  match pattern {
-    :upward => @write(first_row + rows + count, "new".bytes)
-    :downward => @write(first_row - 1 - count, "new".bytes)
-    :queue if count % 2 == 0 => @write(first_row + rows + count / 2, "new".bytes)
-    :queue => @write(first_row + count / 2, none)
-    :scattered => @write(first_row + count * 7919 % 1000, "new".bytes)
-    :one_key => @write(first_row + rows, "{count}".bytes)
+// The row and the value of the write that follows this many others.
+fn Pattern.write(self, count: Int, rows: Int) -> (Int, Value?) {
+  match self {
+    :upward => (first_row + rows + count, "new".bytes)
+    :downward => (first_row - 1 - count, "new".bytes)
+    :queue if count % 2 == 0 => (first_row + rows + count / 2, "new".bytes)
+    :queue => (first_row + count / 2, none)
+    :scattered => (first_row + count * 7919 % 1000, "new".bytes)
+    :one_key => (first_row + rows, "{count}".bytes)
   }
 }
 
@@ -116,10 +70,13 @@ test "a move ends wherever the writes land, if it copies faster than they come" 
   rate: WritesPerStep,
   batch_keys: BatchKeys,
 ) {
-  var move = Move(first_row, first_row + rows, Settings { batch_keys })
+  var move = move_of_rows(first_row, first_row + rows, Settings { batch_keys })
   for step in 0..200 {
-    move.step()
-    for i in 0..rate { move.write_in(pattern, step * rate + i, rows) }
+    move.tick()
+    for i in 0..rate {
+      (number, value) = pattern.write(step * rate + i, rows)
+      _ = move.try_write(key_of(number), value)
+    }
   }
 
   move.expect_moved()

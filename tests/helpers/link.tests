@@ -27,6 +27,7 @@ pub data Link {
 }
 
 pub const usual_link = Link { bytes_per_second: 10_000_000, delay: 5ms }
+pub const instant_link = Link { bytes_per_second: Int.max_value(), delay: 0s }
 
 pub fn Link.keeps_batches_in_order(self) -> Bool {
   @faults.lost.is_empty() and @faults.swapped.is_empty()

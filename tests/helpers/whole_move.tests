@@ -1,6 +1,6 @@
 // Runs a whole move on a simulated clock: a source and its store, a link, a peer and clients.
 
-import shardmove { Budget, Destination, Plan, Range, Scan, Source, Step }
+import shardmove { Budget, Destination, Key, Plan, Range, Scan, Source, Step, Value }
 import /demo/store { Store }
 import ./clients { Clients, key_of }
 import ./link { Link }
@@ -60,6 +60,23 @@ pub fn Move.expect_copying_until(edit self, limit: Duration) {
 pub fn Move.expect_moved(self) {
   expect @source.stage() == :moved and not @clients.are_writing()
   expect @peer.store.rows_in(plan.range) == @source_data.rows_in(plan.range)
+}
+
+// For a test that asks for each step itself. Does that step, and all that follows from it without
+// the clock moving.
+pub fn Move.follow(edit self, take step: Step) {
+  @carry_out(step)
+  @deliver_message()
+  _ = @finish_update()
+  while @link.take_ack(@now) is some(ack) { @source.receive(ack, @now) }
+}
+
+// Does a whole write at once, and returns whether it was served. A value of none deletes the key.
+pub fn Move.try_write(edit self, key: Key, take value: Value?) -> Bool {
+  :serve(ticket) = @source.begin_write(key, value?.size else 0, @now) else return false
+  @source_data.set(key, value)
+  @source.end_write(ticket)
+  true
 }
 
 fn Move.carry_out(edit self, take step: Step) {
