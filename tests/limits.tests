@@ -1,7 +1,7 @@
 // Limits that README.md warns of.
 
 import shardmove { Amount, Destination, Message, Row, Settings, Source, Throttle }
-import ./helpers/by_hand { acknowledge, at, budget, plan, send_all, sent, waits_until, write }
+import ./helpers/by_hand { acknowledge, at, budget, plan, save, send_all, sent, waits_until, write }
 
 // Gives a message to the destination, and reports any answer at once.
 fn deliver(edit source: Source, edit destination: Destination, message: Message, time: Duration) {
@@ -60,8 +60,7 @@ test "small writes that fail on large rows get past the lowest throttle, and pas
   value = List.filled(1_000_000, u8(7))
   var source = Source.start(plan, budget)
   source.set_throttle(Throttle { share: 1, floor: 1, starts: :at_once })
-  expect source.next(at(0s)) is :save(_)
-  source.saved()
+  save(edit source, 0s)
   expect source.next(at(0s)) is :scan(_)
   rows = names.map(name => Row { key: name.bytes, value })
   source.scanned(rows, has_more: false)

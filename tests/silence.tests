@@ -3,15 +3,14 @@
 import shardmove { Ack, Budget, Destination, Message, Position, Settings, Source, Throttle }
 import /demo/store { Store }
 import ./helpers/by_hand {
-  acknowledge, at, begin_copy, begin_write, budget, plan, row, sent, write,
+  acknowledge, at, begin_copy, begin_write, budget, plan, row, save, sent, write,
 }
 
 const ten_seconds = Settings { max_silence: 10s }
 
 // Has the first scan find k0 to k9 and reach the end, and returns its batch.
 fn send_only_batch(edit source: Source, time: Duration = 0s) -> Message {
-  expect source.next(at(time)) is :save(_)
-  source.saved()
+  save(edit source, time)
   expect source.next(at(time)) is :scan(_)
   source.scanned(List.filled_by(10, i => row("k{i}")), has_more: false)
   sent(edit source, time)
@@ -222,8 +221,7 @@ test "the user's own abort isn't reported as the source's, and goes on being sen
   _ = send_only_batch(edit source)
   _ = sit_out(edit source, 0s, 5s)
   source.abort()
-  expect source.next(at(5s)) is :save(_)
-  source.saved()
+  save(edit source, 5s)
   expect sit_out(edit source, 5s, 61s) == List.filled_by(56, i => 5s + 1s * i)
   expect source.stage() == :aborting and not source.has_called_off()
 }
@@ -244,8 +242,7 @@ test "a silence after ownership has passed calls nothing off" {
   acknowledge(edit source, batch, 1s)
   empty_batch = sent(edit source, 1s)
   acknowledge(edit source, empty_batch, 2s)
-  expect source.next(at(2s)) is :save(_)
-  source.saved()
+  save(edit source, 2s)
   expect sit_out(edit source, 2s, 60s) == List.filled_by(58, i => 2s + 1s * i)
   expect source.begin_write("k0", 5, at(60s)) == :hold
   expect source.stage() == :handing_over and not source.has_called_off()

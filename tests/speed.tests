@@ -3,7 +3,7 @@
 import shardmove { Ack, Budget, Position, Settings, Source }
 import ./helpers/by_hand {
   acknowledge, at, begin_copy, begin_write, budget, copy_keys, end_first_pass, plan, recovered, row,
-  sent, write,
+  save, sent, write,
 }
 
 // Returns a source whose first batch, of 10,000 bytes, was acknowledged at 1 s.
@@ -117,8 +117,7 @@ test "the speed outlasts an abort, but not a crash" {
   var source = measured_source()
   source.abort()
   source.scanned([], has_more: false)
-  expect source.next(at(2s)) is :save(_)
-  source.saved()
+  save(edit source, 2s)
   abort = sent(edit source, 2s)
   acknowledge(edit source, abort, 3s)
   expect source.stage() == :aborted and source.speed() == 10_000

@@ -14,8 +14,7 @@ pub fn row(key: Str) -> Row { Row { key: key.bytes, value: List.filled(998, u8(7
 // Hands out the first scan at 0 s, which finds k0 to k9. Sends that batch, and hands out the second
 // scan. Returns the batch.
 pub fn begin_copy(edit source: Source) -> Message {
-  expect source.next(at(-5s)) is :save(_)
-  source.saved()
+  save(edit source, -5s)
   expect source.next(at(0s)) is :scan(_)
   source.scanned(List.filled_by(10, i => row("k{i}")), has_more: true)
   batch = sent(edit source, 0s)
@@ -30,28 +29,33 @@ pub fn end_first_pass(edit source: Source) {
   acknowledge(edit source, batch, 2s)
 }
 
-// Does a read at this time, which finds values of 998 bytes, and returns its batch.
-pub fn copy_keys(edit source: Source, time: Duration) -> Message {
+// Does a read at this time, and returns its batch. It finds values of this size, or else none.
+pub fn copy_keys(edit source: Source, time: Duration = 0s, size: Size? = 998) -> Message {
   :read(keys) = source.next(at(time)) else panic("nothing was read")
-  source.copied(keys.map(_ => some(row("").value)))
+  source.copied(keys.map(_ => size.map(bytes => List.filled(bytes, u8(7)))))
   sent(edit source, time)
 }
 
-pub fn sent(edit source: Source, time: Duration) -> Message {
+pub fn save(edit source: Source, time: Duration = 0s) {
+  expect source.next(at(time)) is :save(_)
+  source.saved()
+}
+
+pub fn sent(edit source: Source, time: Duration = 0s) -> Message {
   :send(message) = source.next(at(time)) else panic("nothing was sent")
   message
 }
 
-pub fn acknowledge(edit source: Source, message: Message, time: Duration) {
-  source.receive(Ack { move_id: plan.id, position: message.position }, at(time))
+pub fn acknowledge(edit source: Source, message: Message, time: Duration = 0s) {
+  source.receive(Ack { move_id: message.plan.id, position: message.position }, at(time))
 }
 
-pub fn begin_write(edit source: Source, key: Str, size: Size, time: Duration) -> Ticket {
+pub fn begin_write(edit source: Source, key: Str, size: Size = 5, time: Duration = 0s) -> Ticket {
   :serve(ticket) = source.begin_write(key, size, at(time)) else panic("the write wasn't served")
   ticket
 }
 
-pub fn write(edit source: Source, key: Str, size: Size, time: Duration) {
+pub fn write(edit source: Source, key: Str, size: Size = 5, time: Duration = 0s) {
   ticket = begin_write(edit source, key, size, time)
   source.end_write(ticket)
 }
