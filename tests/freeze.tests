@@ -3,7 +3,7 @@
 import shardmove { Amount, Budget, Key, Settings, Source, Step, Ticket, Value }
 import /demo/store { Store }
 import ./helpers/link { instant_link }
-import ./helpers/whole_move { Move, new_peer, plan, start }
+import ./helpers/whole_move { Move, new_peer, full_plan, start }
 
 const budget = Budget { keys: 100, bytes: 1000, time: 1h }
 
@@ -14,13 +14,13 @@ fn scanned_move(keys: [Str], size: Size, settings: Settings = Settings {}) -> Mo
   var source_data = Store()
   for key in keys { source_data.set(key.bytes, value_of(size)) }
   var move = Move {
-    source: Source.start(plan, budget, settings),
+    source: Source.start(full_plan, budget, settings),
     source_data,
     link: instant_link,
     peer: new_peer(store_time: 0s),
   }
 
-  while move.peer.store.rows_in(plan.range).size < keys.size { _ = move.step() }
+  while move.peer.store.rows_in(full_plan.range).size < keys.size { _ = move.step() }
   move
 }
 
@@ -77,7 +77,7 @@ test "a freeze that reads 5 MB under a budget of 1,000 bytes is given up, and an
 
   move.report(move.freeze())
   move.expect_handover()
-  expect move.peer.store.rows_in(plan.range).size == 6
+  expect move.peer.store.rows_in(full_plan.range).size == 6
 }
 
 test "a freeze that reads exactly its budget leads to the handover" {

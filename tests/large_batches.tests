@@ -3,7 +3,7 @@
 import shardmove { Budget, Settings, Source }
 import ./helpers/clients { Clients, Writer, key_of }
 import ./helpers/link { Link, usual_link }
-import ./helpers/whole_move { Move, new_peer, plan, rows_of, start }
+import ./helpers/whole_move { Move, new_peer, full_plan, rows_of, start }
 
 const megabyte_link = Link { ..usual_link, bytes_per_second: 1_000_000 }
 
@@ -11,7 +11,7 @@ test "a freeze that copies 8 MB at 1 MB/s and its handover last at most 9 s" {
   set_time_limit(120s)
   var move = Move {
     link: megabyte_link,
-    source: Source.start(plan, Budget { keys: 100, bytes: 10_000_000, time: 10s }),
+    source: Source.start(full_plan, Budget { keys: 100, bytes: 10_000_000, time: 10s }),
     source_data: rows_of(20_000, 92),
     clients: Clients {
       writers: [Writer { rows: 1, value_size: 8_000_000, interval: 24h, starts_at: start + 1s }],
@@ -27,7 +27,7 @@ test "a freeze with nothing to copy is short, however slow the batches before it
   set_time_limit(120s)
   var move = Move {
     link: Link { ..usual_link, bytes_per_second: each(500_000, 150_000) },
-    source: Source.start(plan, Budget { keys: 50_000, bytes: 4_000_000, time: 30s }),
+    source: Source.start(full_plan, Budget { keys: 50_000, bytes: 4_000_000, time: 30s }),
     source_data: rows_of(5000, 992),
   }
 
@@ -41,7 +41,7 @@ fn move_with_large_row() -> Move {
   source_data.set(key_of(0), List.filled(5_000_000, u8(7)))
   Move {
     link: megabyte_link,
-    source: Source.start(plan, Budget { keys: 100, bytes: 100_000, time: 200ms }),
+    source: Source.start(full_plan, Budget { keys: 100, bytes: 100_000, time: 200ms }),
     source_data,
     clients: Clients {
       writers: [
@@ -90,7 +90,7 @@ fn Trial.move(self, resend_after: Duration) -> Move {
   Move {
     link: Link { bytes_per_second: 1000 * @speed, delay: 1ms * @delay_ms },
     peer: new_peer(store_time: 1ms * @store_ms),
-    source: Source.start(plan, budget, settings),
+    source: Source.start(full_plan, budget, settings),
     source_data,
     clients: Clients { writers: [Writer { rows: 1, value_size: @rewritten_size, interval: 1s }] },
   }

@@ -3,13 +3,13 @@
 import shardmove { Budget, Settings, Source }
 import ./helpers/clients { Writer }
 import ./helpers/link { usual_link }
-import ./helpers/whole_move { Move, plan, rows_of, start, usual_budget }
+import ./helpers/whole_move { Move, full_plan, rows_of, start, usual_budget }
 
 test "a lost batch is sent again by 5 s, though scans of 700 ms keep bringing new ones" {
   set_time_limit(120s)
   var move = Move {
     link: usual_link,
-    source: Source.start(plan, usual_budget, Settings { window: 16, max_silence: 10s }),
+    source: Source.start(full_plan, usual_budget, Settings { window: 16, max_silence: 10s }),
     source_data: rows_of(50_000, 992),
     scan_time: 700ms,
   }
@@ -20,7 +20,7 @@ test "a lost batch is sent again by 5 s, though scans of 700 ms keep bringing ne
 }
 
 fn move_of_200_megabytes(budget: Budget, window: Int) -> Move {
-  source = Source.start(plan, budget, Settings { window })
+  source = Source.start(full_plan, budget, Settings { window })
   Move { link: usual_link, source, source_data: rows_of(200_000, 992) }
 }
 
@@ -54,7 +54,7 @@ type ScanMilliseconds = Int where 0 <= it <= 2500
 
 // A move of 60 batches, each with one row.
 fn small_move(window: Window) -> Move {
-  source = Source.start(plan, usual_budget, Settings { batch_keys: 1, window })
+  source = Source.start(full_plan, usual_budget, Settings { batch_keys: 1, window })
   Move { link: usual_link, source, source_data: rows_of(60, 992) }
 }
 

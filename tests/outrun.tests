@@ -3,7 +3,7 @@
 import shardmove { Budget, Percent, Settings, Source, Throttle, ThrottleStart }
 import ./helpers/clients { Clients, Crowd, Target, Writer, key_of }
 import ./helpers/link { Link }
-import ./helpers/whole_move { Move, new_peer, plan, rows_of, start }
+import ./helpers/whole_move { Move, new_peer, full_plan, rows_of, start }
 
 const value_size = 200
 
@@ -21,7 +21,8 @@ fn crowd_of(count: Int, write_time: Duration, target: Target, rows: Int) -> Crow
 const on_stall = Throttle { share: 50, floor: 10_000, starts: :on_stall }
 
 fn megabyte_move(rows: Int, throttle: Throttle?, settings: Settings = Settings {}) -> Move {
-  var source = Source.start(plan, Budget { keys: 300, bytes: 1_000_000, time: 200ms }, settings)
+  var source =
+    Source.start(full_plan, Budget { keys: 300, bytes: 1_000_000, time: 200ms }, settings)
   source.set_throttle(throttle)
   link = Link { bytes_per_second: 1_000_000, delay: 1ms }
   Move { link, source, source_data: rows_of(rows, value_size) }
@@ -60,7 +61,7 @@ test "a throttle starts at a stall that follows three freezes that ran out of ti
   set_time_limit(120s)
   var move = Move {
     link: Link { bytes_per_second: 1_000_000, delay: 5ms },
-    source: Source.start(plan, Budget { keys: 100, bytes: 64_000, time: 200ms }),
+    source: Source.start(full_plan, Budget { keys: 100, bytes: 64_000, time: 200ms }),
     source_data: rows_of(2000, 992),
     clients: Clients {
       writers: [Writer { rows: 2000, value_size: 992, interval: 500us, starts_at: start + 9s }],
@@ -107,7 +108,7 @@ test "at the lowest floor, a move ends however fast its clients try to write" (t
   // With more patience, the backlog that builds up before the stall takes long to simulate.
   settings = Settings { batch_keys: 20, patience: 1, expected_keys: trial.rows }
   link = Link { bytes_per_second: 1_000_000, delay: 1ms * trial.delay_ms }
-  source = Source.start(plan, budget, settings)
+  source = Source.start(full_plan, budget, settings)
   var move = Move {
     link,
     source,

@@ -1,12 +1,19 @@
-// Calling off a move whose destination has gone silent, call by call.
+// Calling off a move whose destination has gone silent.
 
-import shardmove { Ack, Budget, Destination, Message, Position, Settings, Source, Throttle }
-import /demo/store { Store }
+import shardmove {
+  Ack, Budget, Destination, Message, Plan, Position, Range, Settings, Source, SourceStage, Throttle,
+}
 import ./helpers/by_hand {
   acknowledge, at, begin_copy, begin_write, budget, plan, row, save, sent, write,
 }
+import ./helpers/conditions { Conditions, message_size }
+import ./helpers/link { Link, instant_link }
+import ./helpers/peer { Peer }
+import ./helpers/whole_move { Move, full_plan, new_peer, rows_of }
 
 const ten_seconds = Settings { max_silence: 10s }
+
+// Call by call.
 
 // Has the first scan find k0 to k9 and reach the end, and returns its batch.
 fn send_only_batch(edit source: Source, time: Duration = 0s) -> Message {
@@ -39,8 +46,6 @@ fn expect_called_off_at(edit source: Source, time: Duration) {
   expect source.stage() == :aborting and source.has_called_off()
 }
 
-data Peer { destination: Destination = Destination.start(plan), store: Store = Store() }
-
 fn Peer.answer(edit self, message: Message) -> Ack {
   :store(update) = @destination.receive(message) else panic("the message wasn't new")
   @store.apply(update.batch)
@@ -60,7 +65,8 @@ fn Peer.finish(edit self, edit source: Source, time: Duration) {
 }
 
 test "a silent destination's move is called off, and its copy is erased once it's back" {
-  var source = Source.start(plan, budget, ten_seconds), peer = Peer {}
+  var source = Source.start(plan, budget, ten_seconds)
+  var peer = Peer { destination: Destination.start(plan) }
   _ = peer.answer(send_only_batch(edit source))
   expect peer.store.rows_in(plan.range).size == 10
   expect sit_out(edit source, 0s, 8s) == [1s, 3s, 7s]
@@ -176,7 +182,8 @@ test "a scan that's out when the move is called off is reported before the save"
 }
 
 test "a late acknowledgment counts if it's reported before the next request" {
-  var source = Source.start(plan, budget, ten_seconds), peer = Peer {}
+  var source = Source.start(plan, budget, ten_seconds)
+  var peer = Peer { destination: Destination.start(plan) }
   ack = peer.answer(send_only_batch(edit source))
   expect sit_out(edit source, 0s, 8s) == [1s, 3s, 7s]
   source.receive(ack, at(20s))
@@ -266,27 +273,84 @@ test "a crash forgets the silence, and that the source called the move off" {
   expect source.stage() == :aborting and not source.has_called_off()
 }
 
-test "freezes that keep running out of time aren't a silence, and don't start a throttle" {
-  var source = Source.start(plan, Budget { ..budget, time: 200ms }, ten_seconds), time = 0s
-  source.set_throttle(Throttle { share: 50, floor: 100, starts: :on_stall })
-  var acks = Deque<(Duration, Message)>()
-  acks.push_back((300ms, send_only_batch(edit source)))
-  while time <= 60s {
-    if acks.first() is some((due, message)) and due <= time {
-      acknowledge(edit source, message, time)
-      _ = acks.pop_front()
-    }
+// Whole moves.
 
-    match source.next(at(time)) {
-      :send(message) => acks.push_back((time + 300ms, message))
-      :wait(until) => {
-        times = [until.map(end => end - at(0s)), acks.first()?.0]
-        time = times.filter_map(due => due).min() else panic("the move is stuck")
-      }
-      else => panic("there's nothing to do but send and wait")
-    }
+test "freezes that keep running out of time aren't a silence, and don't start a throttle" {
+  var move = Move {
+    source: Source.start(full_plan, Budget { ..budget, time: 200ms }, ten_seconds),
+    source_data: rows_of(10, 992),
+    link: Link { ..instant_link, delay: 150ms },
+    peer: new_peer(store_time: 0s),
   }
 
-  expect source.stage() == :copying and source.trend() == :freezes_expire
-  expect source.speed() is not none and source.limit() is none
+  move.source.set_throttle(Throttle { share: 50, floor: 100, starts: :on_stall })
+  move.expect_copying_until(61s)
+  expect move.source.trend() == :freezes_expire and move.tally.sent_data == 10_000
+  expect move.source.speed() is not none and move.source.limit() is none
+}
+
+// Runs a move whose batches each take 2 s to cross, and returns how it ended.
+fn outcome_under(settings: Settings) -> SourceStage {
+  var move = Move {
+    link: Link { bytes_per_second: 500_000, delay: 1ms },
+    source: Source.start(full_plan, Budget { keys: 1000, bytes: 1_000_000, time: 200ms }, settings),
+    source_data: rows_of(5000, 2000),
+  }
+
+  expect move.is_done_by(90s)
+  move.source.stage()
+}
+
+test "batches that take 2.1 s each don't make a longer silence than that" {
+  set_time_limit(120s)
+  expect outcome_under(Settings { max_silence: 2s }) == :aborted
+  expect outcome_under(Settings { max_silence: 2.2s }) == :moved
+  expect outcome_under(Settings { max_silence: 10s }) == :moved
+}
+
+test "a `max_silence` of 65 s is enough on any link within the limit" (conditions: Conditions) {
+  set_time_limit(120s)
+  var move = conditions.move(max_silence: 65s)
+  move.peer.queues_messages = each(true, false)
+  move.expect_moved_by(24h)
+}
+
+test "one of 59 s isn't, if the time all goes on a delay that acknowledgments meet too" {
+  conditions = Conditions { window: 4, tenths: 300, queueing: 0, delay: 1, storing: 0 }
+  var move = conditions.move(max_silence: 59s)
+  expect move.is_done_by(1h) and move.source.has_called_off()
+}
+
+// Each batch is a row of a few bytes, and every message has the range's long end, so a probe takes
+// nearly as long to cross as a batch does.
+fn outcome_of_tiny_batches(
+  conditions: Conditions,
+  max_silence: Duration,
+  is_overtaken: Bool,
+) -> SourceStage {
+  range = Range { start: [], end: List.filled(message_size - 100, u8('z')) }
+  long_plan = Plan { ..full_plan, range }
+  settings = Settings { batch_keys: 1, window: conditions.window, max_silence }
+  var move = Move {
+    ..conditions.move(),
+    source: Source.start(long_plan, Budget { keys: 1, bytes: 1, time: 1h }, settings),
+    source_data: rows_of(20 * conditions.window, 0),
+  }
+
+  move.peer.destination = Destination.start(long_plan)
+  move.link.faults.probes_overtake = is_overtaken
+  expect move.is_done_by(24h)
+  move.source.stage()
+}
+
+test "200 s is enough even if probes are as large as batches, or overtake them" (
+  conditions: Conditions,
+) {
+  set_time_limit(120s)
+  expect outcome_of_tiny_batches(conditions, 200s, is_overtaken: each(false, true)) == :moved
+}
+
+test "120 s isn't, then" {
+  conditions = Conditions { window: 1, tenths: 300, queueing: 1, delay: 0, storing: 0 }
+  expect outcome_of_tiny_batches(conditions, 120s, is_overtaken: each(false, true)) == :aborted
 }

@@ -4,14 +4,14 @@ import shardmove { Settings, Source, Value }
 import /demo/store { Store }
 import ./helpers/clients { key_of }
 import ./helpers/link { instant_link }
-import ./helpers/whole_move { Move, new_peer, plan, usual_budget }
+import ./helpers/whole_move { Move, new_peer, full_plan, usual_budget }
 
 // Begins to move the rows with these numbers, to a destination that doesn't queue messages.
 fn move_of_rows(first: Int, end: Int, settings: Settings = Settings {}) -> Move {
   var source_data = Store()
   for number in first..end { source_data.set(key_of(number), "old".bytes) }
   Move {
-    source: Source.start(plan, usual_budget, settings),
+    source: Source.start(full_plan, usual_budget, settings),
     source_data,
     link: instant_link,
     peer: new_peer(store_time: 0s, queues_messages: false),

@@ -7,7 +7,9 @@ import ./link { Link }
 import ./peer { Peer }
 import ./tally { Tally }
 
-pub const plan = Plan { id: 1, range: Range { start: [] } }
+// Its range has every key.
+pub const full_plan = Plan { id: 1, range: Range { start: [] } }
+
 pub const start = MonotonicTime.distant_past()
 pub const usual_budget = Budget { keys: 100, bytes: 64_000, time: 200ms }
 
@@ -25,7 +27,7 @@ pub data Move {
 }
 
 pub fn new_peer(store_time: Duration, queues_messages: Bool = true) -> Peer {
-  Peer { destination: Destination.start(plan), store_time, queues_messages }
+  Peer { destination: Destination.start(full_plan), store_time, queues_messages }
 }
 
 pub fn rows_of(count: Int, size: Size) -> Store {
@@ -59,7 +61,7 @@ pub fn Move.expect_copying_until(edit self, limit: Duration) {
 
 pub fn Move.expect_moved(self) {
   expect @source.stage() == :moved and not @clients.are_writing()
-  expect @peer.store.rows_in(plan.range) == @source_data.rows_in(plan.range)
+  expect @peer.store.rows_in(full_plan.range) == @source_data.rows_in(full_plan.range)
 }
 
 // For a test that asks for each step itself. Does that step, and all that follows from it without
