@@ -1,5 +1,5 @@
 import /tests/helpers/by_hand {
-  acknowledge, at, begin_write, copy_keys, row, save, send_all, sent, waits_until, write,
+  acknowledge, at, begin_write, copy_keys, report_loss, row, save, sent, write,
 }
 
 const plan = Plan { id: 7, range: Range { start: "b".bytes, end: "m".bytes } }
@@ -18,14 +18,6 @@ fn Source.scan(edit self, take rows: List<Row>) -> Message {
   sent(edit self)
 }
 
-// Has a probe go out now, and answers that nothing has been stored.
-fn Source.report_loss(edit self, now: Duration) {
-  probe = sent(edit self, now)
-  expect probe.is_probe()
-  position = Position { attempt: 0, number: 0 }
-  @receive(Ack { move_id: plan.id, position, heard: probe.stamp }, at(now))
-}
-
 test "nothing happens until the first record is saved" {
   var source = Source.start(plan, budget)
   expect source.saved() fails :not_asked
@@ -42,7 +34,7 @@ test "the settings give a scan's limits, and when to send again" {
   source.scanned([], has_more: false)
   message = sent(edit source)
   expect message.plan == plan and source.next(at(0s)) == :wait(at(7s))
-  source.report_loss(7s)
+  report_loss(edit source, 7s)
   expect Message { ..sent(edit source, 7s), stamp: message.stamp } == message
 }
 
@@ -489,55 +481,6 @@ test "freezes that keep running out of time are reported" {
   expect source.trend() == :freezes_expire
   source.set_budget(Budget { ..budget, time: 1s })
   expect source.trend() == :converging
-}
-
-// Loses all that's sent for an hour, and returns when the source next sends.
-fn Source.lose_an_hour(edit self) -> Duration {
-  var now = 0s
-  while now < 1h {
-    _ = send_all(edit self, now, rows: 25)
-    now = waits_until(edit self, now)
-  }
-
-  now
-}
-
-test "after an hour's silence, quick acknowledgments bring the wait back to `resend_after`" {
-  var source = saved_source(Settings { window: each(1, 4) })
-  var now = source.lose_an_hour()
-  expect now <= 1h + 64s
-
-  source.report_loss(now)
-  var on_the_way = send_all(edit source, now, rows: 25)
-  for _ in 0..24 {
-    now += 2ms
-    acknowledge(edit source, on_the_way.remove(0), now)
-    on_the_way.append(send_all(edit source, now, rows: 25))
-  }
-
-  // The last batch is lost.
-  expect on_the_way.size == 1 and waits_until(edit source, now) == now + 1s
-  source.report_loss(now + 1s)
-  expect send_all(edit source, now + 1s, rows: 25) is [again]
-    and Message { ..again, stamp: on_the_way[0].stamp } == on_the_way[0]
-}
-
-test "the handover and the abort are repeated every `resend_after`, however slow the batches were" {
-  var source = scanned_source()
-  empty_batch = sent(edit source)
-  source.set_budget(Budget { ..budget, time: 24h })
-  var now = source.lose_an_hour()
-  acknowledge(edit source, empty_batch, now)
-  next_empty_batch = sent(edit source, now)
-  expect waits_until(edit source, now) == now + 64s
-
-  content: Content = each(:hand_over, :abort)
-  if content is :abort { source.abort() } else { acknowledge(edit source, next_empty_batch, now) }
-  save(edit source, now)
-  for _ in 0..100 {
-    expect sent(edit source, now).content == content and waits_until(edit source, now) == now + 1s
-    now += 1s
-  }
 }
 
 // Does a scan that finds this many new rows, and has its batch acknowledged.

@@ -1,14 +1,14 @@
 // Moves to a destination that's given each message as it arrives, and drops it if it's busy.
 
 import shardmove { Budget, Destination, Settings, Source }
-import ./helpers/by_hand { at, budget, plan, send_all, sent, waits_until }
+import ./helpers/by_hand { at, plan, send_all, sent, waits_until }
 import ./helpers/clients { Clients, Writer, key_of }
 import ./helpers/conditions { Conditions }
 import ./helpers/link { Link, usual_link }
 import ./helpers/whole_move { Move, new_peer, full_plan, rows_of, start }
 
 test "nothing more is scanned while a dropped batch waits its turn to be sent again" {
-  var source = Source.start(plan, budget)
+  var source = Source.start(plan, by_hand.budget)
   var destination = Destination.start(plan)
   batches = send_all(edit source, 0s)
   expect batches.map(batch => batch.position.number) == [1, 2, 3, 4]
@@ -22,11 +22,11 @@ test "nothing more is scanned while a dropped batch waits its turn to be sent ag
 
 // The writers use 30% of the link, and an update takes a little longer than a batch does to cross.
 fn move_to_slow_store(window: Int, queues_messages: Bool) -> Move {
-  roomy = Budget { keys: 2000, bytes: 2_000_000, time: 1s }
+  budget = Budget { keys: 2000, bytes: 2_000_000, time: 1s }
   Move {
     link: usual_link,
     peer: new_peer(store_time: 120ms, queues_messages: queues_messages),
-    source: Source.start(full_plan, roomy, Settings { window }),
+    source: Source.start(full_plan, budget, Settings { window }),
     source_data: rows_of(100_000, 992),
     clients: Clients {
       writers: List.filled(3, Writer { rows: 100_000, value_size: 992, interval: 1ms }),
@@ -69,11 +69,11 @@ fn Trial.move(self, window: Int) -> Move {
     source_data.set(key_of(i), List.filled(@sizes[i % @sizes.size], u8(7)))
   }
 
-  roomy = Budget { keys: 10, bytes: 1_000_000, time: 1m }
+  budget = Budget { keys: 10, bytes: 1_000_000, time: 1m }
   Move {
     link: Link { bytes_per_second: 1000 * @speed, delay: 1ms * @delay_ms },
     peer: new_peer(store_time: 1ms * @store_ms, queues_messages: false),
-    source: Source.start(full_plan, roomy, Settings { batch_keys: 1, window }),
+    source: Source.start(full_plan, budget, Settings { batch_keys: 1, window }),
     source_data,
   }
 }

@@ -1,6 +1,6 @@
 // Helpers that take a source through a move call by call, with the destination left out.
 
-import shardmove { Ack, Budget, Message, Plan, Range, Row, Settings, Source, Ticket }
+import shardmove { Ack, Budget, Message, Plan, Position, Range, Row, Settings, Source, Ticket }
 
 pub const plan = Plan { id: 1, range: Range { start: "a".bytes } }
 pub const budget = Budget { keys: 1, bytes: 10, time: 1h }
@@ -48,6 +48,14 @@ pub fn sent(edit source: Source, time: Duration = 0s) -> Message {
 
 pub fn acknowledge(edit source: Source, message: Message, time: Duration = 0s) {
   source.receive(Ack { move_id: message.plan.id, position: message.position }, at(time))
+}
+
+// Has a probe go out at this time, and answers that nothing has been stored.
+pub fn report_loss(edit source: Source, time: Duration) {
+  probe = sent(edit source, time)
+  expect probe.is_probe()
+  position = Position { attempt: 0, number: 0 }
+  source.receive(Ack { move_id: probe.plan.id, position, heard: probe.stamp }, at(time))
 }
 
 pub fn begin_write(edit source: Source, key: Str, size: Size = 5, time: Duration = 0s) -> Ticket {
