@@ -17,7 +17,7 @@ const inside: List<Key> = [[2], [2, 0], [2, 0, 0], [3], [4], [4, 255], [5], [5, 
 const outside: List<Key> = [[], [1, 255], [6], [6, 0]]
 
 // A client's write that the source has let through.
-data Writer { ticket: Ticket, key: Key, value: Value?, outcome: Outcome? = none }
+data ServedWrite { ticket: Ticket, key: Key, value: Value?, outcome: Outcome? = none }
 
 // What the client hears from the store. A write that timed out may or may not have taken effect.
 type Outcome = written | refused | timed_out
@@ -48,7 +48,7 @@ type Cluster {
   source_data: Data,
   source_disk: List<u8>? = none,
   job: Job? = none,
-  writers: List<Writer> = [],
+  writes: List<ServedWrite> = [],
   // Slow writers are still at work when a freeze has copied everything else.
   writer_speed: F64 = 1.0,
   // The keys that may have changed since they were last asked for, each at its largest size.
@@ -128,7 +128,7 @@ fn Cluster.request(edit self) {
     :serve(ticket) => {
       expect not @model.holds_writes()
       @model.serve(ticket, weight(key, value))
-      @writers.push(Writer { ticket, key, value })
+      @writes.push(ServedWrite { ticket, key, value })
     }
     :hold => expect @source.is_frozen() or @source.stage() is :handing_over or @model.holds_writes()
     :redirect => expect @destination.route(key) == :serve
@@ -141,10 +141,10 @@ fn Cluster.request(edit self) {
   }
 }
 
-fn Cluster.advance_writer(edit self) {
-  if @writers.is_empty() { return }
-  at = @rng.below(@writers.size)
-  if @writers[at].outcome is not none { return @end_write(@writers.remove(at)) }
+fn Cluster.advance_write(edit self) {
+  if @writes.is_empty() { return }
+  at = @rng.below(@writes.size)
+  if @writes[at].outcome is not none { return @end_write(@writes.remove(at)) }
 
   outcome: Outcome = match @rng.below(10) {
     0 => :refused
@@ -152,34 +152,34 @@ fn Cluster.advance_writer(edit self) {
     else => :written
   }
 
-  @writers[at].outcome = outcome
+  @writes[at].outcome = outcome
   if outcome is :refused or (outcome is :timed_out and @rng.chance(0.5)) { return }
-  set(edit @source_data, @writers[at].key, @writers[at].value)
-  set(edit @expected, @writers[at].key, @writers[at].value)
+  set(edit @source_data, @writes[at].key, @writes[at].value)
+  set(edit @expected, @writes[at].key, @writes[at].value)
 }
 
-fn Cluster.end_write(edit self, writer: Writer) {
-  if writer.outcome is some(:refused) {
-    @model.end_write(writer.ticket, Int.max_value())
-    return @source.end_refused_write(writer.ticket)
+fn Cluster.end_write(edit self, write: ServedWrite) {
+  if write.outcome is some(:refused) {
+    @model.end_write(write.ticket, Int.max_value())
+    return @source.end_refused_write(write.ticket)
   }
 
-  is_covered = @is_scanned or (@scanned_through is some(last) and writer.key <= last)
-  @model.end_write(writer.ticket, if is_covered { @changed.get(writer.key) else 0 } else { 0 })
-  @source.end_write(writer.ticket)
-  @changed[writer.key] = max(weight(writer.key, writer.value), @changed.get(writer.key) else 0)
+  is_covered = @is_scanned or (@scanned_through is some(last) and write.key <= last)
+  @model.end_write(write.ticket, if is_covered { @changed.get(write.key) else 0 } else { 0 })
+  @source.end_write(write.ticket)
+  @changed[write.key] = max(weight(write.key, write.value), @changed.get(write.key) else 0)
 }
 
 fn Cluster.check_remainder(self) {
   if not @is_scanned or @source.stage() is not :copying { return }
-  sizes = @changed.values() + @writers.map(writer => weight(writer.key, writer.value))
+  sizes = @changed.values() + @writes.map(write => weight(write.key, write.value))
   expect @source.remainder() == Amount { keys: sizes.size, bytes: sizes.sum() }
 }
 
 // What the destination really lacks has to fit the budget.
 fn Cluster.check_new_freeze(self) {
   stale = inside.filter(key => @source_data.get(key) != @destination_data.get(key))
-  expect stale.size <= @budget.keys and @writers.size <= @budget.keys
+  expect stale.size <= @budget.keys and @writes.size <= @budget.keys
   expect stale.sum(key => weight(key, @source_data.get(key))) <= @budget.bytes
 }
 
@@ -383,7 +383,7 @@ fn Cluster.bring_back_packets(edit self) {
 
 fn Cluster.crash_source(edit self) {
   @job = none
-  @writers.clear()
+  @writes.clear()
   @left_in_pass.clear()
   @scanned_through = none
   @is_scanned = false
@@ -415,7 +415,7 @@ fn Cluster.try_abort(edit self) {
     @source.abort()
     @model.end_copying()
     :serve(ticket) = @source.begin_write(inside[0], 0, @now) else panic("still frozen")
-    @writers.push(Writer { ticket, key: inside[0], value: none })
+    @writes.push(ServedWrite { ticket, key: inside[0], value: none })
   }
 }
 
@@ -423,7 +423,7 @@ fn Cluster.check_rules(self) {
   key = inside[0]
   if @destination.route(key) is :serve {
     var source = copy @source
-    expect source.begin_write(key, 0, @now + 1h) is not :serve(_) and @writers.is_empty()
+    expect source.begin_write(key, 0, @now + 1h) is not :serve(_) and @writes.is_empty()
     expect @source.route_read(key) is not :serve
     expect inside.all(each_key => @destination_data.get(each_key) == @expected.get(each_key))
   }
@@ -440,7 +440,7 @@ fn Cluster.work(edit self, network: Network) {
   match @rng.below(7) {
     0 => @ask_source()
     1 => @advance_job()
-    2 => if network is not :hostile or @rng.chance(@writer_speed) { @advance_writer() }
+    2 => if network is not :hostile or @rng.chance(@writer_speed) { @advance_write() }
     3 => @advance_update()
     4 => @deliver_message(network)
     5 => @deliver_ack(network)
