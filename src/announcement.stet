@@ -27,6 +27,9 @@ pub fn Announcement.new(
 pub fn Announcement.next(edit self, now: MonotonicTime) -> Message? {
   claim result is none or result == @message
 
+  // A source that waits for the confirmation always has a time to wake at.
+  claim @repeat_at() is not none
+
   if @repeat_at() is some(time) and now < time { return none }
   @sent_at = now
   @message
