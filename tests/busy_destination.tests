@@ -5,7 +5,7 @@ import ./helpers/by_hand { at, plan, send_all, sent, waits_until }
 import ./helpers/clients { Clients, Writer, key_of }
 import ./helpers/conditions { Conditions }
 import ./helpers/link { Link, usual_link }
-import ./helpers/whole_move { Move, new_peer, full_plan, rows_of, start }
+import ./helpers/whole_move { Move, full_plan, new_peer, rows_of, start }
 
 test "nothing more is scanned while a dropped batch waits its turn to be sent again" {
   var source = Source.start(plan, by_hand.budget)

@@ -3,7 +3,7 @@
 import shardmove { Amount, Budget, Key, Settings, Source, Step, Ticket, Value }
 import /demo/store { Store }
 import ./helpers/link { instant_link }
-import ./helpers/whole_move { Move, new_peer, full_plan, start }
+import ./helpers/whole_move { Move, full_plan, new_peer, start }
 
 const budget = Budget { keys: 100, bytes: 1000, time: 1h }
 

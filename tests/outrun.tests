@@ -3,7 +3,7 @@
 import shardmove { Budget, Percent, Settings, Source, Throttle, ThrottleStart }
 import ./helpers/clients { Clients, Crowd, Target, Writer, key_of }
 import ./helpers/link { Link }
-import ./helpers/whole_move { Move, new_peer, full_plan, rows_of, start }
+import ./helpers/whole_move { Move, full_plan, new_peer, rows_of, start }
 
 const value_size = 200
 

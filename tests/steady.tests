@@ -4,7 +4,7 @@ import shardmove { Settings, Source, Value }
 import /demo/store { Store }
 import ./helpers/clients { key_of }
 import ./helpers/link { instant_link }
-import ./helpers/whole_move { Move, new_peer, full_plan, usual_budget }
+import ./helpers/whole_move { Move, full_plan, new_peer, usual_budget }
 
 // Begins to move the rows with these numbers, to a destination that doesn't queue messages.
 fn move_of_rows(first: Int, end: Int, settings: Settings = Settings {}) -> Move {
